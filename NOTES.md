@@ -1,0 +1,17 @@
+# Notes
+
+## Open questions
+- **Is the waste allowance for one load list, or for a whole route?** It's taken to be for one
+  entry's own load list. A route through three entries may carry the extra weight of all three.
+- **Can a deferred entry be opened directly, as by a bookmark?** Only if it's also listed as an
+  entry point. It then counts on nothing being loaded already.
+- **Does a node run when it's only loaded as extra weight?** It's taken not to. So its immediate
+  links aren't loaded for its sake, and its deferred links add no routes.
+
+## What must always hold
+1. Every node that an entry needs is in exactly one chunk.
+2. An entry has all that it needs, by whichever route it's opened.
+3. No entry loads more extra weight than its allowance, and the plan says truly how much it loads.
+4. The nodes that no entry reaches are all listed, and none of them is in a chunk.
+5. No entry loads a chunk that's certain to be loaded already when it opens.
+6. Nodes that the same entries load are in the same chunk.
