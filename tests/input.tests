@@ -1,0 +1,53 @@
+// What's accepted as a graph, and which of its nodes are reached.
+
+import chunkplan { BrokenLink, Node, Problem, plan }
+
+test "nodes that no entry reaches are listed, even if they link to ones that are" {
+  nodes = [
+    Node { name: "old", size: 1, immediate: ["util"], deferred: ["lost"] },
+    Node { name: "main", size: 1, deferred: ["page"] },
+    Node { name: "page", size: 1, immediate: ["util"] },
+    Node { name: "util", size: 1, immediate: ["page"] },
+    Node { name: "lost", size: 1, immediate: ["old"] },
+  ]
+
+  expect plan(nodes, ["main"]).unreached == ["lost", "old"]
+}
+
+test "with no entry points, nothing is reached" {
+  expect plan([], []).unreached == []
+  expect plan([Node { name: "a", size: 1 }], []).unreached == ["a"]
+}
+
+test "a name can only be used once" {
+  nodes = [Node { name: "a", size: 1 }, Node { name: "b", size: 1 }, Node { name: "a", size: 1 }]
+  expect plan(nodes, ["b"]) fails :duplicate_node("a")
+}
+
+test "a link has to lead to a node, even if nothing reaches it" {
+  node = each(
+    Node { name: "a", size: 1, immediate: ["b"] },
+    Node { name: "a", size: 1, deferred: ["b"] },
+  )
+
+  expect plan([node], []) fails :broken_link(BrokenLink { from: "a", to: "b" })
+}
+
+test "an entry point has to be a node" {
+  expect plan([Node { name: "a", size: 1 }], ["a", "A"]) fails :unknown_entry("A")
+}
+
+test "the sizes can add up to the largest Int, and no more" {
+  heavy = Node { name: "a", size: Int.max_value() - 1, immediate: ["b"] }
+  expect plan([heavy, Node { name: "b", size: 1 }], ["a"]).unreached == []
+  expect plan([heavy, Node { name: "b", size: 2 }], ["a"]) fails :too_heavy
+}
+
+test "a problem's message names what's wrong" {
+  expect "{Problem.duplicate_node("a")}" == `two nodes are named "a"`
+  expect "{Problem.unknown_entry("a")}" == `the entry point "a" isn't a node`
+  expect "{Problem.too_heavy}" == "the nodes' sizes add up to more than 9223372036854775807"
+
+  broken = Problem.broken_link(BrokenLink { from: "a", to: "b" })
+  expect "{broken}" == `"a" links to "b", which isn't a node`
+}
