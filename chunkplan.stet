@@ -2,6 +2,9 @@
 
 pub module
 
+import ./planner/entries { Entry, find_entries }
+import ./planner/grouping { group_nodes }
+import ./planner/layout { Layout, lay_out }
 import ./planner/network { Network }
 
 // A size in any unit that you like, such as bytes.
@@ -15,7 +18,27 @@ pub data Node {
 }
 
 pub data Plan {
-  unreached: List<Text>,  // The nodes that no entry reaches, in order of name.
+  chunks: List<Chunk>,       // In order of their first nodes.
+  entries: List<EntryPlan>,  // The entry points and the deferred entries, in order of name.
+  unreached: List<Text>,     // The nodes that no entry reaches, in order of name.
+}
+
+pub data Chunk {
+  nodes: List<Text>,  // In order of name, which needn't be an order to run them in.
+  size: Weight,
+}
+
+pub data EntryPlan {
+  name: Text,
+  is_deferred: Bool,  // True if only deferred links open it.
+  loads: List<Size>,  // The chunks to load when it opens, as ascending positions in `Plan.chunks`.
+  size: Weight,       // The total size of those chunks.
+  extra: Weight,      // How much of that size is nodes that this entry doesn't need.
+}
+
+// Returns the plan for the entry of this name, or none if there's no such entry.
+pub fn Plan.entry(self, name: Str) -> read EntryPlan? {
+  @entries.first_where(entry => entry.name == name)
 }
 
 pub type Problem = duplicate_node(Text) | broken_link(BrokenLink) | unknown_entry(Text) | too_heavy
@@ -40,7 +63,10 @@ pub fn plan(nodes: [Node], entry_points: [Text]) -> Plan fails Problem {
   names = nodes.map(node => node.name).sorted()
   graph = number_graph(nodes, entry_points, number_names(names))
   needed = graph.needed()
-  Plan { unreached: needed.complement(names.size).list().map(node => names[node]) }
+  entries = find_entries(graph, needed)
+  groups = group_nodes(graph, entries)
+  layout = lay_out(groups, entries.size, needed.complement(names.size).list())
+  name_layout(layout, graph, entries, names)
 }
 
 fn number_names(names: [Text]) -> Map<Text, Size> fails Problem {
@@ -81,4 +107,25 @@ fn number_graph(nodes: [Node], entry_points: [Text], numbers: Map<Text, Size>) -
 
 fn number_links(from: Str, targets: [Text], numbers: Map<Text, Size>) -> List<Size> fails Problem {
   targets.map(to => numbers.get(to) else fail Problem.broken_link(BrokenLink { from, to }))
+}
+
+fn name_layout(layout: Layout, graph: Network, entries: [Entry], names: [Text]) -> Plan {
+  chunks = layout.chunks.map(nodes => Chunk {
+    nodes: nodes.map(node => names[node]),
+    size: nodes.sum(node => graph.sizes[node]),
+  })
+
+  var entry_plans = List<EntryPlan>()
+  for position, entry in entries {
+    list = layout.load_lists[position]
+    entry_plans.push(EntryPlan {
+      name: names[entry.node],
+      is_deferred: entry.is_deferred,
+      loads: list.chunks,
+      size: list.chunks.sum(chunk => chunks[chunk].size),
+      extra: list.extra,
+    })
+  }
+
+  Plan { chunks, entries: entry_plans, unreached: layout.unreached.map(node => names[node]) }
 }
