@@ -6,6 +6,7 @@ import ./planner/entries { Entry, find_entries }
 import ./planner/grouping { group_nodes }
 import ./planner/layout { Layout, lay_out }
 import ./planner/network { Network }
+import ./planner/routes { Routes }
 
 // A size in any unit that you like, such as bytes.
 pub type Weight = network.Weight
@@ -64,7 +65,7 @@ pub fn plan(nodes: [Node], entry_points: [Text]) -> Plan fails Problem {
   graph = number_graph(nodes, entry_points, number_names(names))
   needed = graph.needed()
   entries = find_entries(graph, needed)
-  groups = group_nodes(graph, entries)
+  groups = group_nodes(graph, entries, Routes(entries))
   layout = lay_out(groups, entries.size, needed.complement(names.size).list())
   name_layout(layout, graph, entries, names)
 }

@@ -4,6 +4,7 @@
 import bitset { BitSet }
 import ./entries { Entry }
 import ./network { Network }
+import ./routes { Coverage, Routes }
 
 // A chunk in the making.
 pub data Group { nodes: List<Size>, size: Int, loads: List<Load> }
@@ -12,17 +13,25 @@ pub data Group { nodes: List<Size>, size: Int, loads: List<Load> }
 pub data Load { entry: Size, extra: Int }
 
 // Returns groups that hold each needed node once, and give no entry any extra weight.
-pub fn group_nodes(graph: Network, entries: [Entry]) -> List<Group> {
-  var groups = List<Group>()
+pub fn group_nodes(graph: Network, entries: [Entry], routes: Routes) -> List<Group> {
+  // Nodes that different entries need can still have the same loaders.
+  var groups = Map<List<u64>, Group>()
   for users, nodes in nodes_by_users(graph.sizes.size, entries) {
-    groups.push(Group {
-      nodes,
-      size: nodes.sum(node => graph.sizes[node]),
-      loads: BitSet.of_words(users).list().map(entry => Load { entry, extra: 0 }),
-    })
+    coverage = routes.cover(BitSet.of_words(users))
+    edit group = groups.get_or_insert_by(coverage.loaders.key(), () => empty_group(coverage))
+    group.nodes.extend(nodes)
+    group.size += nodes.sum(node => graph.sizes[node])
   }
 
-  groups
+  groups.values()
+}
+
+fn empty_group(coverage: Coverage) -> Group {
+  Group {
+    nodes: [],
+    size: 0,
+    loads: coverage.loaders.list().map(entry => Load { entry, extra: 0 }),
+  }
 }
 
 // Sorts the needed nodes by the set of entries that need them. A key is a BitSet's words.
