@@ -1,0 +1,99 @@
+// A slow and plain reading of the spec, which shares no code with the planner. It plays out every
+// visit that a user could make to a small application.
+
+import chunkplan { Node, Plan }
+
+// An entry being opened, and the entries that were opened earlier in the same visit.
+pub data Opening { entry: Text, earlier: List<Text> }
+
+fn node_named(nodes: [Node], name: Str) -> Node {
+  nodes.first_where(node => node.name == name) else panic("there's no node named {name}")
+}
+
+pub fn needs_of(nodes: [Node], entry: Str) -> List<Text> {
+  var needs: List<Text> = [entry], at = 0
+  while at < needs.size {
+    for target in node_named(nodes, needs[at]).immediate { needs.push_unique(target) }
+    at += 1
+  }
+
+  needs
+}
+
+// A visit begins at an entry point. Then any node that it has needed so far may open an entry.
+pub fn every_opening(nodes: [Node], entry_points: [Text]) -> List<Opening> {
+  var openings = List<Opening>(), played = Set<List<Text>>(), at = 0
+  for entry in entry_points { openings.push(Opening { entry, earlier: [] }) }
+
+  while at < openings.size {
+    var opened = copy openings[at].earlier
+    opened.push_unique(openings[at].entry)
+    opened.sort()
+    at += 1
+    if not played.add(opened) { continue }
+
+    running = opened.flat_map(entry => needs_of(nodes, entry))
+    for entry in Set.of(running.flat_map(name => node_named(nodes, name).deferred)) {
+      openings.push(Opening { entry, earlier: opened })
+    }
+  }
+
+  openings
+}
+
+// The nodes that these entries' load lists bring in.
+fn loaded_by(plan: Plan, entries: [Text]) -> List<Text> {
+  lists = plan.entries.filter(entry => entries.has(entry.name))
+  lists.flat_map(entry => entry.loads).flat_map(chunk => plan.chunks[chunk].nodes)
+}
+
+fn weigh(nodes: [Node], names: [Text]) -> Int { names.sum(name => node_named(nodes, name).size) }
+
+// The entries that load a chunk.
+pub fn loaders_of(plan: Plan, chunk: Int) -> List<Text> {
+  plan.entries.filter(entry => entry.loads.has(chunk)).map(entry => entry.name)
+}
+
+// Whether every visit has loaded a chunk by the time that it opens this entry.
+pub fn is_certain(plan: Plan, openings: [Opening], entry: Str, chunk: Int) -> Bool {
+  loaders = loaders_of(plan, chunk)
+  openings.all(opening => opening.entry != entry or opening.earlier.any(name => loaders.has(name)))
+}
+
+pub fn expect_rules_hold(nodes: [Node], entry_points: [Text], plan: Plan) {
+  openings = every_opening(nodes, entry_points)
+  entries = Set.of(openings.map(opening => opening.entry)).keys().sorted()
+  expect plan.entries.map(entry => entry.name) == entries
+
+  // Each needed node is in one chunk, and the rest are listed.
+  needed = Set.of(entries.flat_map(entry => needs_of(nodes, entry)))
+  expect plan.chunks.flat_map(chunk => chunk.nodes).sorted() == needed.keys().sorted()
+  expect plan.unreached
+    == nodes.map(node => node.name).filter(name => not needed.has(name)).sorted()
+  expect plan.chunks.all(chunk => chunk.nodes.size > 0 and chunk.size == weigh(nodes, chunk.nodes))
+
+  // No visit finds anything missing.
+  for opening in openings {
+    loaded = loaded_by(plan, opening.earlier + [opening.entry])
+    expect needs_of(nodes, opening.entry).filter(name => not loaded.has(name)) == []
+  }
+
+  for entry in plan.entries {
+    needs = needs_of(nodes, entry.name)
+    loaded = entry.loads.flat_map(chunk => plan.chunks[chunk].nodes)
+    expect entry.is_deferred == not entry_points.has(entry.name)
+    expect entry.loads == Set.of(entry.loads).keys().sorted()
+    expect entry.size == weigh(nodes, loaded)
+    expect entry.extra == weigh(nodes, loaded.filter(name => not needs.has(name)))
+
+    // It loads no chunk in vain.
+    for chunk in entry.loads {
+      expect plan.chunks[chunk].nodes.any(name => needs.has(name))
+      expect not is_certain(plan, openings, entry.name, chunk)
+    }
+  }
+
+  // No two chunks are loaded by just the same entries.
+  loaders = List.filled_by(plan.chunks.size, chunk => loaders_of(plan, chunk))
+  expect Set.of(loaders).size == loaders.size
+}

@@ -1,0 +1,74 @@
+// Compares plans for many small graphs with the model.
+
+import chunkplan { Node, plan }
+import random
+import ./model { expect_rules_hold, needs_of }
+
+data App { nodes: List<Node>, entry_points: List<Text> }
+
+// Only the first six nodes can be entries, which keeps the number of visits small.
+fn random_app(edit rng: random.Rng) -> App {
+  count = 1 + rng.below(14)
+  entry_count = min(count, 6)
+  var nodes = List.filled_by(count, n => Node { name: "n{n}", size: rng.below(10) })
+  for _ in 0..rng.below(3 * count) {
+    // Most links lead from a possible entry to a later node, so that entries share some of them.
+    from = rng.below(if rng.below(3) == 0 { count } else { entry_count })
+    lowest = if rng.below(8) == 0 { 0 } else { min(entry_count, count - 1) }
+    nodes[from].immediate.push("n{lowest + rng.below(count - lowest)}")
+  }
+
+  for _ in 0..rng.below(14) {
+    from = rng.below(if rng.below(3) == 0 { count } else { entry_count })
+    nodes[from].deferred.push("n{rng.below(entry_count)}")
+  }
+
+  App { nodes, entry_points: List.filled_by(1 + rng.below(3), _ => "n{rng.below(entry_count)}") }
+}
+
+test "every graph of three nodes keeps the rules" {
+  set_time_limit(120s)
+  names: List<Text> = ["a", "b", "c"]
+  entry_points = names[..each(1, 2)]
+
+  // Each pair of nodes has no link, an immediate one or a deferred one.
+  for shape in 0..3.pow(6) {
+    var nodes = names.map(name => Node { name, size: 1 }), digits = shape
+    for edit node in nodes {
+      for target in names.filter(name => name != node.name) {
+        if digits % 3 == 1 { node.immediate.push(target) }
+        if digits % 3 == 2 { node.deferred.push(target) }
+        digits /= 3
+      }
+    }
+
+    expect_rules_hold(nodes, entry_points, plan(nodes, entry_points))
+  }
+}
+
+test "a random graph keeps the rules, and no entry loads a node that it doesn't need" (seed: u64) {
+  var rng = random.new(seed)
+  app = random_app(edit rng)
+  planned = plan(app.nodes, app.entry_points)
+  expect_rules_hold(app.nodes, app.entry_points, planned)
+
+  for entry in planned.entries {
+    needs = needs_of(app.nodes, entry.name)
+    expect entry.loads.all(chunk => planned.chunks[chunk].nodes.all(name => needs.has(name)))
+  }
+}
+
+test "the order of the nodes, links and entry points doesn't change the plan" (seed: u64) {
+  var rng = random.new(seed)
+  var app = random_app(edit rng)
+  planned = plan(app.nodes, app.entry_points)
+
+  rng.shuffle(edit app.nodes)
+  rng.shuffle(edit app.entry_points)
+  for edit node in app.nodes {
+    rng.shuffle(edit node.immediate)
+    rng.shuffle(edit node.deferred)
+  }
+
+  expect plan(app.nodes, app.entry_points) == planned
+}
