@@ -15,3 +15,14 @@
 4. The nodes that no entry reaches are all listed, and none of them is in a chunk.
 5. No entry loads a chunk that's certain to be loaded already when it opens.
 6. Nodes that the same entries load are in the same chunk.
+
+## Other rules
+- A merge is judged by charging each entry that loads one of the two chunks, and isn't certain to
+  have the other, for all of the other. So a merge is passed over if such an entry can't afford
+  that, even where the two chunks together would be on every route to it and cost it nothing.
+- Two chunks may be merged though no entry loads both. That makes fewer chunks, and no load list
+  gets shorter.
+- Of two partners that waste the same, the larger is chosen.
+- A node that's loaded as extra weight counts as loaded for the entries that come later.
+- A repeated link or entry point counts once. A broken link is refused even if nothing reaches it.
+- Names are compared and ordered by their bytes.

@@ -5,6 +5,7 @@ pub module
 import ./planner/entries { Entry, find_entries }
 import ./planner/grouping { group_nodes }
 import ./planner/layout { Layout, lay_out }
+import ./planner/merging { merge_undersized }
 import ./planner/network { Network }
 import ./planner/routes { Routes }
 
@@ -16,6 +17,15 @@ pub data Node {
   size: Weight,
   immediate: List<Text> = [],  // The nodes that have to be loaded whenever this one is needed.
   deferred: List<Text> = [],   // The nodes that this one may open later. Each is a deferred entry.
+}
+
+pub data Options {
+  // A chunk that's smaller than this is undersized. With 0, nothing is merged.
+  min_chunk_size: Weight = 0,
+  // The most extra weight that merging may put in an entry's load list.
+  allowance: Weight = 0,
+  // The entries that have an allowance of their own, in place of that one.
+  allowances: Map<Text, Weight> = Map(),
 }
 
 pub data Plan {
@@ -35,6 +45,7 @@ pub data EntryPlan {
   loads: List<Size>,  // The chunks to load when it opens, as ascending positions in `Plan.chunks`.
   size: Weight,       // The total size of those chunks.
   extra: Weight,      // How much of that size is nodes that this entry doesn't need.
+  allowance: Weight,  // The most that `extra` could have been.
 }
 
 // Returns the plan for the entry of this name, or none if there's no such entry.
@@ -42,7 +53,12 @@ pub fn Plan.entry(self, name: Str) -> read EntryPlan? {
   @entries.first_where(entry => entry.name == name)
 }
 
-pub type Problem = duplicate_node(Text) | broken_link(BrokenLink) | unknown_entry(Text) | too_heavy
+pub type Problem =
+  | duplicate_node(Text)
+  | broken_link(BrokenLink)
+  | unknown_entry(Text)
+  | stray_allowance(Text)
+  | too_heavy
 
 pub data BrokenLink { from: Text, to: Text }
 
@@ -52,6 +68,7 @@ Problem is Shown {
       :duplicate_node(name) => "two nodes are named \"{name}\""
       :broken_link(link) => "\"{link.from}\" links to \"{link.to}\", which isn't a node"
       :unknown_entry(name) => "the entry point \"{name}\" isn't a node"
+      :stray_allowance(name) => "\"{name}\" has an allowance, but isn't an entry"
       :too_heavy => "the nodes' sizes add up to more than {Int.max_value()}"
     }
   }
@@ -59,15 +76,22 @@ Problem is Shown {
 
 // Plans the chunks for a graph. `entry_points` names the nodes that can be opened with nothing
 // loaded.
-pub fn plan(nodes: [Node], entry_points: [Text]) -> Plan fails Problem {
+pub fn plan(nodes: [Node], entry_points: [Text], options: Options = Options {}) -> Plan
+    fails Problem {
   // Numbering the nodes by name keeps the order of the input from affecting the plan.
   names = nodes.map(node => node.name).sorted()
   graph = number_graph(nodes, entry_points, number_names(names))
+  check_allowances(nodes, entry_points, options)
+
   needed = graph.needed()
   entries = find_entries(graph, needed)
-  groups = group_nodes(graph, entries, Routes(entries))
-  layout = lay_out(groups, entries.size, needed.complement(names.size).list())
-  name_layout(layout, graph, entries, names)
+  allowances =
+    entries.map(entry => options.allowances.get(names[entry.node]) else options.allowance)
+  routes = Routes(entries)
+  groups = group_nodes(graph, entries, routes)
+  merged = merge_undersized(groups, routes, options.min_chunk_size, allowances)
+  layout = lay_out(merged, entries.size, needed.complement(names.size).list())
+  name_layout(layout, graph, entries, allowances, names)
 }
 
 fn number_names(names: [Text]) -> Map<Text, Size> fails Problem {
@@ -110,7 +134,22 @@ fn number_links(from: Str, targets: [Text], numbers: Map<Text, Size>) -> List<Si
   targets.map(to => numbers.get(to) else fail Problem.broken_link(BrokenLink { from, to }))
 }
 
-fn name_layout(layout: Layout, graph: Network, entries: [Entry], names: [Text]) -> Plan {
+// An allowance under the wrong name would leave the intended entry with the general one. A deferred
+// entry that nothing reaches may keep its own.
+fn check_allowances(nodes: [Node], entry_points: [Text], options: Options) fails Problem {
+  entries = Set.of(entry_points + nodes.flat_map(node => node.deferred))
+  for name, _ in options.allowances {
+    if not entries.has(name) { fail :stray_allowance(name) }
+  }
+}
+
+fn name_layout(
+  layout: Layout,
+  graph: Network,
+  entries: [Entry],
+  allowances: [Weight],
+  names: [Text],
+) -> Plan {
   chunks = layout.chunks.map(nodes => Chunk {
     nodes: nodes.map(node => names[node]),
     size: nodes.sum(node => graph.sizes[node]),
@@ -125,6 +164,7 @@ fn name_layout(layout: Layout, graph: Network, entries: [Entry], names: [Text]) 
       loads: list.chunks,
       size: list.chunks.sum(chunk => chunks[chunk].size),
       extra: list.extra,
+      allowance: allowances[position],
     })
   }
 

@@ -7,7 +7,12 @@ import ./network { Network }
 import ./routes { Coverage, Routes }
 
 // A chunk in the making.
-pub data Group { nodes: List<Size>, size: Int, loads: List<Load> }
+pub data Group {
+  nodes: List<Size>,
+  size: Int,
+  loads: List<Load>,  // In order of entry.
+  lacking: BitSet,    // The entries that can be open without it.
+}
 
 // An entry that loads a group, and the weight of the nodes in it that the entry doesn't need.
 pub data Load { entry: Size, extra: Int }
@@ -31,6 +36,7 @@ fn empty_group(coverage: Coverage) -> Group {
     nodes: [],
     size: 0,
     loads: coverage.loaders.list().map(entry => Load { entry, extra: 0 }),
+    lacking: coverage.lacking,
   }
 }
 
@@ -47,4 +53,23 @@ fn nodes_by_users(node_count: Size, entries: [Entry]) -> Map<List<u64>, List<Siz
   }
 
   nodes
+}
+
+// Returns one group with the nodes of both. An entry that loaded one of them needn't load the
+// result, if every route to it now does.
+pub fn Group.joined(take self, other: Group, routes: Routes) -> Group {
+  coverage = routes.cover(BitSet.of((@loads + other.loads).map(load => load.entry)))
+  loads = coverage.loaders.list().map(entry => {
+    Load { entry, extra: @extra_for(entry) + other.extra_for(entry) }
+  })
+
+  @nodes.extend(other.nodes)
+  Group { nodes: take @nodes, size: @size + other.size, loads, lacking: coverage.lacking }
+}
+
+// The weight here that's of no use to an entry that loads a joined group. If the entry didn't load
+// this part, it needs none of it, since it would otherwise be certain to have the whole already.
+fn Group.extra_for(self, entry: Size) -> Int {
+  at = @loads.partition_point(load => load.entry < entry)
+  if @loads.get(at) is some(load) and load.entry == entry { load.extra } else { @size }
 }

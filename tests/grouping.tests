@@ -12,8 +12,22 @@ test "nodes that the same entries need share a chunk" {
       Chunk { nodes: ["font", "ui"], size: 24 },
     ],
     entries: [
-      EntryPlan { name: "admin", is_deferred: false, loads: [0, 2], size: 26, extra: 0 },
-      EntryPlan { name: "shop", is_deferred: false, loads: [1, 2], size: 29, extra: 0 },
+      EntryPlan {
+        name: "admin",
+        is_deferred: false,
+        loads: [0, 2],
+        size: 26,
+        extra: 0,
+        allowance: 0,
+      },
+      EntryPlan {
+        name: "shop",
+        is_deferred: false,
+        loads: [1, 2],
+        size: 29,
+        extra: 0,
+        allowance: 0,
+      },
     ],
     unreached: ["old"],
   }

@@ -1,6 +1,6 @@
 // What's accepted as a graph, and which of its nodes are reached.
 
-import chunkplan { BrokenLink, Node, Problem, plan }
+import chunkplan { BrokenLink, Node, Options, Problem, plan }
 
 test "nodes that no entry reaches are listed, even if they link to ones that are" {
   nodes = [
@@ -37,6 +37,21 @@ test "an entry point has to be a node" {
   expect plan([Node { name: "a", size: 1 }], ["a", "A"]) fails :unknown_entry("A")
 }
 
+test "an allowance has to be for an entry, though it may be one that nothing reaches" {
+  nodes = [
+    Node { name: "main", size: 1, immediate: ["ui"] },
+    Node { name: "ui", size: 1 },
+    Node { name: "old", size: 1, deferred: ["old"] },
+  ]
+
+  name = each("ui", "mian")
+  stray = Options { allowances: Map.of_pairs([(name, 1)]) }
+  expect plan(nodes, ["main"], stray) fails :stray_allowance(name)
+
+  unused = Options { allowances: Map.of_pairs([("old", 1)]) }
+  expect plan(nodes, ["main"], unused).unreached == ["old"]
+}
+
 test "the sizes can add up to the largest Int, and no more" {
   heavy = Node { name: "a", size: Int.max_value() - 1, immediate: ["b"] }
   expect plan([heavy, Node { name: "b", size: 1 }], ["a"]).unreached == []
@@ -46,6 +61,7 @@ test "the sizes can add up to the largest Int, and no more" {
 test "a problem's message names what's wrong" {
   expect "{Problem.duplicate_node("a")}" == `two nodes are named "a"`
   expect "{Problem.unknown_entry("a")}" == `the entry point "a" isn't a node`
+  expect "{Problem.stray_allowance("a")}" == `"a" has an allowance, but isn't an entry`
   expect "{Problem.too_heavy}" == "the nodes' sizes add up to more than 9223372036854775807"
 
   broken = Problem.broken_link(BrokenLink { from: "a", to: "b" })

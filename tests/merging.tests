@@ -1,0 +1,90 @@
+// Which undersized chunks are merged, and who pays for it.
+
+import chunkplan { Options, plan }
+import ./sketch { load_lists, sketch }
+
+// Only icon is small, and c is the one entry that has no use for it.
+const shared_icon: List<Text> = ["a 50 ui icon", "b 50 ui icon", "c 50 ui", "ui 50", "icon 3"]
+const abc: List<Text> = ["a", "b", "c"]
+const icon_apart: List<Text> = ["a: [a] [icon] [ui]", "b: [b] [icon] [ui]", "c: [c] [ui]"]
+const icon_merged: List<Text> = ["a: [a] [icon ui]", "b: [b] [icon ui]", "c: [c] [icon ui] +3"]
+
+fn merged(
+  lines: [Text],
+  entry_points: [Text],
+  min_chunk_size: Size,
+  allowance: Size,
+) -> List<Text> {
+  load_lists(plan(sketch(lines), entry_points, Options { min_chunk_size, allowance }))
+}
+
+test "a merge may use all of an allowance, and no more" {
+  expect merged(shared_icon, abc, 10, 3) == icon_merged
+  expect merged(shared_icon, abc, 10, 2) == icon_apart
+}
+
+test "a chunk of just the least size isn't undersized" {
+  expect merged(shared_icon, abc, 3, 1000) == icon_apart
+  expect merged(shared_icon, abc, 4, 1000) == icon_merged
+}
+
+test "an entry's own allowance takes the place of the general one, whether it's less or more" {
+  strict = Options { min_chunk_size: 10, allowance: 3, allowances: Map.of_pairs([("c", 2)]) }
+  planned = plan(sketch(shared_icon), abc, strict)
+  expect load_lists(planned) == icon_apart
+  expect planned.entries.map(entry => entry.allowance) == [3, 3, 2]
+
+  generous = Options { min_chunk_size: 10, allowances: Map.of_pairs([("c", 3)]) }
+  expect load_lists(plan(sketch(shared_icon), abc, generous)) == icon_merged
+}
+
+test "merges add up against an allowance, and the smallest chunk goes first" {
+  lines: List<Text> = ["main 50 ~a ~b", "a 4", "b 3"]
+  strict_pages = Options { min_chunk_size: 10, allowances: Map.of_pairs([("main", 6)]) }
+  expect load_lists(plan(sketch(lines), ["main"], strict_pages))
+    == ["a: [a]", "b:", "main: [b main] +3"]
+  expect merged(lines, ["main"], 10, 7) == ["a:", "b:", "main: [a b main] +7"]
+}
+
+test "the partner that wastes the least over all entries is chosen" {
+  // With wide, c and d would pay 2 each. With narrow, only c does.
+  lines: List<Text> = [
+    "a 50 dot narrow wide",
+    "b 50 dot narrow wide",
+    "c 50 narrow wide",
+    "d 50 wide",
+    "dot 2",
+    "narrow 20",
+    "wide 90",
+  ]
+
+  expect merged(lines, ["a", "b", "c", "d"], 10, 1000) == [
+    "a: [a] [dot narrow] [wide]",
+    "b: [b] [dot narrow] [wide]",
+    "c: [c] [dot narrow] [wide] +2",
+    "d: [d] [wide]",
+  ]
+}
+
+test "small chunks go on merging until they're large enough" {
+  expect merged(["a 4", "b 4", "c 4", "d 50"], ["a", "b", "c", "d"], 10, 1000)
+    == ["a: [a b c] +8", "b: [a b c] +8", "c: [a b c] +8", "d: [d]"]
+}
+
+test "a node of no size is merged into its opener's chunk with no allowance" {
+  expect merged(["main 50 ~tip", "tip 0"], ["main"], 1, 0) == ["main: [main tip]", "tip:"]
+}
+
+test "an entry stops loading a merged chunk that each of its routes has loaded" {
+  lines: List<Text> = ["a 2 ~tip", "b 2 ~tip", "tip 3"]
+  expect merged(lines, ["a", "b"], 10, 5) == ["a: [a b tip] +5", "b: [a b tip] +5", "tip:"]
+}
+
+test "sizes and allowances near the largest Int don't overflow" {
+  third = Int.max_value() / 3
+  nodes = sketch(["a 0 x", "b 0 x", "c 0 x", "d 0 x", "e {third}", "f {third}", "x {third}"])
+  options = Options { min_chunk_size: Int.max_value(), allowance: Int.max_value() }
+  planned = plan(nodes, ["a", "b", "c", "d", "e", "f"], options)
+  expect planned.chunks.map(chunk => chunk.size) == [3 * third]
+  expect planned.entries.all(entry => entry.extra == 2 * third)
+}
