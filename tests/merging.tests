@@ -66,6 +66,12 @@ test "the partner that wastes the least over all entries is chosen" {
   ]
 }
 
+test "of two partners that waste the same, the larger is chosen" {
+  lines: List<Text> = ["a 2 left right", "b 50 left", "c 50 right", "left 20", "right 30"]
+  expect merged(lines, abc, 10, 2)
+    == ["a: [a right] [left]", "b: [b] [left]", "c: [a right] [c] +2"]
+}
+
 test "small chunks go on merging until they're large enough" {
   expect merged(["a 4", "b 4", "c 4", "d 50"], ["a", "b", "c", "d"], 10, 1000)
     == ["a: [a b c] +8", "b: [a b c] +8", "c: [a b c] +8", "d: [d]"]
@@ -78,6 +84,22 @@ test "a node of no size is merged into its opener's chunk with no allowance" {
 test "an entry stops loading a merged chunk that each of its routes has loaded" {
   lines: List<Text> = ["a 2 ~tip", "b 2 ~tip", "tip 3"]
   expect merged(lines, ["a", "b"], 10, 5) == ["a: [a b tip] +5", "b: [a b tip] +5", "tip:"]
+}
+
+test "an entry gets its room back when it stops loading a chunk" {
+  // First p and q merge, and q pays 1. That chunk then joins core, so q can afford all of r.
+  lines: List<Text> = [
+    "a 50 core", "b 50 core", "c 50 core", "core 50 ~p ~q", "p 1", "q 1 lib", "r 3 lib", "lib 50",
+  ]
+
+  expect merged(lines, ["a", "b", "c", "r"], 10, 3) == [
+    "a: [a] [core p q] +2",
+    "b: [b] [core p q] +2",
+    "c: [c] [core p q] +2",
+    "p:",
+    "q: [lib r] +3",
+    "r: [lib r]",
+  ]
 }
 
 test "sizes and allowances near the largest Int don't overflow" {

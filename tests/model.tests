@@ -1,10 +1,10 @@
 // A slow and plain reading of the spec, which shares no code with the planner. It plays out every
 // visit that a user could make to a small application.
 
-import chunkplan { Node, Plan }
+import chunkplan { Node, Options, Plan }
 
 // An entry being opened, and the entries that were opened earlier in the same visit.
-pub data Opening { entry: Text, earlier: List<Text> }
+data Opening { entry: Text, earlier: List<Text> }
 
 fn node_named(nodes: [Node], name: Str) -> Node {
   nodes.first_where(node => node.name == name) else panic("there's no node named {name}")
@@ -21,7 +21,7 @@ pub fn needs_of(nodes: [Node], entry: Str) -> List<Text> {
 }
 
 // A visit begins at an entry point. Then any node that it has needed so far may open an entry.
-pub fn every_opening(nodes: [Node], entry_points: [Text]) -> List<Opening> {
+fn every_opening(nodes: [Node], entry_points: [Text]) -> List<Opening> {
   var openings = List<Opening>(), played = Set<List<Text>>(), at = 0
   for entry in entry_points { openings.push(Opening { entry, earlier: [] }) }
 
@@ -50,17 +50,26 @@ fn loaded_by(plan: Plan, entries: [Text]) -> List<Text> {
 fn weigh(nodes: [Node], names: [Text]) -> Int { names.sum(name => node_named(nodes, name).size) }
 
 // The entries that load a chunk.
-pub fn loaders_of(plan: Plan, chunk: Int) -> List<Text> {
+fn loaders_of(plan: Plan, chunk: Int) -> List<Text> {
   plan.entries.filter(entry => entry.loads.has(chunk)).map(entry => entry.name)
 }
 
 // Whether every visit has loaded a chunk by the time that it opens this entry.
-pub fn is_certain(plan: Plan, openings: [Opening], entry: Str, chunk: Int) -> Bool {
+fn is_certain(plan: Plan, openings: [Opening], entry: Str, chunk: Int) -> Bool {
   loaders = loaders_of(plan, chunk)
   openings.all(opening => opening.entry != entry or opening.earlier.any(name => loaders.has(name)))
 }
 
-pub fn expect_rules_hold(nodes: [Node], entry_points: [Text], plan: Plan) {
+// Whether each entry that loads `host` could take `guest` too.
+fn can_carry(plan: Plan, openings: [Opening], host: Int, guest: Int) -> Bool {
+  plan.entries.filter(entry => entry.loads.has(host)).all(entry => {
+    entry.loads.has(guest)
+      or is_certain(plan, openings, entry.name, guest)
+      or entry.extra + plan.chunks[guest].size <= entry.allowance
+  })
+}
+
+pub fn expect_rules_hold(nodes: [Node], entry_points: [Text], options: Options, plan: Plan) {
   openings = every_opening(nodes, entry_points)
   entries = Set.of(openings.map(opening => opening.entry)).keys().sorted()
   expect plan.entries.map(entry => entry.name) == entries
@@ -85,6 +94,8 @@ pub fn expect_rules_hold(nodes: [Node], entry_points: [Text], plan: Plan) {
     expect entry.loads == Set.of(entry.loads).keys().sorted()
     expect entry.size == weigh(nodes, loaded)
     expect entry.extra == weigh(nodes, loaded.filter(name => not needs.has(name)))
+    expect entry.allowance == (options.allowances.get(entry.name) else options.allowance)
+    expect entry.extra <= entry.allowance
 
     // It loads no chunk in vain.
     for chunk in entry.loads {
@@ -96,4 +107,13 @@ pub fn expect_rules_hold(nodes: [Node], entry_points: [Text], plan: Plan) {
   // No two chunks are loaded by just the same entries.
   loaders = List.filled_by(plan.chunks.size, chunk => loaders_of(plan, chunk))
   expect Set.of(loaders).size == loaders.size
+
+  // No chunk is left undersized while there's a merge that everyone could afford.
+  for small, chunk in plan.chunks {
+    if chunk.size >= options.min_chunk_size { continue }
+    for other in 0..plan.chunks.size {
+      expect other == small
+        or not (can_carry(plan, openings, small, other) and can_carry(plan, openings, other, small))
+    }
+  }
 }

@@ -1,6 +1,6 @@
 // Compares plans for many small graphs with the model.
 
-import chunkplan { Node, plan }
+import chunkplan { Node, Options, plan }
 import random
 import ./model { expect_rules_hold, needs_of }
 
@@ -26,10 +26,20 @@ fn random_app(edit rng: random.Rng) -> App {
   App { nodes, entry_points: List.filled_by(1 + rng.below(3), _ => "n{rng.below(entry_count)}") }
 }
 
+fn random_options(edit rng: random.Rng, app: App) -> Options {
+  var options = Options { min_chunk_size: rng.below(25), allowance: rng.below(20) }
+  for entry in app.entry_points + app.nodes.flat_map(node => node.deferred) {
+    if rng.below(6) == 0 { options.allowances[entry] = rng.below(30) }
+  }
+
+  options
+}
+
 test "every graph of three nodes keeps the rules" {
   set_time_limit(120s)
   names: List<Text> = ["a", "b", "c"]
   entry_points = names[..each(1, 2)]
+  options = Options { min_chunk_size: each(0, 2, 3), allowance: each(0, 1, 2) }
 
   // Each pair of nodes has no link, an immediate one or a deferred one.
   for shape in 0..3.pow(6) {
@@ -42,15 +52,15 @@ test "every graph of three nodes keeps the rules" {
       }
     }
 
-    expect_rules_hold(nodes, entry_points, plan(nodes, entry_points))
+    expect_rules_hold(nodes, entry_points, options, plan(nodes, entry_points, options))
   }
 }
 
-test "a random graph keeps the rules, and no entry loads a node that it doesn't need" (seed: u64) {
+test "without merging, no entry loads a node that it doesn't need" (seed: u64) {
   var rng = random.new(seed)
   app = random_app(edit rng)
   planned = plan(app.nodes, app.entry_points)
-  expect_rules_hold(app.nodes, app.entry_points, planned)
+  expect_rules_hold(app.nodes, app.entry_points, Options {}, planned)
 
   for entry in planned.entries {
     needs = needs_of(app.nodes, entry.name)
@@ -58,10 +68,29 @@ test "a random graph keeps the rules, and no entry loads a node that it doesn't 
   }
 }
 
+test "merging keeps the rules, and only joins chunks for the sake of an undersized one" {
+  set_time_limit(120s)
+  var rng = random.new(1)
+  for _ in 0..5000 {
+    app = random_app(edit rng)
+    options = random_options(edit rng, app)
+    planned = plan(app.nodes, app.entry_points, options)
+    expect_rules_hold(app.nodes, app.entry_points, options, planned)
+
+    unmerged = plan(app.nodes, app.entry_points).chunks
+    for chunk in planned.chunks {
+      parts = unmerged.filter(part => part.nodes.any(name => chunk.nodes.has(name)))
+      expect parts.flat_map(part => part.nodes).sorted() == chunk.nodes
+      expect parts.count(part => part.size >= options.min_chunk_size) <= 1
+    }
+  }
+}
+
 test "the order of the nodes, links and entry points doesn't change the plan" (seed: u64) {
   var rng = random.new(seed)
   var app = random_app(edit rng)
-  planned = plan(app.nodes, app.entry_points)
+  options = random_options(edit rng, app)
+  planned = plan(app.nodes, app.entry_points, options)
 
   rng.shuffle(edit app.nodes)
   rng.shuffle(edit app.entry_points)
@@ -70,5 +99,5 @@ test "the order of the nodes, links and entry points doesn't change the plan" (s
     rng.shuffle(edit node.deferred)
   }
 
-  expect plan(app.nodes, app.entry_points) == planned
+  expect plan(app.nodes, app.entry_points, options) == planned
 }
