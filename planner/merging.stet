@@ -48,31 +48,34 @@ fn Merger.group(self, at: Int) -> read Group {
 // groups with the same loaders from both growing too large to be merged.
 fn Merger.best_partner(self, at: Int) -> Int? {
   group = @group(at)
-  var best: Int? = none, best_rank = (i128(0), 0)
+  var best: Int? = none, least_waste = i128.max_value(), best_size = -1
   for other_at, slot in @groups {
     other = slot else continue
     if other_at == at { continue }
 
-    for_group = @waste(group, other) else continue
-    for_other = @waste(other, group) else continue
-    rank = (for_group + for_other, -other.size)
-    if best is none or rank < best_rank { (best, best_rank) = (other_at, rank) }
+    for_group = @waste(group, other, least_waste) else continue
+    for_other = @waste(other, group, least_waste - for_group) else continue
+    waste = for_group + for_other
+    if waste < least_waste or other.size > best_size {
+      (best, least_waste, best_size) = (other_at, waste, other.size)
+    }
   }
 
   best
 }
 
 // Each entry that loads `host`, and might not have `guest`, would pay for all of `guest`. This
-// returns what they'd pay together, or none if one of them can't afford it.
-fn Merger.waste(self, host: Group, guest: Group) -> i128? {
-  var payers = 0
+// returns what they'd pay together, or none if one of them can't afford it or it's over `limit`.
+// Most of the planner's time is spent here, and the limit ends most calls after an entry or two.
+fn Merger.waste(self, host: Group, guest: Group, limit: i128) -> i128? {
+  var total = i128(0)
   for load in host.loads {
     if not guest.lacking.has(load.entry) { continue }
-    if @room[load.entry] < guest.size { return none }
-    payers += 1
+    total += guest.size
+    if total > limit or @room[load.entry] < guest.size { return none }
   }
 
-  i128(payers) * i128(guest.size)
+  total
 }
 
 fn Merger.merge(edit self, from: Int, into: Int, routes: Routes) {
