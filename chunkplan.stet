@@ -2,12 +2,9 @@
 
 pub module
 
-import ./planner/entries { Entry, find_entries }
-import ./planner/grouping { group_nodes }
-import ./planner/layout { Layout, lay_out }
-import ./planner/merging { merge_undersized }
+import ./planner/layout { Layout }
 import ./planner/network { Network }
-import ./planner/routes { Routes }
+import ./planner/planner { plan_layout }
 
 // A size in any unit that you like, such as bytes.
 pub type Weight = network.Weight
@@ -83,15 +80,9 @@ pub fn plan(nodes: [Node], entry_points: [Text], options: Options = Options {}) 
   graph = number_graph(nodes, entry_points, number_names(names))
   check_allowances(nodes, entry_points, options)
 
-  needed = graph.needed()
-  entries = find_entries(graph, needed)
-  allowances =
-    entries.map(entry => options.allowances.get(names[entry.node]) else options.allowance)
-  routes = Routes(entries)
-  groups = group_nodes(graph, entries, routes)
-  merged = merge_undersized(groups, routes, options.min_chunk_size, allowances)
-  layout = lay_out(merged, entries.size, needed.complement(names.size).list())
-  name_layout(layout, graph, entries, allowances, names)
+  allowances = names.map(name => options.allowances.get(name) else options.allowance)
+  layout = plan_layout(graph, options.min_chunk_size, allowances)
+  name_layout(layout, graph, allowances, names)
 }
 
 fn number_names(names: [Text]) -> Map<Text, Size> fails Problem {
@@ -143,30 +134,21 @@ fn check_allowances(nodes: [Node], entry_points: [Text], options: Options) fails
   }
 }
 
-fn name_layout(
-  layout: Layout,
-  graph: Network,
-  entries: [Entry],
-  allowances: [Weight],
-  names: [Text],
-) -> Plan {
+fn name_layout(layout: Layout, graph: Network, allowances: [Weight], names: [Text]) -> Plan {
   chunks = layout.chunks.map(nodes => Chunk {
     nodes: nodes.map(node => names[node]),
     size: nodes.sum(node => graph.sizes[node]),
   })
 
-  var entry_plans = List<EntryPlan>()
-  for position, entry in entries {
-    list = layout.load_lists[position]
-    entry_plans.push(EntryPlan {
-      name: names[entry.node],
-      is_deferred: entry.is_deferred,
-      loads: list.chunks,
-      size: list.chunks.sum(chunk => chunks[chunk].size),
-      extra: list.extra,
-      allowance: allowances[position],
-    })
-  }
+  starts = Set.of(graph.starts)
+  entries = layout.load_lists.map((entry, list) => EntryPlan {
+    name: names[entry],
+    is_deferred: not starts.has(entry),
+    loads: list.chunks,
+    size: list.chunks.sum(chunk => chunks[chunk].size),
+    extra: list.extra,
+    allowance: allowances[entry],
+  })
 
-  Plan { chunks, entries: entry_plans, unreached: layout.unreached.map(node => names[node]) }
+  Plan { chunks, entries, unreached: layout.unreached.map(node => names[node]) }
 }

@@ -13,21 +13,12 @@ pub data Entry {
 // Returns the entry points and the targets of the needed nodes' deferred links, in order of node.
 pub fn find_entries(graph: Network, needed: BitSet) -> List<Entry> {
   starts = BitSet.of(graph.starts)
-  var nodes = deferred_targets(graph, needed)
+  var nodes = graph.deferred_targets(needed)
   nodes.add_all(starts)
   nodes.list().map(node => entry_at(graph, node, not starts.has(node)))
 }
 
 fn entry_at(graph: Network, node: Size, is_deferred: Bool) -> Entry {
   needs = reached(graph.immediate, [node])
-  Entry { node, is_deferred, opens: deferred_targets(graph, needs).list(), needs }
-}
-
-fn deferred_targets(graph: Network, sources: BitSet) -> BitSet {
-  var targets = BitSet.new()
-  for source in sources.list() {
-    for target in graph.deferred[source] { targets.add(target) }
-  }
-
-  targets
+  Entry { node, is_deferred, opens: graph.deferred_targets(needs).list(), needs }
 }

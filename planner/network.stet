@@ -17,6 +17,16 @@ pub fn Network.needed(self) -> BitSet {
   reached(List.filled_by(@sizes.size, node => @immediate[node] + @deferred[node]), @starts)
 }
 
+// Returns the nodes that any of `sources` has a deferred link to.
+pub fn Network.deferred_targets(self, sources: BitSet) -> BitSet {
+  var targets = BitSet.new()
+  for source in sources.list() {
+    for target in @deferred[source] { targets.add(target) }
+  }
+
+  targets
+}
+
 // Returns `starts` and all that they lead to.
 pub fn reached(links: [List<Size>], starts: [Size]) -> BitSet {
   var found = BitSet.of(starts), waiting = copy starts

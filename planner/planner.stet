@@ -1,0 +1,26 @@
+// The planner's stages, in order.
+
+import ./audit { keeps_rules }
+import ./entries { find_entries }
+import ./grouping { group_nodes }
+import ./layout { Layout, lay_out }
+import ./merging { merge_undersized }
+import ./network { Network, Weight }
+import ./routes { Routes }
+
+// `allowances` has an item for each node, and those of the entries are used.
+pub fn plan_layout(graph: Network, min_chunk_size: Weight, allowances: [Weight]) -> Layout {
+  layout = propose_layout(graph, min_chunk_size, allowances)
+  if not keeps_rules(graph, allowances, layout) { panic("the planner broke one of its own rules") }
+  layout
+}
+
+fn propose_layout(graph: Network, min_chunk_size: Weight, allowances: [Weight]) -> Layout {
+  needed = graph.needed()
+  entries = find_entries(graph, needed)
+  routes = Routes(entries)
+  groups = group_nodes(graph, entries, routes)
+  room = entries.map(entry => allowances[entry.node])
+  merged = merge_undersized(groups, routes, min_chunk_size, room)
+  lay_out(merged, entries, needed.complement(graph.sizes.size).list())
+}
