@@ -1,5 +1,7 @@
 // The user's graph with its nodes numbered from 0, which is the form that the planner works on.
 
+part proofs/network
+
 import bitset { BitSet }
 
 pub type Weight = Int where it >= 0
@@ -12,29 +14,114 @@ pub data Network {
   starts: List<Size>,  // The entry points, which can be opened with nothing loaded.
 }
 
+// Whether some number of links lead from one of `starts` to `node`. That number may be 0.
+pub spec fn is_reached(links: [List<Size>], starts: [Size], node: Int) -> Bool {
+  any steps: Steps { is_reached_in(links, starts, node, steps.count) }
+}
+
+pub spec data Steps { count: Int }
+
+pub spec fn is_reached_in(links: [List<Size>], starts: [Size], node: Int, steps: Int) -> Bool {
+  if steps <= 0 {
+    return any start in starts { start == node }
+  }
+
+  any from in 0..links.size {
+    has_link(links, from, node) and is_reached_in(links, starts, from, steps - 1)
+  }
+}
+
+pub spec fn has_link(links: [List<Size>], from: Int, to: Int) -> Bool {
+  0 <= from < links.size and any target in links[from] { target == to }
+}
+
+// Each node's links of both kinds.
+pub fn Network.links(self) -> List<List<Size>> {
+  claim every from: Int, to: Int {
+    has_link(result, from, to)
+      == (0 <= from < @sizes.size
+        and (has_link(@immediate, from, to) or has_link(@deferred, from, to)))
+  }
+
+  List.filled_by(@sizes.size, node => @immediate[node] + @deferred[node])
+}
+
 // Returns the nodes that the entry points reach, by links of either kind.
 pub fn Network.needed(self) -> BitSet {
-  reached(List.filled_by(@sizes.size, node => @immediate[node] + @deferred[node]), @starts)
+  claim every node: Int { result.has(node) == is_reached(@links(), @starts, node) }
+
+  reached(@links(), @starts)
 }
 
 // Returns the nodes that any of `sources` has a deferred link to.
 pub fn Network.deferred_targets(self, sources: BitSet) -> BitSet {
+  claim every from: Int, to: Int {
+    if sources.has(from) and has_link(@deferred, from, to) { result.has(to) }
+  }
+
   var targets = BitSet.new()
-  for source in sources.list() {
-    for target in @deferred[source] { targets.add(target) }
+  listed = sources.list()
+  for at, source in listed {
+    invariant every i in 0..at {
+      every to: Int {
+        if has_link(@deferred, listed[i], to) { targets.has(to) }
+      }
+    }
+
+    add_each(edit targets, @deferred[source])
   }
 
   targets
 }
 
-// Returns `starts` and all that they lead to.
-pub fn reached(links: [List<Size>], starts: [Size]) -> BitSet {
-  var found = BitSet.of(starts), waiting = copy starts
-  while waiting.pop() is some(node) {
-    for target in links[node] {
-      if found.add(target) { waiting.push(target) }
-    }
+fn add_each(edit set: BitSet, nodes: [Size]) {
+  claim every node: Int {
+    set.has(node) == ((old set).has(node) or any added in nodes { added == node })
   }
 
+  for node in nodes { set.add(node) }
+}
+
+// Returns `starts` and all that they lead to.
+pub fn reached(links: [List<Size>], starts: [Size]) -> BitSet {
+  claim every node: Int { result.has(node) == is_reached(links, starts, node) }
+
+  proof starts_are_reached(links, starts)
+  var found = BitSet.of(starts), queue = copy starts, done = 0
+  while done < queue.size {
+    invariant 0 <= done <= queue.size
+    invariant every start in starts { found.has(start) }
+    invariant every node: Int {
+      found.has(node) == any queued in queue { queued == node }
+    }
+
+    invariant every queued in queue { is_reached(links, starts, queued) }
+    invariant every at in 0..done {
+      queue[at] < links.size and every target in links[queue[at]] { found.has(target) }
+    }
+
+    from = queue[done]
+    for at, target in links[from] {
+      invariant done < queue.size and queue[done] == from
+      invariant every start in starts { found.has(start) }
+      invariant every node: Int {
+        found.has(node) == any queued in queue { queued == node }
+      }
+
+      invariant every queued in queue { is_reached(links, starts, queued) }
+      invariant every i in 0..done {
+        queue[i] < links.size and every to in links[queue[i]] { found.has(to) }
+      }
+
+      invariant every i in 0..at { found.has(links[from][i]) }
+
+      proof link_extends_reach(links, starts, from, target)
+      if found.add(target) { queue.push(target) }
+    }
+
+    done += 1
+  }
+
+  proof closed_set_has_all_reached(links, starts, found)
   found
 }
