@@ -7,9 +7,15 @@ import ./layout { Layout, lay_out }
 import ./merging { merge_undersized }
 import ./network { Network, Weight }
 import ./routes { Routes }
+import ./rules
 
 // `allowances` has an item for each node, and those of the entries are used.
 pub fn plan_layout(graph: Network, min_chunk_size: Weight, allowances: [Weight]) -> Layout {
+  claim rules.is_partition(graph, result)
+  claim rules.is_unreached_exact(graph, result)
+  claim rules.is_every_route_served(graph, result)
+  claim rules.is_within_allowances(graph, allowances, result)
+
   layout = propose_layout(graph, min_chunk_size, allowances)
   if not keeps_rules(graph, allowances, layout) { panic("the planner broke one of its own rules") }
   layout

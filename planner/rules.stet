@@ -1,0 +1,89 @@
+// What a layout has to satisfy, in terms of the graph alone. Only claims use these.
+
+import ./layout { Layout, LoadList }
+import ./network { Network, Weight, has_link, is_reached }
+
+// Each node is in one chunk or is listed as unreached, and appears nowhere else.
+pub spec fn is_partition(graph: Network, layout: Layout) -> Bool {
+  every node in 0..graph.sizes.size {
+    layout.chunks.sum(chunk => occurrences(chunk, node)) + occurrences(layout.unreached, node) == 1
+  }
+}
+
+pub spec fn occurrences(nodes: [Size], node: Int) -> Int { nodes.count(each => each == node) }
+
+// The nodes that are listed as unreached are just those that no links lead to from an entry point.
+pub spec fn is_unreached_exact(graph: Network, layout: Layout) -> Bool {
+  every node in 0..graph.sizes.size {
+    (any listed in layout.unreached { listed == node })
+      == not is_reached(graph.links(), graph.starts, node)
+  }
+}
+
+pub spec fn needs(graph: Network, entry: Size, node: Int) -> Bool {
+  is_reached(graph.immediate, [entry], node)
+}
+
+pub spec fn opens(graph: Network, entry: Size, next: Size) -> Bool {
+  any node: Int {
+    needs(graph, entry, node) and has_link(graph.deferred, node, next)
+  }
+}
+
+// A route lists entries in the order that they're opened. Each is an entry point, or is opened by
+// one that came before it.
+pub spec fn is_route(graph: Network, route: [Size]) -> Bool {
+  every at in 0..route.size {
+    graph.starts.has(route[at]) or any earlier in 0..at { opens(graph, route[earlier], route[at]) }
+  }
+}
+
+pub spec fn loads_chunk(layout: Layout, entry: Size, chunk: Int) -> Bool {
+  layout.load_lists.get(entry) is some(list) and any listed in list.chunks { listed == chunk }
+}
+
+pub spec fn is_in_chunk(chunks: [List<Size>], chunk: Int, node: Int) -> Bool {
+  0 <= chunk < chunks.size and any member in chunks[chunk] { member == node }
+}
+
+// The entry at this place on a route has a load list, and all that it needs is in the chunks of
+// that list and the earlier ones.
+pub spec fn is_served(graph: Network, layout: Layout, route: [Size], at: Int) -> Bool {
+  0 <= at < route.size and layout.load_lists.has(route[at]) and every node: Int {
+    if needs(graph, route[at], node) {
+      any chunk: Int {
+        is_in_chunk(layout.chunks, chunk, node)
+          and any loader in 0..=at { loads_chunk(layout, route[loader], chunk) }
+      }
+    }
+  }
+}
+
+pub spec fn is_every_route_served(graph: Network, layout: Layout) -> Bool {
+  every route: List<Size> {
+    if is_route(graph, route) {
+      every at in 0..route.size { is_served(graph, layout, route, at) }
+    }
+  }
+}
+
+// The total size of those of `nodes` that the entry doesn't need.
+pub spec fn unneeded_weight(graph: Network, entry: Size, nodes: [Size]) -> Int {
+  nodes.sum(node => if needs(graph, entry, node) { 0 } else { graph.sizes.get(node) else 0 })
+}
+
+pub spec fn extra_weight(graph: Network, layout: Layout, entry: Size, list: LoadList) -> Int {
+  list.chunks.sum(chunk => if chunk < layout.chunks.size {
+    unneeded_weight(graph, entry, layout.chunks[chunk])
+  } else {
+    0
+  })
+}
+
+pub spec fn is_within_allowances(graph: Network, allowances: [Weight], layout: Layout) -> Bool {
+  every entry, list in layout.load_lists {
+    entry < allowances.size
+      and list.extra == extra_weight(graph, layout, entry, list)
+      and list.extra <= allowances[entry]
+  }
+}
