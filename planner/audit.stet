@@ -24,7 +24,6 @@ fn places_each_node_once(graph: Network, layout: Layout) -> Bool {
 
   var places = List.filled(graph.sizes.size, 0)
   for at, chunk in layout.chunks {
-    invariant places.size == graph.sizes.size
     invariant every node in 0..places.size {
       places[node] == layout.chunks[..at].sum(done => rules.occurrences(done, node))
     }

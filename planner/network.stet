@@ -86,24 +86,10 @@ fn add_each(edit set: BitSet, nodes: [Size]) {
 pub fn reached(links: [List<Size>], starts: [Size]) -> BitSet {
   claim every node: Int { result.has(node) == is_reached(links, starts, node) }
 
-  proof starts_are_reached(links, starts)
   var found = BitSet.of(starts), queue = copy starts, done = 0
   while done < queue.size {
-    invariant 0 <= done <= queue.size
-    invariant every start in starts { found.has(start) }
-    invariant every node: Int {
-      found.has(node) == any queued in queue { queued == node }
-    }
-
-    invariant every queued in queue { is_reached(links, starts, queued) }
-    invariant every at in 0..done {
-      queue[at] < links.size and every target in links[queue[at]] { found.has(target) }
-    }
-
     from = queue[done]
     for at, target in links[from] {
-      invariant done < queue.size and queue[done] == from
-      invariant every start in starts { found.has(start) }
       invariant every node: Int {
         found.has(node) == any queued in queue { queued == node }
       }

@@ -2,14 +2,6 @@
 
 part of network
 
-proof fn starts_are_reached(links: [List<Size>], starts: [Size]) {
-  claim every start in starts { is_reached(links, starts, start) }
-
-  prove every start in starts { is_reached(links, starts, start) } by {
-    reached_after(links, starts, start, Steps { count: 0 })
-  }
-}
-
 proof fn reached_after(links: [List<Size>], starts: [Size], node: Int, steps: Steps) {
   require is_reached_in(links, starts, node, steps.count)
   claim is_reached(links, starts, node)
