@@ -26,3 +26,4 @@
 - A node that's loaded as extra weight counts as loaded for the entries that come later.
 - A repeated link or entry point counts once. A broken link is refused even if nothing reaches it.
 - Names are compared and ordered by their bytes.
+- An allowance may name the target of a deferred link that nothing reaches, and then does nothing.
