@@ -22,7 +22,8 @@
   that, even where the two chunks together would be on every route to it and cost it nothing.
 - Two chunks may be merged though no entry loads both. That makes fewer chunks, and no load list
   gets shorter.
-- Of two partners that waste the same, the larger is chosen.
+- Of two partners that waste the same, the larger is chosen. Any other tie, for a turn or for a
+  partner, goes to the chunk with the first node by name. A merged chunk takes its partner's place.
 - A node that's loaded as extra weight counts as loaded for the entries that come later.
 - A repeated link or entry point counts once. A broken link is refused even if nothing reaches it.
 - Names are compared and ordered by their bytes.

@@ -1,0 +1,74 @@
+// Compares whole plans with the plain planner's, for applications with few entries and with many.
+
+import chunkplan { Node, Options, plan }
+import random
+import ./plain { plain_plan }
+
+// The first `screen_count` nodes are screens. Most are opened by an earlier one, so that routes are
+// long, and some links lead back. The other nodes are shared, and the first of those are popular.
+fn random_nodes(edit rng: random.Rng, screen_count: Size) -> List<Node> {
+  shared_count = 1 + rng.below(screen_count + 4)
+  count = screen_count + shared_count
+  var nodes = List.filled_by(count, n => Node { name: "n{n}", size: rng.below(12) })
+  for screen in 1..screen_count {
+    opener = rng.below(screen)
+    if rng.below(20) > 0 { nodes[opener].deferred.push("n{screen}") }
+
+    // Both screens need this node, though often only the opener has to load it.
+    if rng.below(3) == 0 {
+      name = "n{nodes.size}"
+      nodes.push(Node { name, size: rng.below(12) })
+      nodes[opener].immediate.push(name)
+      nodes[screen].immediate.push(name)
+    }
+  }
+
+  for _ in 0..rng.below(screen_count) {
+    nodes[rng.below(count)].deferred.push("n{rng.below(screen_count)}")
+  }
+
+  for _ in 0..rng.below(3 * count) {
+    shared = screen_count + rng.below(1 + rng.below(shared_count))
+    from = rng.below(if rng.below(4) == 0 { count } else { screen_count })
+    nodes[from].immediate.push("n{if rng.below(30) == 0 { rng.below(count) } else { shared }}")
+  }
+
+  nodes
+}
+
+// Compares the plans with merging and without, and returns how many entries there were.
+fn expect_same_plans(edit rng: random.Rng, screen_count: Size) -> Size {
+  nodes = random_nodes(edit rng, screen_count)
+  var entry_points = List.filled_by(rng.below(screen_count), _ => "n{rng.below(screen_count)}")
+  if rng.below(2) == 0 { entry_points.truncate(2) }
+  entry_points.push("n0")
+
+  var options = Options { min_chunk_size: rng.below(30), allowance: rng.below(30) }
+  for entry in entry_points + nodes.flat_map(node => node.deferred) {
+    if rng.below(6) == 0 { options.allowances[entry] = rng.below(60) }
+  }
+
+  planned = plan(nodes, entry_points, options)
+  expect planned == plain_plan(nodes, entry_points, options)
+  expect plan(nodes, entry_points) == plain_plan(nodes, entry_points, Options {})
+  planned.entries.size
+}
+
+test "a plan of any seed is the plain planner's" (seed: u64) {
+  var rng = random.new(seed)
+  _ = expect_same_plans(edit rng, 1 + rng.below(20))
+}
+
+test "plans with a few entries are the plain planner's" {
+  set_time_limit(120s)
+  var rng = random.new(1)
+  for round in 0..1500 { _ = expect_same_plans(edit rng, 1 + round % 12) }
+}
+
+// A set of entries takes another word of bits for each 64.
+test "plans with many entries are the plain planner's" {
+  set_time_limit(120s)
+  screen_count = each(30, 60, 66, 70, 80, 100, 135, 150, 300)
+  var rng = random.new(u64(screen_count))
+  expect expect_same_plans(edit rng, screen_count) > screen_count * 3 / 4
+}

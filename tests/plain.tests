@@ -1,0 +1,118 @@
+// A plain planner, written from README.md and NOTES.md, which shares no code with the real one. It
+// works everything out afresh from a chunk's nodes, and is quick enough for a few hundred entries.
+
+import chunkplan { Chunk, EntryPlan, Node, Options, Plan }
+import ./model { needs_of }
+
+data Entry { needs: Set<Text>, opens: Set<Text>, allowance: Int }
+data App { sizes: Map<Text, Int>, entry_points: List<Text>, entries: Map<Text, Entry> }
+
+// A chunk, the entries that load it, and those that can be open without it.
+data Piece { nodes: List<Text>, size: Int, loaders: List<Text>, lacking: Set<Text> }
+
+fn read_app(nodes: [Node], entry_points: [Text], options: Options) -> App {
+  var entries = Map<Text, Entry>(), waiting = copy entry_points
+  while waiting.pop() is some(name) {
+    if entries.has(name) { continue }
+    needs = Set.of(needs_of(nodes, name))
+    opens = nodes.filter(node => needs.has(node.name)).flat_map(node => node.deferred)
+    allowance = options.allowances.get(name) else options.allowance
+    entries[name] = Entry { needs, opens: Set.of(opens), allowance }
+    waiting.extend(opens)
+  }
+
+  App { sizes: Map.of(nodes, node => (node.name, Int(node.size))), entry_points, entries }
+}
+
+fn App.entry(self, name: Str) -> read Entry { @entries.get(name) else panic("{name} is no entry") }
+
+fn App.weigh(self, names: [Text]) -> Int {
+  names.sum(name => @sizes.get(name) else panic("{name} is no node"))
+}
+
+// On every route, a chunk is loaded by the first entry that needs any of it.
+fn App.piece(self, nodes: [Text]) -> Piece {
+  var loaders = List<Text>(), lacking = Set<Text>(), waiting = copy @entry_points
+  while waiting.pop() is some(name) {
+    if nodes.any(node => @entry(name).needs.has(node)) {
+      loaders.push_unique(name)
+    } else if lacking.add(name) {
+      waiting.extend(@entry(name).opens.keys())
+    }
+  }
+
+  Piece { nodes: nodes.sorted(), size: @weigh(nodes), loaders: loaders.sorted(), lacking }
+}
+
+// Each entry's extra weight.
+fn App.extras(self, pieces: [Piece]) -> Map<Text, Int> {
+  var extras = Map<Text, Int>()
+  for piece in pieces {
+    for name in piece.loaders {
+      unneeded = piece.nodes.filter(node => not @entry(name).needs.has(node))
+      extras.get_or_insert(name, 0) += @weigh(unneeded)
+    }
+  }
+
+  extras
+}
+
+// What each entry is charged for a merge: all of the chunk that it might not have had.
+fn charges(a: Piece, b: Piece) -> List<(Text, Int)> {
+  a.loaders.filter(name => b.lacking.has(name)).map(name => (name, b.size))
+    + b.loaders.filter(name => a.lacking.has(name)).map(name => (name, a.size))
+}
+
+fn App.partner(self, pieces: [Piece], small: Piece) -> Int? {
+  extras = @extras(pieces)
+  affordable = List.filled_by(pieces.size, at => at).filter(at => {
+    pieces[at].nodes != small.nodes and charges(small, pieces[at])
+      .all(((name, charge)) => { (extras.get(name) else 0) + charge <= @entry(name).allowance })
+  })
+
+  affordable.min_by(at => (charges(small, pieces[at]).sum(charge => charge.1), -pieces[at].size))
+}
+
+fn App.merged(self, take pieces: List<Piece>, min_size: Int) -> List<Piece> {
+  loop {
+    count = pieces.size
+    for node in pieces.sorted_by(piece => piece.size).map(piece => piece.nodes[0]) {
+      at = pieces.find_where(piece => piece.nodes.has(node)) else panic("{node} is lost")
+      if pieces[at].size >= min_size { continue }
+      partner = @partner(pieces, pieces[at]) else continue
+      pieces[partner] = @piece(pieces[partner].nodes + pieces[at].nodes)
+      pieces.remove(at)
+    }
+
+    if pieces.size == count { return pieces }
+  }
+}
+
+pub fn plain_plan(nodes: [Node], entry_points: [Text], options: Options) -> Plan {
+  app = read_app(nodes, entry_points, options)
+  names = nodes.map(node => node.name).sorted()
+  needed = names.filter(name => app.entries.any((_, entry) => entry.needs.has(name)))
+
+  groups = needed.group_by(name => app.piece([name]).loaders).values()
+  merged = app.merged(groups.map(group => app.piece(group)), options.min_chunk_size)
+  pieces = merged.sorted_by(piece => piece.nodes[0])
+  extras = app.extras(pieces)
+
+  entries = app.entries.keys().sorted().map(name => {
+    loads = List.filled_by(pieces.size, at => Size(at)).filter(at => pieces[at].loaders.has(name))
+    EntryPlan {
+      name,
+      is_deferred: not entry_points.has(name),
+      loads,
+      size: loads.sum(at => pieces[at].size),
+      extra: extras.get(name) else 0,
+      allowance: app.entry(name).allowance,
+    }
+  })
+
+  Plan {
+    chunks: pieces.map(piece => Chunk { nodes: piece.nodes, size: piece.size }),
+    entries,
+    unreached: names.filter(name => not needed.has(name)),
+  }
+}
