@@ -4,7 +4,9 @@ pub module
 
 import ./planner/layout { Layout }
 import ./planner/network { Network }
+import ./planner/numbering { check_allowances, number_graph }
 import ./planner/planner { plan_layout }
+import ./rules
 
 // A size in any unit that you like, such as bytes.
 pub type Weight = network.Weight
@@ -75,63 +77,14 @@ Problem is Shown {
 // loaded.
 pub fn plan(nodes: [Node], entry_points: [Text], options: Options = Options {}) -> Plan
     fails Problem {
-  // Numbering the nodes by name keeps the order of the input from affecting the plan.
-  names = nodes.map(node => node.name).sorted()
-  graph = number_graph(nodes, entry_points, number_names(names))
+  claim succeeds == rules.is_valid_input(nodes, entry_points, options)
+
+  (graph, names) = number_graph(nodes, entry_points)
   check_allowances(nodes, entry_points, options)
 
   allowances = names.map(name => options.allowances.get(name) else options.allowance)
   layout = plan_layout(graph, options.min_chunk_size, allowances)
   name_layout(layout, graph, allowances, names)
-}
-
-fn number_names(names: [Text]) -> Map<Text, Size> fails Problem {
-  var numbers = Map<Text, Size>()
-  for number, name in names {
-    if numbers.has(name) { fail :duplicate_node(name) }
-    numbers[name] = number
-  }
-
-  numbers
-}
-
-fn number_graph(nodes: [Node], entry_points: [Text], numbers: Map<Text, Size>) -> Network
-    fails Problem {
-  var graph = Network {
-    sizes: List.filled(nodes.size, Weight(0)),
-    immediate: List.filled(nodes.size, List<Size>()),
-    deferred: List.filled(nodes.size, List<Size>()),
-    starts: [],
-  }
-
-  // Once the total fits, so does every sum of sizes that the planner works out.
-  var total = 0
-  for node in nodes {
-    total = total.checked_add(node.size) else fail :too_heavy
-    number = numbers.get(node.name) else panic("every node has been numbered")
-    graph.sizes[number] = node.size
-    graph.immediate[number] = number_links(node.name, node.immediate, numbers)
-    graph.deferred[number] = number_links(node.name, node.deferred, numbers)
-  }
-
-  for name in entry_points {
-    graph.starts.push(numbers.get(name) else fail :unknown_entry(name))
-  }
-
-  graph
-}
-
-fn number_links(from: Str, targets: [Text], numbers: Map<Text, Size>) -> List<Size> fails Problem {
-  targets.map(to => numbers.get(to) else fail Problem.broken_link(BrokenLink { from, to }))
-}
-
-// An allowance under the wrong name would leave the intended entry with the general one. A deferred
-// entry that nothing reaches may keep its own.
-fn check_allowances(nodes: [Node], entry_points: [Text], options: Options) fails Problem {
-  entries = Set.of(entry_points + nodes.flat_map(node => node.deferred))
-  for name, _ in options.allowances {
-    if not entries.has(name) { fail :stray_allowance(name) }
-  }
 }
 
 fn name_layout(layout: Layout, graph: Network, allowances: [Weight], names: [Text]) -> Plan {

@@ -8,12 +8,12 @@ const old_page: Size = 4
 
 // Both entry points need ui and open page, which needs it too.
 fn graph() -> Network {
-  Network {
-    sizes: [10, 20, 30, 40, 50],
-    immediate: [[ui], [ui], [ui], [], [ui]],
-    deferred: [[page], [page], [], [], []],
-    starts: [main, other],
-  }
+  Network(
+    [10, 20, 30, 40, 50],
+    [[ui], [ui], [ui], [], [ui]],
+    [[page], [page], [], [], []],
+    [main, other],
+  )
 }
 
 fn loads(chunks: [Size], counts_on: [Size] = [], extra: Int = 0) -> LoadList {

@@ -6,12 +6,35 @@ import bitset { BitSet }
 
 pub type Weight = Int where it >= 0
 
-// Each of the first three lists has an item for every node.
-pub data Network {
-  sizes: List<Weight>,
-  immediate: List<List<Size>>,
-  deferred: List<List<Size>>,
-  starts: List<Size>,  // The entry points, which can be opened with nothing loaded.
+pub type Network {
+  pub readonly sizes: List<Weight>,
+  pub readonly immediate: List<List<Size>>,
+  pub readonly deferred: List<List<Size>>,
+  pub readonly starts: List<Size>,  // The entry points, which can be opened with nothing loaded.
+}
+  claim @immediate.size == @deferred.size == @sizes.size
+  claim are_in_range(@immediate, @sizes.size) and are_in_range(@deferred, @sizes.size)
+  claim every start in @starts { start < @sizes.size }
+  claim @sizes.sum() <= Int.max_value()
+
+pub spec fn are_in_range(lists: [List<Size>], count: Int) -> Bool {
+  every list in lists {
+    every number in list { number < count }
+  }
+}
+
+pub fn Network.new(
+  take sizes: List<Weight>,
+  take immediate: List<List<Size>>,
+  take deferred: List<List<Size>>,
+  take starts: List<Size>,
+) -> Network {
+  proved require immediate.size == deferred.size == sizes.size
+  proved require are_in_range(immediate, sizes.size), are_in_range(deferred, sizes.size)
+  proved require every start in starts { start < sizes.size }
+  proved require sizes.sum() <= Int.max_value()
+
+  Network { sizes, immediate, deferred, starts }
 }
 
 // Whether some number of links lead from one of `starts` to `node`. That number may be 0.

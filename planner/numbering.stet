@@ -1,0 +1,159 @@
+// Checks the caller's graph, and puts numbers in place of its names.
+
+import ../chunkplan { BrokenLink, Node, Options, Problem }
+import ../rules { are_nodes, is_node }
+import ./network { Network, Weight }
+
+// Whether `names` has each node's name once, and no other. A node's number is its place there.
+pub spec fn are_names(names: [Text], nodes: [Node]) -> Bool {
+  names.size == nodes.size
+    and names.all_distinct(name => name)
+    and rules.has_unique_names(nodes)
+    and are_nodes(nodes, names)
+    and every node in nodes { names.has(node.name) }
+}
+
+spec fn are_numbers(numbers: Map<Text, Size>, names: [Text]) -> Bool {
+  (every number, name in names { numbers.get(name) is some(found) and found == number })
+    and every name, number in numbers { number < names.size and names[number] == name }
+}
+
+// Whether a list of numbers stands for a list of names.
+pub spec fn stands_for(numbers: [Size], listed: [Text], names: [Text]) -> Bool {
+  numbers.size == listed.size
+    and every at, number in numbers { number < names.size and names[number] == listed[at] }
+}
+
+// Whether the network is the caller's graph.
+pub spec fn is_numbered(
+  graph: Network,
+  nodes: [Node],
+  entry_points: [Text],
+  names: [Text],
+) -> Bool {
+  are_names(names, nodes)
+    and graph.sizes.size == names.size
+    and stands_for(graph.starts, entry_points, names)
+    and are_copied(nodes, names, graph.sizes, graph.immediate, graph.deferred)
+}
+
+pub spec fn are_copied(
+  nodes: [Node],
+  names: [Text],
+  sizes: [Weight],
+  immediate: [List<Size>],
+  deferred: [List<Size>],
+) -> Bool {
+  sizes.size == immediate.size == deferred.size == names.size and every node in nodes {
+    every number, name in names {
+      if name == node.name {
+        sizes[number] == node.size
+          and stands_for(immediate[number], node.immediate, names)
+          and stands_for(deferred[number], node.deferred, names)
+      }
+    }
+  }
+}
+
+// Returns the graph, and the name that each number stands for.
+pub fn number_graph(nodes: [Node], entry_points: [Text]) -> (Network, List<Text>) fails Problem {
+  claim succeeds == (rules.has_unique_names(nodes) and rules.is_valid_graph(nodes, entry_points))
+  claim if succeeds { is_numbered(result.0, nodes, entry_points, result.1) }
+
+  // Numbering the nodes by name keeps the order of the input from affecting the plan.
+  names = sorted_names(nodes)
+  (number_nodes(nodes, entry_points, names, number_names(names)), names)
+}
+
+fn sorted_names(nodes: [Node]) -> List<Text> {
+  claim result.all_distinct(name => name) == rules.has_unique_names(nodes)
+  claim if rules.has_unique_names(nodes) { are_names(result, nodes) }
+
+  var names = nodes.map(node => node.name)
+  spec unsorted = names
+  names.sort()
+  proof permutation_distinct(names, unsorted, name => name)
+  proof permutation_has_same_items(names, unsorted)
+  proof permutation_has_same_items(unsorted, names)
+  names
+}
+
+fn number_names(names: [Text]) -> Map<Text, Size> fails Problem {
+  claim succeeds == names.all_distinct(name => name)
+  claim if succeeds { are_numbers(result, names) }
+
+  var numbers = Map<Text, Size>()
+  for number, name in names {
+    invariant are_numbers(numbers, names[..number])
+
+    if numbers.has(name) { fail :duplicate_node(name) }
+    numbers[name] = number
+  }
+
+  numbers
+}
+
+fn number_nodes(
+  nodes: [Node],
+  entry_points: [Text],
+  names: [Text],
+  numbers: Map<Text, Size>,
+) -> Network fails Problem {
+  proved require are_names(names, nodes), are_numbers(numbers, names)
+  claim succeeds == rules.is_valid_graph(nodes, entry_points)
+  claim if succeeds { is_numbered(result, nodes, entry_points, names) }
+
+  prove every name: Text { numbers.has(name) == is_node(nodes, name) }
+
+  var sizes = List.filled(nodes.size, Weight(0))
+  var immediate = List.filled(nodes.size, List<Size>()), deferred = copy immediate
+
+  // Once the total fits, so does every sum of sizes that the planner works out.
+  var total = 0
+  for at, node in nodes {
+    invariant sizes.sum() <= total and total == nodes[..at].sum(done => done.size)
+    invariant are_copied(nodes[..at], names, sizes, immediate, deferred)
+    invariant network.are_in_range(immediate, names.size)
+      and network.are_in_range(deferred, names.size)
+    invariant every done in nodes[..at] {
+      are_nodes(nodes, done.immediate) and are_nodes(nodes, done.deferred)
+    }
+
+    total = total.checked_add(node.size) else fail :too_heavy
+    number = numbers.get(node.name) else never
+    sizes[number] = node.size
+    immediate[number] = number_links(node.name, node.immediate, numbers)
+    deferred[number] = number_links(node.name, node.deferred, numbers)
+  }
+
+  Network(sizes, immediate, deferred, number_starts(entry_points, numbers))
+}
+
+spec fn are_looked_up(found: [Size], names: [Text], numbers: Map<Text, Size>) -> Bool {
+  found.size == names.size and every at, name in names { numbers.get(name) == found[at] }
+}
+
+fn number_links(from: Str, targets: [Text], numbers: Map<Text, Size>) -> List<Size> fails Problem {
+  claim succeeds == every to in targets { numbers.has(to) }
+  claim if succeeds { are_looked_up(result, targets, numbers) }
+
+  targets.map(to => numbers.get(to) else fail Problem.broken_link(BrokenLink { from, to }))
+}
+
+fn number_starts(entry_points: [Text], numbers: Map<Text, Size>) -> List<Size> fails Problem {
+  claim succeeds == every name in entry_points { numbers.has(name) }
+  claim if succeeds { are_looked_up(result, entry_points, numbers) }
+
+  entry_points.map(name => numbers.get(name) else fail Problem.unknown_entry(name))
+}
+
+// An allowance under the wrong name would leave the intended entry with the general one. A deferred
+// entry that nothing reaches may keep its own.
+pub fn check_allowances(nodes: [Node], entry_points: [Text], options: Options) fails Problem {
+  claim succeeds == rules.are_valid_options(nodes, entry_points, options)
+
+  entries = Set.of(entry_points + nodes.flat_map(node => node.deferred))
+  for name, _ in options.allowances {
+    if not entries.has(name) { fail :stray_allowance(name) }
+  }
+}
