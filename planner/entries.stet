@@ -1,7 +1,10 @@
 // Finds the entries of a graph, and what each one needs and can open.
 
+part proofs/entries
+
 import bitset { BitSet }
-import ./network { Network, reached }
+import ./network { Network, has_link, is_reached, reached }
+import ./rules
 
 pub data Entry {
   node: Size,
@@ -10,15 +13,63 @@ pub data Entry {
   opens: List<Size>,  // The nodes that those have deferred links to.
 }
 
+pub spec fn Entry.is_true_to(self, graph: Network) -> Bool {
+  @node < graph.sizes.size
+    and @is_deferred == not graph.starts.has(@node)
+    and (every node: Int { @needs.has(node) == rules.needs(graph, @node, node) })
+    and (every node: Int {
+      if @needs.has(node) { 0 <= node < graph.sizes.size }
+    })
+    and every next: Size { @opens.has(next) == rules.opens(graph, @node, next) }
+}
+
+pub spec fn is_listed(entries: [Entry], node: Int) -> Bool {
+  any entry in entries { entry.node == node }
+}
+
+// Whether these are all of a graph's entries, in order of node.
+pub spec fn are_entries(entries: [Entry], graph: Network) -> Bool {
+  (every entry in entries { entry.is_true_to(graph) })
+    and (every later, entry in entries {
+      every at in 0..later { entries[at].node < entry.node }
+    })
+    and every node: Size { is_listed(entries, node) == rules.is_entry(graph, node) }
+}
+
+// Whether there's an entry for each one that can be opened.
+pub spec fn is_complete(entries: [Entry]) -> Bool {
+  every entry in entries {
+    every next in entry.opens { is_listed(entries, next) }
+  }
+}
+
+pub spec fn is_needed(entries: [Entry], node: Int) -> Bool {
+  any entry in entries { entry.needs.has(node) }
+}
+
 // Returns the entry points and the targets of the needed nodes' deferred links, in order of node.
 pub fn find_entries(graph: Network, needed: BitSet) -> List<Entry> {
+  proved require every node: Int { needed.has(node) == rules.is_used(graph, node) }
+  claim are_entries(result, graph) and is_complete(result)
+  claim every node: Int { is_needed(result, node) == rules.is_used(graph, node) }
+
   starts = BitSet.of(graph.starts)
   var nodes = graph.deferred_targets(needed)
   nodes.add_all(starts)
-  nodes.list().map(node => entry_at(graph, node, not starts.has(node)))
+  listed = nodes.list()
+  prove every node: Size { listed.has(node) == rules.is_entry(graph, node) }
+  entries = listed.map(node => entry_at(graph, node, not starts.has(node)))
+  prove every at, entry in entries { entry.node == listed[at] }
+  prove every node: Size { is_listed(entries, node) == listed.has(node) }
+  proof entries_need_what_is_used(entries, graph)
+  entries
 }
 
 fn entry_at(graph: Network, node: Size, is_deferred: Bool) -> Entry {
+  proved require node < graph.sizes.size, is_deferred == not graph.starts.has(node)
+  claim result.node == node and result.is_true_to(graph)
+
   needs = reached(graph.immediate, [node])
+  proof network.reach_is_in_range(graph.immediate, [node])
   Entry { node, is_deferred, opens: graph.deferred_targets(needs).list(), needs }
 }

@@ -39,6 +39,7 @@ pub fn Network.new(
 
 // Whether some number of links lead from one of `starts` to `node`. That number may be 0.
 pub spec fn is_reached(links: [List<Size>], starts: [Size], node: Int) -> Bool {
+  opaque
   any steps: Steps { is_reached_in(links, starts, node, steps.count) }
 }
 
@@ -59,21 +60,24 @@ pub spec fn has_link(links: [List<Size>], from: Int, to: Int) -> Bool {
 }
 
 // Each node's links of both kinds.
-pub fn Network.links(self) -> List<List<Size>> {
+pub spec fn Network.links(self) -> List<List<Size>> {
+  claim result.size == @sizes.size and are_in_range(result, result.size)
   claim every from: Int, to: Int {
     has_link(result, from, to)
       == (0 <= from < @sizes.size
         and (has_link(@immediate, from, to) or has_link(@deferred, from, to)))
   }
 
-  List.filled_by(@sizes.size, node => @immediate[node] + @deferred[node])
+  range_list(0, @sizes.size).map(node => @immediate[node] + @deferred[node])
 }
 
 // Returns the nodes that the entry points reach, by links of either kind.
 pub fn Network.needed(self) -> BitSet {
   claim every node: Int { result.has(node) == is_reached(@links(), @starts, node) }
 
-  reached(@links(), @starts)
+  links = List.filled_by(@sizes.size, node => @immediate[node] + @deferred[node])
+  prove identical(links, @links())
+  reached(links, @starts)
 }
 
 // Returns the nodes that any of `sources` has a deferred link to.
@@ -82,12 +86,24 @@ pub fn Network.deferred_targets(self, sources: BitSet) -> BitSet {
     if sources.has(from) and has_link(@deferred, from, to) { result.has(to) }
   }
 
+  claim every to: Int {
+    if result.has(to) {
+      any from: Int { sources.has(from) and has_link(@deferred, from, to) }
+    }
+  }
+
   var targets = BitSet.new()
   listed = sources.list()
   for at, source in listed {
     invariant every i in 0..at {
       every to: Int {
         if has_link(@deferred, listed[i], to) { targets.has(to) }
+      }
+    }
+
+    invariant every to: Int {
+      if targets.has(to) {
+        any from: Int { sources.has(from) and has_link(@deferred, from, to) }
       }
     }
 

@@ -15,8 +15,17 @@ pub spec fn occurrences(nodes: [Size], node: Int) -> Int { nodes.count(each => e
 // The nodes that are listed as unreached are just those that no links lead to from an entry point.
 pub spec fn is_unreached_exact(graph: Network, layout: Layout) -> Bool {
   every node in 0..graph.sizes.size {
-    (any listed in layout.unreached { listed == node })
-      == not is_reached(graph.links(), graph.starts, node)
+    (any listed in layout.unreached { listed == node }) == not is_used(graph, node)
+  }
+}
+
+pub spec fn is_used(graph: Network, node: Int) -> Bool {
+  is_reached(graph.links(), graph.starts, node)
+}
+
+pub spec fn is_entry(graph: Network, node: Int) -> Bool {
+  (any start in graph.starts { start == node }) or any from: Int {
+    is_used(graph, from) and has_link(graph.deferred, from, node)
   }
 }
 

@@ -2,12 +2,12 @@
 
 part of network
 
-proof fn reached_after(links: [List<Size>], starts: [Size], node: Int, steps: Steps) {
+pub proof fn reached_after(links: [List<Size>], starts: [Size], node: Int, steps: Steps) {
   require is_reached_in(links, starts, node, steps.count)
   claim is_reached(links, starts, node)
 }
 
-proof fn link_extends_reach(links: [List<Size>], starts: [Size], from: Int, to: Int) {
+pub proof fn link_extends_reach(links: [List<Size>], starts: [Size], from: Int, to: Int) {
   require is_reached(links, starts, from), has_link(links, from, to)
   claim is_reached(links, starts, to)
 
@@ -44,4 +44,32 @@ proof fn closed_set_has_reached_in(links: [List<Size>], starts: [Size], set: Bit
   }
 
   if steps > 0 { closed_set_has_reached_in(links, starts, set, steps - 1) }
+}
+
+pub proof fn reach_is_closed(links: [List<Size>], starts: [Size]) {
+  claim every start in starts { is_reached(links, starts, start) }
+  claim every from: Int, to: Int {
+    if is_reached(links, starts, from) and has_link(links, from, to) {
+      is_reached(links, starts, to)
+    }
+  }
+
+  prove every start in starts { is_reached(links, starts, start) } by {
+    reached_after(links, starts, start, Steps { count: 0 })
+  }
+
+  prove every from: Int, to: Int {
+    if is_reached(links, starts, from) and has_link(links, from, to) {
+      is_reached(links, starts, to)
+    }
+  } by {
+    link_extends_reach(links, starts, from, to)
+  }
+}
+
+pub proof fn reach_is_in_range(links: [List<Size>], starts: [Size]) {
+  require are_in_range(links, links.size), every start in starts { start < links.size }
+  claim every node: Int {
+    if is_reached(links, starts, node) { 0 <= node < links.size }
+  }
 }

@@ -1,0 +1,101 @@
+// Lemmas that show that the entries need just the nodes that the entry points reach.
+
+part of entries
+
+proof fn entries_need_what_is_used(entries: [Entry], graph: Network) {
+  require are_entries(entries, graph)
+  claim is_complete(entries)
+  claim every node: Int { is_needed(entries, node) == rules.is_used(graph, node) }
+
+  prove every entry in entries {
+    every node: Int {
+      if entry.needs.has(node) { rules.is_used(graph, node) }
+    }
+  } by {
+    prove is_listed(entries, entry.node) and rules.is_entry(graph, entry.node)
+    needs_are_used(graph, entry.node)
+  }
+
+  prove every steps: network.Steps, node: Int {
+    if network.is_reached_in(graph.links(), graph.starts, node, steps.count) {
+      is_needed(entries, node)
+    }
+  } by {
+    used_is_needed(entries, graph, node, steps.count)
+  }
+
+  prove every entry in entries {
+    every next in entry.opens { is_listed(entries, next) }
+  } by {
+    prove rules.opens(graph, entry.node, next)
+    prove rules.is_entry(graph, next)
+  }
+}
+
+proof fn needs_are_used(graph: Network, entry: Size) {
+  require rules.is_entry(graph, entry)
+  claim every node: Int {
+    if rules.needs(graph, entry, node) { rules.is_used(graph, node) }
+  }
+
+  network.reach_is_closed(graph.links(), graph.starts)
+  prove rules.is_used(graph, entry)
+  prove every steps: network.Steps, node: Int {
+    if network.is_reached_in(graph.immediate, [entry], node, steps.count) {
+      rules.is_used(graph, node)
+    }
+  } by {
+    need_is_used(graph, entry, node, steps.count)
+  }
+}
+
+proof fn need_is_used(graph: Network, entry: Size, node: Int, steps: Int) {
+  require rules.is_used(graph, entry), network.is_reached_in(graph.immediate, [entry], node, steps)
+  decreases steps
+  claim rules.is_used(graph, node)
+
+  if steps > 0 {
+    prove every from in 0..graph.sizes.size {
+      if has_link(graph.immediate, from, node)
+          and network.is_reached_in(graph.immediate, [entry], from, steps - 1) {
+        rules.is_used(graph, node)
+      }
+    } by {
+      need_is_used(graph, entry, from, steps - 1)
+      network.link_extends_reach(graph.links(), graph.starts, from, node)
+    }
+  }
+}
+
+proof fn used_is_needed(entries: [Entry], graph: Network, node: Int, steps: Int) {
+  require are_entries(entries, graph)
+  require network.is_reached_in(graph.links(), graph.starts, node, steps)
+  decreases steps
+  claim is_needed(entries, node)
+
+  prove every entry in entries {
+    entry.needs.has(entry.node) and every from: Int, to: Int {
+      if entry.needs.has(from) and has_link(graph.immediate, from, to) { entry.needs.has(to) }
+    }
+  } by {
+    network.reach_is_closed(graph.immediate, [entry.node])
+  }
+
+  if steps <= 0 {
+    prove rules.is_entry(graph, node)
+    prove is_listed(entries, node)
+  } else {
+    prove every from in 0..graph.sizes.size {
+      if has_link(graph.links(), from, node)
+          and network.is_reached_in(graph.links(), graph.starts, from, steps - 1) {
+        is_needed(entries, node)
+      }
+    } by {
+      used_is_needed(entries, graph, from, steps - 1)
+      network.reached_after(graph.links(), graph.starts, from, network.Steps { count: steps - 1 })
+      prove if has_link(graph.deferred, from, node) {
+        rules.is_entry(graph, node) and is_listed(entries, node)
+      }
+    }
+  }
+}
