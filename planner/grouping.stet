@@ -1,10 +1,13 @@
 // Puts the nodes that the same entries load into one group. Here an entry is a position in the list
 // of entries.
 
+part proofs/grouping
+
 import bitset { BitSet }
-import ./entries { Entry }
-import ./network { Network }
-import ./routes { Coverage, Routes }
+import ./entries
+import ./routes { Routes, is_below, routes_stay_within }
+import ./rules { occurrences }
+import ./survey { Survey }
 
 // A chunk in the making.
 pub data Group {
@@ -17,42 +20,220 @@ pub data Group {
 // An entry that loads a group, and the weight of the nodes in it that the entry doesn't need.
 pub data Load { entry: Size, extra: Int }
 
+pub spec fn Group.is_loaded_by(self, entry: Int) -> Bool {
+  any load in @loads { load.entry == entry }
+}
+
+pub spec fn Group.has_loaders_of(self, other: Group) -> Bool {
+  every entry: Int { @is_loaded_by(entry) == other.is_loaded_by(entry) }
+}
+
+pub spec fn extra_in(loads: [Load], entry: Int) -> Int {
+  loads.sum(load => if load.entry == entry { load.extra } else { 0 })
+}
+
+pub spec fn are_in_order(loads: [Load]) -> Bool {
+  every later, load in loads {
+    every at in 0..later { loads[at].entry < load.entry }
+  }
+}
+
+// Every route passes entries that lack the group until it comes to one that loads it.
+pub spec fn Group.is_routed(self, routes: Routes) -> Bool {
+  are_in_order(@loads) and routes.is_connected(@lacking) and every entry: Int {
+    @is_loaded_by(entry) == (routes.is_next(@lacking, entry) and not @lacking.has(entry))
+  }
+}
+
+// The entries that lack the group need none of it, and those that load it need some.
+pub spec fn Group.meets_needs(self, survey: Survey) -> Bool {
+  (every entry: Int {
+    if @lacking.has(entry) {
+      every node in @nodes { not survey.needs(entry, node) }
+    }
+  })
+    and every load in @loads {
+      any node in @nodes { survey.needs(load.entry, node) }
+    }
+}
+
+pub spec fn Group.is_weighed(self, survey: Survey) -> Bool {
+  @nodes.size > 0
+    and (every node in @nodes { node < survey.graph.sizes.size })
+    and 0 <= @size == survey.graph.weight(@nodes)
+    and every load in @loads {
+      load.entry < survey.entries.size
+        and 0 <= load.extra <= @size
+        and load.extra == survey.unneeded_weight(load.entry, @nodes)
+    }
+}
+
+pub spec fn Group.is_sound(self, survey: Survey) -> Bool {
+  @is_routed(survey.routes) and @meets_needs(survey) and @is_weighed(survey)
+}
+
+// Whether these groups are sound, and hold each needed node once.
+pub spec fn are_groups(groups: [Group], survey: Survey) -> Bool {
+  (every group in groups { group.is_sound(survey) })
+    and groups.sum(group => group.size) <= Int.max_value()
+    and every node in 0..survey.graph.sizes.size {
+      groups.sum(group => occurrences(group.nodes, node))
+        == if rules.is_used(survey.graph, node) { 1 } else { 0 }
+    }
+}
+
+pub spec fn have_own_loaders(groups: [Group]) -> Bool {
+  every a, group in groups {
+    every b, other in groups { a == b or not group.has_loaders_of(other) }
+  }
+}
+
+pub spec fn Group.wastes_nothing(self) -> Bool {
+  every load in @loads { load.extra == 0 }
+}
+
 // Returns groups that hold each needed node once, and give no entry any extra weight.
-pub fn group_nodes(graph: Network, entries: [Entry], routes: Routes) -> List<Group> {
+pub fn group_nodes(survey: Survey) -> List<Group> {
+  claim are_groups(result, survey) and have_own_loaders(result)
+  claim every group in result { group.wastes_nothing() }
+
   // Nodes that different entries need can still have the same loaders.
-  var groups = Map<List<u64>, Group>()
-  for users, nodes in nodes_by_users(graph.sizes.size, entries) {
-    coverage = routes.cover(BitSet.of_words(users))
-    edit group = groups.get_or_insert_by(coverage.loaders.key(), () => empty_group(coverage))
-    group.nodes.extend(nodes)
-    group.size += nodes.sum(node => graph.sizes[node])
+  var groups = Map<List<Size>, Group>()
+  shares = nodes_by_users(survey).entry_list()
+  for at, share in shares {
+    invariant every loaders, group in groups {
+      group.is_sound(survey) and group.wastes_nothing() and identical(loaders, group.loaders())
+    }
+
+    invariant groups.values().sum(group => group.size)
+      == shares[..at].sum(done => survey.graph.weight(done.value))
+    invariant every node in 0..survey.graph.sizes.size {
+      groups.values().sum(group => occurrences(group.nodes, node))
+        == shares[..at].sum(done => occurrences(done.value, node))
+    }
+
+    added = new_group(share.value, share.key, survey)
+    loaders = added.loads.map(load => load.entry)
+    if edit groups.get(loaders) is some(group) {
+      group.absorb(added, survey)
+    } else {
+      groups[loaders] = added
+    }
   }
 
-  groups.values()
+  listed = groups.values()
+  proof different_keys_mean_own_loaders(listed)
+  listed
 }
 
-fn empty_group(coverage: Coverage) -> Group {
-  Group {
-    nodes: [],
-    size: 0,
-    loads: coverage.loaders.list().map(entry => Load { entry, extra: 0 }),
-    lacking: coverage.lacking,
+fn new_group(take nodes: List<Size>, users: [Size], survey: Survey) -> Group {
+  proved require is_share(nodes, users, survey), survey.graph.weight(nodes) <= Int.max_value()
+  claim result.nodes == old nodes and result.is_sound(survey) and result.wastes_nothing()
+
+  coverage = survey.routes.cover(BitSet.of(users))
+  loaders = coverage.loaders.list()
+  loads = loaders.map(entry => Load { entry, extra: 0 })
+  prove every at, load in loads { load.entry == loaders[at] }
+  prove every load in loads { survey.unneeded_weight(load.entry, nodes) == 0 } by {
+    prove every node in nodes { survey.needs(load.entry, node) }
   }
+
+  Group { size: survey.graph.weigh(nodes), nodes, loads, lacking: coverage.lacking }
 }
 
-// Sorts the needed nodes by the set of entries that need them. A key is a BitSet's words.
-fn nodes_by_users(node_count: Size, entries: [Entry]) -> Map<List<u64>, List<Size>> {
-  var users = List.filled(node_count, BitSet.new())
-  for position, entry in entries {
-    for node in entry.needs.iter() { users[node].add(position) }
+// Takes in the nodes of a group that the same entries load.
+fn Group.absorb(edit self, other: Group, survey: Survey) {
+  proved require @is_sound(survey), other.is_sound(survey), identical(@loaders(), other.loaders())
+  proved require @wastes_nothing(), other.wastes_nothing(), @size + other.size <= Int.max_value()
+  claim @nodes == old @nodes + other.nodes and @size == old @size + other.size
+  claim identical(@loads, old @loads) and @is_sound(survey)
+
+  prove every at, load in @loads {
+    load.entry == @loaders()[at] and other.loads[at].entry == load.entry
   }
 
-  var nodes = Map<List<u64>, List<Size>>()
-  for node, set in users {
-    if not set.is_empty() { nodes.get_or_insert(set.key(), []).push(node) }
+  prove @has_loaders_of(other)
+  proof same_loaders_mean_same_lacking(self, other, survey.routes)
+  @nodes.extend(other.nodes)
+  @size += other.size
+}
+
+// Sorts the needed nodes by the entries that need them.
+fn nodes_by_users(survey: Survey) -> Map<List<Size>, List<Size>> {
+  claim every users, nodes in result { is_share(nodes, users, survey) }
+  claim result.entry_list().sum(share => survey.graph.weight(share.value)) <= Int.max_value()
+  claim every node in 0..survey.graph.sizes.size {
+    result.entry_list().sum(share => occurrences(share.value, node))
+      == if rules.is_used(survey.graph, node) { 1 } else { 0 }
   }
 
-  nodes
+  var shares = Map<List<Size>, List<Size>>()
+  sets = users_of_each_node(survey)
+  for node, set in sets {
+    invariant every users, nodes in shares { is_share(nodes, users, survey) }
+    invariant shares.entry_list().sum(share => survey.graph.weight(share.value))
+      <= survey.graph.sizes[..node].sum()
+    invariant every other in 0..survey.graph.sizes.size {
+      shares.entry_list().sum(share => occurrences(share.value, other))
+        == if other < node and rules.is_used(survey.graph, other) { 1 } else { 0 }
+    }
+
+    users = set.list()
+    prove every entry: Int {
+      (any user in users { user == entry }) == survey.needs(entry, node)
+    }
+
+    prove if users.size > 0 { survey.needs(users[0], node) }
+    prove (users.size > 0) == rules.is_used(survey.graph, node) by {
+      prove (users.size > 0) == entries.is_needed(survey.entries, node)
+    }
+
+    if not users.is_empty() { shares.get_or_insert(users, []).push(node) }
+  }
+
+  shares
+}
+
+fn users_of_each_node(survey: Survey) -> List<BitSet> {
+  claim result.size == survey.graph.sizes.size
+  claim every node, users in result {
+    every entry: Int { users.has(entry) == survey.needs(entry, node) }
+  }
+
+  var users = List.filled(survey.graph.sizes.size, BitSet.new())
+  for position, entry in survey.entries {
+    invariant every node, set in users {
+      every at: Int { set.has(at) == (at < position and survey.needs(at, node)) }
+    }
+
+    add_to_each(edit users, entry.needs, position)
+  }
+
+  users
+}
+
+fn add_to_each(edit sets: [BitSet], places: BitSet, number: Size) {
+  proved require is_below(places, sets.size)
+  claim every at, set in sets {
+    every n: Int {
+      set.has(n) == ((old sets)[at].has(n) or (n == number and places.has(at)))
+    }
+  }
+
+  for place in places.iter() {
+    invariant every at: Int {
+      if _rest.has(at) { places.has(at) }
+    }
+
+    invariant every at, set in sets {
+      every n: Int {
+        set.has(n)
+          == ((old sets)[at].has(n) or (n == number and places.has(at) and not _rest.has(at)))
+      }
+    }
+
+    sets[place].add(number)
+  }
 }
 
 // Returns one group with the nodes of both. An entry that loaded one of them needn't load the

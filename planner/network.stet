@@ -37,6 +37,25 @@ pub fn Network.new(
   Network { sizes, immediate, deferred, starts }
 }
 
+pub spec fn Network.size_of(self, node: Int) -> Int {
+  claim result >= 0
+
+  @sizes.get(node) else 0
+}
+
+pub spec fn Network.weight(self, nodes: [Size]) -> Int {
+  claim result >= 0
+
+  nodes.sum(node => @size_of(node))
+}
+
+pub fn Network.weigh(self, nodes: [Size]) -> Weight {
+  proved require @weight(nodes) <= Int.max_value(), every node in nodes { node < @sizes.size }
+  claim result == @weight(nodes)
+
+  nodes.sum(node => @sizes[node])
+}
+
 // Whether some number of links lead from one of `starts` to `node`. That number may be 0.
 pub spec fn is_reached(links: [List<Size>], starts: [Size], node: Int) -> Bool {
   opaque

@@ -1,13 +1,12 @@
 // The planner's stages, in order.
 
 import ./audit { keeps_rules }
-import ./entries { find_entries }
 import ./grouping { group_nodes }
 import ./layout { Layout, lay_out }
 import ./merging { merge_undersized }
 import ./network { Network, Weight }
-import ./routes { Routes }
 import ./rules
+import ./survey { Survey }
 
 // `allowances` has an item for each node, and those of the entries are used.
 pub fn plan_layout(graph: Network, min_chunk_size: Weight, allowances: [Weight]) -> Layout {
@@ -23,10 +22,9 @@ pub fn plan_layout(graph: Network, min_chunk_size: Weight, allowances: [Weight])
 
 fn propose_layout(graph: Network, min_chunk_size: Weight, allowances: [Weight]) -> Layout {
   needed = graph.needed()
-  entries = find_entries(graph, needed)
-  routes = Routes(entries)
-  groups = group_nodes(graph, entries, routes)
-  room = entries.map(entry => allowances[entry.node])
-  merged = merge_undersized(groups, routes, min_chunk_size, room)
-  lay_out(merged, entries, needed.complement(graph.sizes.size).list())
+  survey = Survey(graph, needed)
+  groups = group_nodes(survey)
+  room = survey.entries.map(entry => allowances[entry.node])
+  merged = merge_undersized(groups, survey.routes, min_chunk_size, room)
+  lay_out(merged, survey.entries, needed.complement(graph.sizes.size).list())
 }

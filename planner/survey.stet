@@ -1,0 +1,33 @@
+// All that the later stages know about a graph.
+
+import bitset { BitSet }
+import ./entries { Entry, are_entries, find_entries, is_needed }
+import ./network { Network }
+import ./routes { Routes }
+import ./rules
+
+pub type Survey {
+  pub readonly graph: read Network,
+  pub readonly entries: List<Entry>,
+  pub readonly routes: Routes,
+}
+  claim are_entries(@entries, @graph) and @routes.are_among(@entries)
+  claim every node: Int { is_needed(@entries, node) == rules.is_used(@graph, node) }
+
+pub fn Survey.new(graph: Network, needed: BitSet) -> Survey {
+  proved require every node: Int { needed.has(node) == rules.is_used(graph, node) }
+  claim identical(result.graph, graph)
+
+  entries = find_entries(graph, needed)
+  Survey { graph, routes: Routes(entries), entries }
+}
+
+// Whether the entry at this position needs a node.
+pub spec fn Survey.needs(self, entry: Int, node: Int) -> Bool {
+  0 <= entry < @entries.size and @entries[entry].needs.has(node)
+}
+
+// The total size of those of `nodes` that the entry at this position doesn't need.
+pub spec fn Survey.unneeded_weight(self, entry: Int, nodes: [Size]) -> Int {
+  nodes.sum(node => if @needs(entry, node) { 0 } else { @graph.size_of(node) })
+}
