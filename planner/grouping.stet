@@ -236,21 +236,102 @@ fn add_to_each(edit sets: [BitSet], places: BitSet, number: Size) {
   }
 }
 
+// Whether an entry would have to take on all of `guest`, were that joined to this group.
+pub spec fn Group.would_pay(self, entry: Int, guest: Group) -> Bool {
+  @is_loaded_by(entry) and guest.lacking.has(entry)
+}
+
+// Whether this group is loaded by the first entry on each route that loaded `a` or `b`.
+pub spec fn Group.is_join_of(self, a: Group, b: Group, routes: Routes) -> Bool {
+  @is_routed(routes) and every entry: Int {
+    @is_loaded_by(entry)
+        == (routes.is_next(@lacking, entry) and (a.is_loaded_by(entry) or b.is_loaded_by(entry)))
+      and (not @lacking.has(entry) or (a.lacking.has(entry) and b.lacking.has(entry)))
+  }
+}
+
 // Returns one group with the nodes of both. An entry that loaded one of them needn't load the
 // result, if every route to it now does.
-pub fn Group.joined(take self, other: Group, routes: Routes) -> Group {
-  coverage = routes.cover(BitSet.of((@loads + other.loads).map(load => load.entry)))
-  loads = coverage.loaders.list().map(entry => {
-    Load { entry, extra: @extra_for(entry) + other.extra_for(entry) }
+pub fn Group.joined(take self, other: Group, survey: Survey) -> Group {
+  proved require @is_sound(survey), other.is_sound(survey), @size + other.size <= Int.max_value()
+  claim result.nodes == old @nodes + other.nodes and result.size == old @size + other.size
+  claim result.is_sound(survey) and result.is_join_of(old self, other, survey.routes)
+  claim every entry: Int {
+    extra_in(result.loads, entry)
+      <= extra_in(old @loads, entry)
+        + extra_in(other.loads, entry)
+        + (if (old self).would_pay(entry, other) { other.size } else { 0 })
+        + (if other.would_pay(entry, old self) { old @size } else { 0 })
+  }
+
+  spec first = self
+  coverage = survey.routes.cover(either_loaders(self, other))
+  proof routes_stay_within(survey.routes, coverage.lacking, @lacking)
+  proof routes_stay_within(survey.routes, coverage.lacking, other.lacking)
+  prove every entry: Int {
+    if survey.routes.is_next(coverage.lacking, entry) {
+      (@is_loaded_by(entry) or @lacking.has(entry))
+        and (other.is_loaded_by(entry) or other.lacking.has(entry))
+    }
+  }
+
+  loads = joined_loads(coverage.loaders, self, other, survey)
+  @nodes.extend(other.nodes)
+  joined = Group { nodes: take @nodes, size: @size + other.size, loads, lacking: coverage.lacking }
+  prove joined.is_routed(survey.routes)
+  prove joined.meets_needs(survey)
+  prove joined.is_weighed(survey)
+  proof joining_charges_fairly(joined, first, other, survey)
+  joined
+}
+
+fn either_loaders(a: Group, b: Group) -> BitSet {
+  claim every entry: Int {
+    result.has(entry) == (a.is_loaded_by(entry) or b.is_loaded_by(entry))
+  }
+
+  var loaders = BitSet.of(a.loads.map(load => load.entry))
+  loaders.add_all(BitSet.of(b.loads.map(load => load.entry)))
+  loaders
+}
+
+fn joined_loads(loaders: BitSet, a: Group, b: Group, survey: Survey) -> List<Load> {
+  proved require a.is_sound(survey), b.is_sound(survey), a.size + b.size <= Int.max_value()
+  proved require every entry: Int {
+    if loaders.has(entry) {
+      (a.is_loaded_by(entry) or a.lacking.has(entry))
+        and (b.is_loaded_by(entry) or b.lacking.has(entry))
+    }
+  }
+
+  claim are_in_order(result)
+  claim every entry: Int {
+    (any load in result { load.entry == entry }) == loaders.has(entry)
+  }
+
+  claim every load in result {
+    0 <= load.extra <= a.size + b.size
+      and load.extra
+        == survey.unneeded_weight(load.entry, a.nodes) + survey.unneeded_weight(load.entry, b.nodes)
+  }
+
+  listed = loaders.list()
+  loads = listed.map(entry => Load {
+    entry,
+    extra: a.extra_for(entry, survey) + b.extra_for(entry, survey),
   })
 
-  @nodes.extend(other.nodes)
-  Group { nodes: take @nodes, size: @size + other.size, loads, lacking: coverage.lacking }
+  prove every at, load in loads { load.entry == listed[at] }
+  loads
 }
 
 // The weight here that's of no use to an entry that loads a joined group. If the entry didn't load
 // this part, it needs none of it, since it would otherwise be certain to have the whole already.
-fn Group.extra_for(self, entry: Size) -> Int {
+fn Group.extra_for(self, entry: Size, survey: Survey) -> Int {
+  proved require @is_sound(survey), @is_loaded_by(entry) or @lacking.has(entry)
+  claim 0 <= result <= @size and result == survey.unneeded_weight(entry, @nodes)
+
+  proof extra_is_unneeded_weight(self, survey, entry)
   at = @loads.partition_point(load => load.entry < entry)
   if @loads.get(at) is some(load) and load.entry == entry { load.extra } else { @size }
 }

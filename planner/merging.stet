@@ -2,7 +2,7 @@
 
 import ./grouping { Group }
 import ./network { Weight }
-import ./routes { Routes }
+import ./survey { Survey }
 
 type Merger {
   groups: List<Group?>,  // A group that's been merged into another leaves a gap.
@@ -13,7 +13,7 @@ type Merger {
 // merge is affordable.
 pub fn merge_undersized(
   take groups: List<Group>,
-  routes: Routes,
+  survey: Survey,
   min_size: Int,
   allowances: [Weight],
 ) -> List<Group> {
@@ -22,7 +22,7 @@ pub fn merge_undersized(
   // A merge can make one that was refused affordable, so this goes on until a round makes none.
   loop {
     count = merger.groups.size
-    merger.run_round(routes, min_size)
+    merger.run_round(survey, min_size)
     merger.groups.retain(group => group is not none)
     if merger.groups.size == count { break }
   }
@@ -31,11 +31,11 @@ pub fn merge_undersized(
 }
 
 // Gives each undersized group a turn to merge, smallest first.
-fn Merger.run_round(edit self, routes: Routes, min_size: Int) {
+fn Merger.run_round(edit self, survey: Survey, min_size: Int) {
   turns = List.filled_by(@groups.size, at => at).sorted_by(at => @group(at).size)
   for at in turns {
     if @group(at).size < min_size and @best_partner(at) is some(partner) {
-      @merge(at, partner, routes)
+      @merge(at, partner, survey)
     }
   }
 }
@@ -78,12 +78,12 @@ fn Merger.waste(self, host: Group, guest: Group, limit: i128) -> i128? {
   total
 }
 
-fn Merger.merge(edit self, from: Int, into: Int, routes: Routes) {
+fn Merger.merge(edit self, from: Int, into: Int, survey: Survey) {
   small = @groups[from].take() else panic("a group merges once")
   partner = @groups[into].take() else panic("a partner isn't a gap")
   for load in small.loads + partner.loads { @room[load.entry] += load.extra }
 
-  merged = partner.joined(small, routes)
+  merged = partner.joined(small, survey)
   for load in merged.loads { @room[load.entry] -= load.extra }
   @groups[into] = merged
 }

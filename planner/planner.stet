@@ -25,6 +25,6 @@ fn propose_layout(graph: Network, min_chunk_size: Weight, allowances: [Weight]) 
   survey = Survey(graph, needed)
   groups = group_nodes(survey)
   room = survey.entries.map(entry => allowances[entry.node])
-  merged = merge_undersized(groups, survey.routes, min_chunk_size, room)
+  merged = merge_undersized(groups, survey, min_chunk_size, room)
   lay_out(merged, survey.entries, needed.complement(graph.sizes.size).list())
 }

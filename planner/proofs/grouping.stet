@@ -36,3 +36,45 @@ proof fn different_keys_mean_own_loaders(groups: [Group]) {
     same_members_sorted(a.loaders(), b.loaders(), (x, y) => x < y)
   }
 }
+
+proof fn extra_of_ordered_loads(loads: [Load], entry: Int) {
+  require are_in_order(loads)
+  claim every load in loads {
+    if load.entry == entry { extra_in(loads, entry) == load.extra }
+  }
+
+  claim (any load in loads { load.entry == entry }) or extra_in(loads, entry) == 0
+
+  if loads.size > 0 { extra_of_ordered_loads(loads[..loads.size - 1], entry) }
+}
+
+pub proof fn extra_is_unneeded_weight(group: Group, survey: Survey, entry: Int) {
+  require group.is_sound(survey)
+  claim 0 <= extra_in(group.loads, entry) <= group.size
+  claim extra_in(group.loads, entry)
+    == if group.is_loaded_by(entry) { survey.unneeded_weight(entry, group.nodes) } else { 0 }
+  claim if group.lacking.has(entry) { survey.unneeded_weight(entry, group.nodes) == group.size }
+
+  extra_of_ordered_loads(group.loads, entry)
+}
+
+proof fn joining_charges_fairly(joined: Group, a: Group, b: Group, survey: Survey) {
+  require joined.is_sound(survey), a.is_sound(survey), b.is_sound(survey)
+  require joined.is_join_of(a, b, survey.routes), joined.nodes == a.nodes + b.nodes
+  claim every entry: Int {
+    extra_in(joined.loads, entry)
+      <= extra_in(a.loads, entry)
+        + extra_in(b.loads, entry)
+        + (if a.would_pay(entry, b) { b.size } else { 0 })
+        + (if b.would_pay(entry, a) { a.size } else { 0 })
+  } by {
+    extra_is_unneeded_weight(joined, survey, entry)
+    extra_is_unneeded_weight(a, survey, entry)
+    extra_is_unneeded_weight(b, survey, entry)
+    prove survey.unneeded_weight(entry, joined.nodes)
+      == survey.unneeded_weight(entry, a.nodes) + survey.unneeded_weight(entry, b.nodes)
+    prove if joined.is_loaded_by(entry) {
+      survey.routes.is_next(a.lacking, entry) and survey.routes.is_next(b.lacking, entry)
+    }
+  }
+}
