@@ -1,12 +1,25 @@
 // Merges undersized groups into others, as far as the entries' allowances go.
 
-import ./grouping { Group }
+part proofs/merging
+
+import ./grouping { Group, Load, are_groups, extra_in, have_own_loaders }
 import ./network { Weight }
+import ./routes
+import ./rules { occurrences }
 import ./survey { Survey }
 
 type Merger {
+  survey: read Survey,
+  min_size: Int,
+  allowances: ProofOnly<List<Weight>>,
   groups: List<Group?>,  // A group that's been merged into another leaves a gap.
   room: List<Int>,       // How much more extra weight each entry may take.
+}
+  claim are_slots(@groups, @survey)
+  claim is_room(@room, @groups, @allowances) and @room.size == @survey.entries.size
+
+pub spec fn total_extra(groups: [Group], entry: Int) -> Int {
+  groups.sum(group => extra_in(group.loads, entry))
 }
 
 // The groups that come in have no extra weight. Those that come out may still be undersized, if no
@@ -17,47 +30,172 @@ pub fn merge_undersized(
   min_size: Int,
   allowances: [Weight],
 ) -> List<Group> {
-  var merger = Merger { groups: groups.map(group => some(group)), room: copy allowances }
+  proved require are_groups(groups, survey), allowances.size == survey.entries.size
+  proved require every group in groups { group.wastes_nothing() }
+  claim are_groups(result, survey)
+  claim every entry, allowance in allowances { total_extra(result, entry) <= allowance }
+
+  var merger = Merger(groups, survey, min_size, allowances)
 
   // A merge can make one that was refused affordable, so this goes on until a round makes none.
   loop {
-    count = merger.groups.size
-    merger.run_round(survey, min_size)
-    merger.groups.retain(group => group is not none)
-    if merger.groups.size == count { break }
+    invariant has_no_gaps(merger.groups)
+    invariant identical(merger.survey, survey)
+      and merger.min_size == min_size
+      and merger.allowances == allowances
+
+    merger.run_round()
+    if merger.groups.all(slot => slot is not none) { break }
+    merger.close_gaps()
   }
 
-  merger.groups.filter_map(group => group)
+  merged = merger.groups.filter_map(slot => slot)
+  proof slots_are_groups(merger.groups, merged, survey)
+  merged
+}
+
+fn Merger.new(
+  take groups: List<Group>,
+  survey: Survey,
+  min_size: Int,
+  allowances: [Weight],
+) -> Merger {
+  proved require are_groups(groups, survey), allowances.size == survey.entries.size
+  proved require every group in groups { group.wastes_nothing() }
+  claim identical(result.survey, survey)
+    and result.min_size == min_size
+    and result.allowances == allowances
+  claim are_held(groups, result.groups)
+
+  slots = groups.map(group => some(group))
+  proof slots_are_groups(slots, groups, survey)
+  prove every entry: Int { total_extra(groups, entry) == 0 } by {
+    prove every group in groups { extra_in(group.loads, entry) == 0 }
+  }
+
+  Merger {
+    survey,
+    min_size,
+    allowances: proof_only(allowances),
+    groups: slots,
+    room: allowances.map(allowance => Int(allowance)),
+  }
+}
+
+fn Merger.close_gaps(edit self) {
+  claim has_no_gaps(@groups)
+  claim has_no_gaps(old @groups) or @groups.size < old @groups.size
+
+  @groups.retain(slot => slot is not none)
 }
 
 // Gives each undersized group a turn to merge, smallest first.
-fn Merger.run_round(edit self, survey: Survey, min_size: Int) {
-  turns = List.filled_by(@groups.size, at => at).sorted_by(at => @group(at).size)
-  for at in turns {
-    if @group(at).size < min_size and @best_partner(at) is some(partner) {
-      @merge(at, partner, survey)
-    }
+fn Merger.run_round(edit self) {
+  proved require has_no_gaps(@groups)
+  claim @groups.size == old @groups.size
+
+  turns = @smallest_first()
+  for turn, at in turns {
+    invariant @groups.size == turns.size
+    invariant every later in turn..turns.size { @groups[turns[later]] is not none }
+
+    if @group(at).size < @min_size and @best_partner(at) is some(partner) { @merge(at, partner) }
   }
 }
 
+fn Merger.smallest_first(self) -> List<Int> {
+  proved require has_no_gaps(@groups)
+  claim result.size == @groups.size and result.all_distinct(at => at)
+  claim every at in result { 0 <= at < @groups.size }
+  claim every at in 0..@groups.size { result.has(at) }
+
+  sizes = List.filled_by(@groups.size, at => @group(at).size)
+  var turns = List.filled_by(@groups.size, at => at)
+  spec unsorted = turns
+  turns.sort_by(at => sizes[at])
+  proof permutation_distinct(turns, unsorted, at => at)
+  proof pigeonhole_in_range(turns, at => at, 0, @groups.size)
+  turns
+}
+
 fn Merger.group(self, at: Int) -> read Group {
+  proved require 0 <= at < @groups.size, @groups[at] is not none
+
   @groups[at] else panic("a group only leaves a gap on its own turn")
+}
+
+// Whether each entry that loads `host`, and might not have `guest`, has room for all of `guest`.
+spec fn can_carry(host: Group, guest: Group, room: [Int]) -> Bool {
+  every load in host.loads {
+    if guest.lacking.has(load.entry) { load.entry < room.size and guest.size <= room[load.entry] }
+  }
+}
+
+spec fn can_merge(a: Group, b: Group, room: [Int]) -> Bool {
+  can_carry(a, b, room) and can_carry(b, a, room)
+}
+
+// What the entries with these loads would pay together for `guest`.
+spec fn price(loads: [Load], guest: Group) -> Int {
+  loads.sum(load => if guest.lacking.has(load.entry) { guest.size } else { 0 })
+}
+
+// The waste of a merge is what the loaders of each group would pay for the other.
+spec fn waste_of(a: Group, b: Group) -> Int { price(a.loads, b) + price(b.loads, a) }
+
+// Whether `partner` wastes less than `other` does, or wastes the same and is no smaller.
+spec fn is_as_good(group: Group, partner: Group, other: Group) -> Bool {
+  waste_of(group, partner) < waste_of(group, other)
+    or (waste_of(group, partner) == waste_of(group, other) and partner.size >= other.size)
+}
+
+// Whether `best` is the best affordable partner among the first `count` slots, or is none if
+// there's no affordable one.
+spec fn is_best(groups: [Group?], room: [Int], at: Int, best: Int?, count: Int) -> Bool {
+  0 <= at < groups.size and 0 <= count <= groups.size and groups[at] is some(group) and match best {
+    none => every other_at in 0..count {
+      if other_at != at and groups[other_at] is some(other) { not can_merge(group, other, room) }
+    }
+    some(partner_at) => 0 <= partner_at < count
+      and partner_at != at
+      and groups[partner_at] is some(partner)
+      and can_merge(group, partner, room)
+      and every other_at in 0..count {
+        if other_at != at and groups[other_at] is some(other) and can_merge(group, other, room) {
+          is_as_good(group, partner, other)
+        }
+      }
+  }
 }
 
 // Returns the affordable partner that wastes the least. A tie goes to the largest, which keeps two
 // groups with the same loaders from both growing too large to be merged.
 fn Merger.best_partner(self, at: Int) -> Int? {
+  proved require 0 <= at < @groups.size, @groups[at] is not none
+  claim is_best(@groups, @room, at, result, @groups.size)
+
   group = @group(at)
   var best: Int? = none, least_waste = i128.max_value(), best_size = -1
   for other_at, slot in @groups {
+    invariant is_best(@groups, @room, at, best, other_at) and least_waste >= 0
+    invariant if best is some(chosen) {
+      @groups[chosen] is some(partner)
+        and least_waste == waste_of(group, partner)
+        and best_size == partner.size
+    } else {
+      least_waste == i128.max_value() and best_size == -1
+    }
+
     other = slot else continue
     if other_at == at { continue }
 
-    for_group = @waste(group, other, least_waste) else continue
-    for_other = @waste(other, group, least_waste - for_group) else continue
-    waste = for_group + for_other
-    if waste < least_waste or other.size > best_size {
-      (best, least_waste, best_size) = (other_at, waste, other.size)
+    proof price_is_bounded(group.loads, other)
+    proof price_is_bounded(other.loads, group)
+    for_group = waste(group, other, @room, least_waste) else continue
+    for_other = waste(other, group, @room, least_waste - for_group) else continue
+    total = for_group + for_other
+    if total < least_waste or other.size > best_size {
+      (best, least_waste, best_size) = (other_at, total, other.size)
     }
   }
 
@@ -67,23 +205,84 @@ fn Merger.best_partner(self, at: Int) -> Int? {
 // Each entry that loads `host`, and might not have `guest`, would pay for all of `guest`. This
 // returns what they'd pay together, or none if one of them can't afford it or it's over `limit`.
 // Most of the planner's time is spent here, and the limit ends most calls after an entry or two.
-fn Merger.waste(self, host: Group, guest: Group, limit: i128) -> i128? {
+fn waste(host: Group, guest: Group, room: [Int], limit: i128) -> i128? {
+  proved require limit >= 0, guest.size >= 0, every load in host.loads { load.entry < room.size }
+  claim (result is not none) == (can_carry(host, guest, room) and price(host.loads, guest) <= limit)
+  claim if result is some(total) { total == price(host.loads, guest) }
+
   var total = i128(0)
-  for load in host.loads {
+  for at, load in host.loads {
+    invariant total == price(host.loads[..at], guest) and total <= limit
+    invariant 0 <= total <= at * Int.max_value()
+
     if not guest.lacking.has(load.entry) { continue }
     total += guest.size
-    if total > limit or @room[load.entry] < guest.size { return none }
+    if total > limit or room[load.entry] < guest.size { return none }
   }
 
   total
 }
 
-fn Merger.merge(edit self, from: Int, into: Int, survey: Survey) {
+fn Merger.merge(edit self, from: Int, into: Int) {
+  proved require is_best(@groups, @room, from, into, @groups.size)
+  claim @groups.size == old @groups.size and @groups[from] is none and @groups[into] is not none
+  claim every at in 0..@groups.size {
+    at == from or at == into or identical(@groups[at], old @groups[at])
+  }
+
   small = @groups[from].take() else panic("a group merges once")
   partner = @groups[into].take() else panic("a partner isn't a gap")
-  for load in small.loads + partner.loads { @room[load.entry] += load.extra }
+  spec rest = @groups
+  proof slots_are_not_negative(rest, @survey)
+  proof extras_are_not_negative(small, @survey)
+  proof extras_are_not_negative(partner, @survey)
+  prove every entry, left in @room {
+    left + extra_in(small.loads, entry) + extra_in(partner.loads, entry) + slot_extra(rest, entry)
+      == @allowances[entry]
+  }
 
-  merged = partner.joined(small, survey)
-  for load in merged.loads { @room[load.entry] -= load.extra }
+  give_back(edit @room, small.loads)
+  give_back(edit @room, partner.loads)
+
+  prove every entry: Int {
+    if small.would_pay(entry, partner) { entry < @room.size and partner.size <= old @room[entry] }
+  }
+
+  prove every entry: Int {
+    if partner.would_pay(entry, small) { entry < @room.size and small.size <= old @room[entry] }
+  }
+
+  prove every entry: Int {
+    not (small.would_pay(entry, partner) and partner.would_pay(entry, small))
+  }
+
+  merged = partner.joined(small, @survey)
+  charge(edit @room, merged.loads)
   @groups[into] = merged
+}
+
+fn give_back(edit room: [Int], loads: [Load]) {
+  proved require every load in loads { load.entry < room.size and load.extra >= 0 }
+  proved require every entry, left in room { left + extra_in(loads, entry) <= Int.max_value() }
+  claim every entry, left in room { left == (old room)[entry] + extra_in(loads, entry) }
+
+  for at, load in loads {
+    invariant every entry, left in room { left == (old room)[entry] + extra_in(loads[..at], entry) }
+
+    prove extra_in(loads[..at + 1], load.entry) <= extra_in(loads, load.entry)
+    room[load.entry] += load.extra
+  }
+}
+
+fn charge(edit room: [Int], loads: [Load]) {
+  proved require every load in loads { load.entry < room.size and load.extra >= 0 }
+  proved require every entry, left in room { extra_in(loads, entry) <= left }
+  claim every entry, left in room { left == (old room)[entry] - extra_in(loads, entry) }
+
+  for at, load in loads {
+    invariant every entry, left in room { left == (old room)[entry] - extra_in(loads[..at], entry) }
+
+    prove extra_in(loads[..at + 1], load.entry) <= extra_in(loads, load.entry)
+    room[load.entry] -= load.extra
+  }
 }
