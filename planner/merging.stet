@@ -1,10 +1,10 @@
 // Merges undersized groups into others, as far as the entries' allowances go.
 
-part proofs/merging
+part proofs/merging, proofs/twins
 
-import ./grouping { Group, Load, are_groups, extra_in, have_own_loaders }
+import ./grouping { Group, Load, are_groups, are_in_order, extra_in, have_own_loaders }
 import ./network { Weight }
-import ./routes
+import ./routes { Routes, routes_stay_within }
 import ./rules { occurrences }
 import ./survey { Survey }
 
@@ -17,9 +17,29 @@ type Merger {
 }
   claim are_slots(@groups, @survey)
   claim is_room(@room, @groups, @allowances) and @room.size == @survey.entries.size
+  claim large_have_own_loaders(@groups, @min_size)
 
 pub spec fn total_extra(groups: [Group], entry: Int) -> Int {
   groups.sum(group => extra_in(group.loads, entry))
+}
+
+// Whether some entry that loads `host` would go over its allowance, if it had to pay for `guest`.
+pub spec fn is_overdrawn(groups: [Group], allowances: [Weight], host: Group, guest: Group) -> Bool {
+  any entry, allowance in allowances {
+    host.would_pay(entry, guest) and total_extra(groups, entry) + guest.size > allowance
+  }
+}
+
+// Whether no undersized group has an affordable partner.
+pub spec fn are_settled(groups: [Group], min_size: Int, allowances: [Weight]) -> Bool {
+  every a, small in groups {
+    every b, other in groups {
+      if a != b and small.size < min_size {
+        is_overdrawn(groups, allowances, small, other)
+          or is_overdrawn(groups, allowances, other, small)
+      }
+    }
+  }
 }
 
 // The groups that come in have no extra weight. Those that come out may still be undersized, if no
@@ -31,8 +51,9 @@ pub fn merge_undersized(
   allowances: [Weight],
 ) -> List<Group> {
   proved require are_groups(groups, survey), allowances.size == survey.entries.size
-  proved require every group in groups { group.wastes_nothing() }
-  claim are_groups(result, survey)
+  proved require have_own_loaders(groups), every group in groups { group.wastes_nothing() }
+  claim are_groups(result, survey) and have_own_loaders(result)
+  claim are_settled(result, min_size, allowances)
   claim every entry, allowance in allowances { total_extra(result, entry) <= allowance }
 
   var merger = Merger(groups, survey, min_size, allowances)
@@ -51,6 +72,7 @@ pub fn merge_undersized(
 
   merged = merger.groups.filter_map(slot => slot)
   proof slots_are_groups(merger.groups, merged, survey)
+  proof stuck_groups_are_settled(merger, merged)
   merged
 }
 
@@ -61,7 +83,7 @@ fn Merger.new(
   allowances: [Weight],
 ) -> Merger {
   proved require are_groups(groups, survey), allowances.size == survey.entries.size
-  proved require every group in groups { group.wastes_nothing() }
+  proved require have_own_loaders(groups), every group in groups { group.wastes_nothing() }
   claim identical(result.survey, survey)
     and result.min_size == min_size
     and result.allowances == allowances
@@ -93,9 +115,16 @@ fn Merger.close_gaps(edit self) {
 fn Merger.run_round(edit self) {
   proved require has_no_gaps(@groups)
   claim @groups.size == old @groups.size
+  claim if has_no_gaps(@groups) {
+    every at in 0..@groups.size { @is_stuck(at) }
+  }
 
   turns = @smallest_first()
   for turn, at in turns {
+    invariant if has_no_gaps(@groups) {
+      every done in 0..turn { @is_stuck(turns[done]) }
+    }
+
     invariant @groups.size == turns.size
     invariant every later in turn..turns.size { @groups[turns[later]] is not none }
 
@@ -225,11 +254,13 @@ fn waste(host: Group, guest: Group, room: [Int], limit: i128) -> i128? {
 
 fn Merger.merge(edit self, from: Int, into: Int) {
   proved require is_best(@groups, @room, from, into, @groups.size)
+  proved require @groups[from] is some(group) and group.size < @min_size
   claim @groups.size == old @groups.size and @groups[from] is none and @groups[into] is not none
   claim every at in 0..@groups.size {
     at == from or at == into or identical(@groups[at], old @groups[at])
   }
 
+  spec before = self
   small = @groups[from].take() else panic("a group merges once")
   partner = @groups[into].take() else panic("a partner isn't a gap")
   spec rest = @groups
@@ -257,6 +288,7 @@ fn Merger.merge(edit self, from: Int, into: Int) {
   }
 
   merged = partner.joined(small, @survey)
+  proof merged_group_has_no_large_twin(before, from, into, merged)
   charge(edit @room, merged.loads)
   @groups[into] = merged
 }
