@@ -42,6 +42,12 @@ pub spec fn are_settled(groups: [Group], min_size: Int, allowances: [Weight]) ->
   }
 }
 
+pub spec fn are_merged(groups: [Group], min_size: Int, allowances: [Weight]) -> Bool {
+  have_own_loaders(groups)
+    and are_settled(groups, min_size, allowances)
+    and every entry, allowance in allowances { total_extra(groups, entry) <= allowance }
+}
+
 // The groups that come in have no extra weight. Those that come out may still be undersized, if no
 // merge is affordable.
 pub fn merge_undersized(
@@ -52,9 +58,7 @@ pub fn merge_undersized(
 ) -> List<Group> {
   proved require are_groups(groups, survey), allowances.size == survey.entries.size
   proved require have_own_loaders(groups), every group in groups { group.wastes_nothing() }
-  claim are_groups(result, survey) and have_own_loaders(result)
-  claim are_settled(result, min_size, allowances)
-  claim every entry, allowance in allowances { total_extra(result, entry) <= allowance }
+  claim are_groups(result, survey) and are_merged(result, min_size, allowances)
 
   var merger = Merger(groups, survey, min_size, allowances)
 

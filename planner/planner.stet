@@ -1,30 +1,33 @@
 // The planner's stages, in order.
 
-import ./audit { keeps_rules }
-import ./grouping { group_nodes }
-import ./layout { Layout, lay_out }
-import ./merging { merge_undersized }
+part proofs/planner
+
+import ./entries { is_listed, is_needed }
+import ./grouping { Group, are_groups, extra_in, group_nodes }
+import ./layout { Layout, lay_out, put_in_order }
+import ./merging { are_merged, merge_undersized, total_extra }
 import ./network { Network, Weight }
-import ./rules
+import ./rules { occurrences }
 import ./survey { Survey }
 
 // `allowances` has an item for each node, and those of the entries are used.
 pub fn plan_layout(graph: Network, min_chunk_size: Weight, allowances: [Weight]) -> Layout {
+  proved require allowances.size == graph.sizes.size
   claim rules.is_partition(graph, result)
   claim rules.is_unreached_exact(graph, result)
   claim rules.is_every_route_served(graph, result)
   claim rules.is_within_allowances(graph, allowances, result)
 
-  layout = propose_layout(graph, min_chunk_size, allowances)
-  if not keeps_rules(graph, allowances, layout) { panic("the planner broke one of its own rules") }
-  layout
-}
-
-fn propose_layout(graph: Network, min_chunk_size: Weight, allowances: [Weight]) -> Layout {
   needed = graph.needed()
   survey = Survey(graph, needed)
-  groups = group_nodes(survey)
   room = survey.entries.map(entry => allowances[entry.node])
-  merged = merge_undersized(groups, survey, min_chunk_size, room)
-  lay_out(merged, survey.entries, needed.complement(graph.sizes.size).list())
+  var groups = merge_undersized(group_nodes(survey), survey, min_chunk_size, room)
+  put_in_order(edit groups, survey)
+  prove are_merged(groups, min_chunk_size, room)
+  layout = lay_out(groups, survey, needed.complement(graph.sizes.size).list())
+
+  proof each_node_has_one_place(layout, groups, survey)
+  proof every_route_is_served(layout, groups, survey)
+  proof allowances_are_kept(layout, groups, survey, allowances)
+  layout
 }

@@ -1,6 +1,6 @@
 // What a layout has to satisfy, in terms of the graph alone. Only claims use these.
 
-import ./layout { Layout, LoadList }
+import ./layout { Layout }
 import ./network { Network, Weight, has_link, is_reached }
 
 // Each node is in one chunk or is listed as unreached, and appears nowhere else.
@@ -11,6 +11,12 @@ pub spec fn is_partition(graph: Network, layout: Layout) -> Bool {
 }
 
 pub spec fn occurrences(nodes: [Size], node: Int) -> Int { nodes.count(each => each == node) }
+
+pub spec fn is_ascending(numbers: [Size]) -> Bool {
+  every later, number in numbers {
+    every at in 0..later { numbers[at] < number }
+  }
+}
 
 // The nodes that are listed as unreached are just those that no links lead to from an entry point.
 pub spec fn is_unreached_exact(graph: Network, layout: Layout) -> Bool {
@@ -81,8 +87,8 @@ pub spec fn unneeded_weight(graph: Network, entry: Size, nodes: [Size]) -> Int {
   nodes.sum(node => if needs(graph, entry, node) { 0 } else { graph.sizes.get(node) else 0 })
 }
 
-pub spec fn extra_weight(graph: Network, layout: Layout, entry: Size, list: LoadList) -> Int {
-  list.chunks.sum(chunk => if chunk < layout.chunks.size {
+pub spec fn extra_weight(graph: Network, layout: Layout, entry: Size, chunks: [Size]) -> Int {
+  chunks.sum(chunk => if chunk < layout.chunks.size {
     unneeded_weight(graph, entry, layout.chunks[chunk])
   } else {
     0
@@ -92,7 +98,7 @@ pub spec fn extra_weight(graph: Network, layout: Layout, entry: Size, list: Load
 pub spec fn is_within_allowances(graph: Network, allowances: [Weight], layout: Layout) -> Bool {
   every entry, list in layout.load_lists {
     entry < allowances.size
-      and list.extra == extra_weight(graph, layout, entry, list)
+      and list.extra == extra_weight(graph, layout, entry, list.chunks)
       and list.extra <= allowances[entry]
   }
 }
