@@ -1,13 +1,14 @@
 // The planner's stages, in order.
 
-part proofs/planner
+part proofs/planner, proofs/thrift
 
 import ./entries { is_listed, is_needed }
 import ./grouping { Group, are_groups, extra_in, group_nodes }
 import ./layout { Layout, lay_out, put_in_order }
 import ./merging { are_merged, merge_undersized, total_extra }
-import ./network { Network, Weight }
-import ./rules { occurrences }
+import ./network { Network, Steps, Weight }
+import ./routes
+import ./rules { Route, occurrences }
 import ./survey { Survey }
 
 // `allowances` has an item for each node, and those of the entries are used.
@@ -17,6 +18,9 @@ pub fn plan_layout(graph: Network, min_chunk_size: Weight, allowances: [Weight])
   claim rules.is_unreached_exact(graph, result)
   claim rules.is_every_route_served(graph, result)
   claim rules.is_within_allowances(graph, allowances, result)
+  claim rules.loads_nothing_in_vain(graph, result)
+  claim rules.has_no_twins(result)
+  claim rules.is_fully_merged(graph, min_chunk_size, allowances, result)
 
   needed = graph.needed()
   survey = Survey(graph, needed)
@@ -29,5 +33,8 @@ pub fn plan_layout(graph: Network, min_chunk_size: Weight, allowances: [Weight])
   proof each_node_has_one_place(layout, groups, survey)
   proof every_route_is_served(layout, groups, survey)
   proof allowances_are_kept(layout, groups, survey, allowances)
+  proof nothing_is_loaded_in_vain(layout, groups, survey)
+  proof chunks_have_own_loaders(layout, groups, survey)
+  proof merging_is_finished(layout, groups, survey, min_chunk_size, allowances, room)
   layout
 }

@@ -102,3 +102,80 @@ pub spec fn is_within_allowances(graph: Network, allowances: [Weight], layout: L
       and list.extra <= allowances[entry]
   }
 }
+
+// A spec type's list can be of any length.
+pub spec data Route { entries: List<Size> }
+
+// Whether a route ends at `entry`, and no entry before that loads the chunk.
+pub spec fn arrives_without(
+  graph: Network,
+  layout: Layout,
+  route: [Size],
+  entry: Size,
+  chunk: Int,
+) -> Bool {
+  is_route(graph, route)
+    and route.last() == entry
+    and every at in 0..route.size - 1 { not loads_chunk(layout, route[at], chunk) }
+}
+
+pub spec fn may_lack(graph: Network, layout: Layout, entry: Size, chunk: Int) -> Bool {
+  opaque
+  any route: Route { arrives_without(graph, layout, route.entries, entry, chunk) }
+}
+
+// An entry only loads a chunk that it needs some of, and isn't certain to have already.
+pub spec fn loads_nothing_in_vain(graph: Network, layout: Layout) -> Bool {
+  every entry, list in layout.load_lists {
+    every chunk in list.chunks {
+      chunk < layout.chunks.size
+        and may_lack(graph, layout, entry, chunk)
+        and any node in layout.chunks[chunk] { needs(graph, entry, node) }
+    }
+  }
+}
+
+// No two chunks are loaded by just the same entries.
+pub spec fn has_no_twins(layout: Layout) -> Bool {
+  every a in 0..layout.chunks.size {
+    every b in 0..layout.chunks.size {
+      a == b or any entry: Size {
+        loads_chunk(layout, entry, a) != loads_chunk(layout, entry, b)
+      }
+    }
+  }
+}
+
+// Whether some entry that loads `host`, and might not have `guest`, has no room for all of `guest`.
+pub spec fn is_blocked(
+  graph: Network,
+  allowances: [Weight],
+  layout: Layout,
+  host: Int,
+  guest: Int,
+) -> Bool {
+  0 <= guest < layout.chunks.size and any entry, list in layout.load_lists {
+    entry < allowances.size
+      and loads_chunk(layout, entry, host)
+      and not loads_chunk(layout, entry, guest)
+      and may_lack(graph, layout, entry, guest)
+      and list.extra + graph.weight(layout.chunks[guest]) > allowances[entry]
+  }
+}
+
+// A chunk is only left undersized if each merge that it could make is blocked.
+pub spec fn is_fully_merged(
+  graph: Network,
+  min_size: Int,
+  allowances: [Weight],
+  layout: Layout,
+) -> Bool {
+  every small, nodes in layout.chunks {
+    every other in 0..layout.chunks.size {
+      if other != small and graph.weight(nodes) < min_size {
+        is_blocked(graph, allowances, layout, small, other)
+          or is_blocked(graph, allowances, layout, other, small)
+      }
+    }
+  }
+}
