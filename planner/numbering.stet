@@ -1,8 +1,11 @@
 // Checks the caller's graph, and puts numbers in place of its names.
 
+part proofs/numbering
+
 import ../chunkplan { BrokenLink, Node, Options, Problem }
-import ../rules { are_nodes, is_node }
-import ./network { Network, Weight }
+import ../rules { Links, are_nodes, is_node }
+import ./network { Network, Steps, Weight }
+import ./rules as numbered
 
 // Whether `names` has each node's name once, and no other. A node's number is its place there.
 pub spec fn are_names(names: [Text], nodes: [Node]) -> Bool {
@@ -25,19 +28,14 @@ pub spec fn stands_for(numbers: [Size], listed: [Text], names: [Text]) -> Bool {
 }
 
 // Whether the network is the caller's graph.
-pub spec fn is_numbered(
-  graph: Network,
-  nodes: [Node],
-  entry_points: [Text],
-  names: [Text],
-) -> Bool {
+spec fn is_numbered(graph: Network, nodes: [Node], entry_points: [Text], names: [Text]) -> Bool {
   are_names(names, nodes)
     and graph.sizes.size == names.size
     and stands_for(graph.starts, entry_points, names)
     and are_copied(nodes, names, graph.sizes, graph.immediate, graph.deferred)
 }
 
-pub spec fn are_copied(
+spec fn are_copied(
   nodes: [Node],
   names: [Text],
   sizes: [Weight],
@@ -55,14 +53,43 @@ pub spec fn are_copied(
   }
 }
 
+// Whether the numbered graph gives the same answers as the named one.
+pub spec fn is_equivalent(
+  graph: Network,
+  nodes: [Node],
+  entry_points: [Text],
+  names: [Text],
+) -> Bool {
+  graph.sizes.size == names.size <= 1 << 48
+    and are_names(names, nodes)
+    and (every name: Text {
+      if rules.is_entry(nodes, entry_points, name) { names.has(name) }
+    })
+    and every number, name in names {
+      graph.size_of(number) == rules.size_of(nodes, name)
+        and graph.starts.has(number) == entry_points.has(name)
+        and numbered.is_used(graph, number) == rules.is_used(nodes, entry_points, name)
+        and numbered.is_entry(graph, number) == rules.is_entry(nodes, entry_points, name)
+        and (every other: Text {
+          if rules.needs(nodes, name, other) or rules.opens(nodes, name, other) { names.has(other) }
+        })
+        and every other, other_name in names {
+          numbered.needs(graph, number, other) == rules.needs(nodes, name, other_name)
+            and numbered.opens(graph, number, other) == rules.opens(nodes, name, other_name)
+        }
+    }
+}
+
 // Returns the graph, and the name that each number stands for.
 pub fn number_graph(nodes: [Node], entry_points: [Text]) -> (Network, List<Text>) fails Problem {
   claim succeeds == (rules.has_unique_names(nodes) and rules.is_valid_graph(nodes, entry_points))
-  claim if succeeds { is_numbered(result.0, nodes, entry_points, result.1) }
+  claim if succeeds { is_equivalent(result.0, nodes, entry_points, result.1) }
 
   // Numbering the nodes by name keeps the order of the input from affecting the plan.
   names = sorted_names(nodes)
-  (number_nodes(nodes, entry_points, names, number_names(names)), names)
+  graph = number_nodes(nodes, entry_points, names, number_names(names))
+  proof numbering_is_equivalent(graph, nodes, entry_points, names)
+  (graph, names)
 }
 
 fn sorted_names(nodes: [Node]) -> List<Text> {
