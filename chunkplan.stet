@@ -2,8 +2,8 @@
 
 pub module
 
-import ./planner/layout { Layout }
-import ./planner/network { Network }
+import ./planner/naming { name_layout }
+import ./planner/network
 import ./planner/numbering { check_allowances, number_graph }
 import ./planner/planner { plan_layout }
 import ./rules
@@ -85,23 +85,4 @@ pub fn plan(nodes: [Node], entry_points: [Text], options: Options = Options {}) 
   allowances = names.map(name => options.allowances.get(name) else options.allowance)
   layout = plan_layout(graph, options.min_chunk_size, allowances)
   name_layout(layout, graph, allowances, names)
-}
-
-fn name_layout(layout: Layout, graph: Network, allowances: [Weight], names: [Text]) -> Plan {
-  chunks = layout.chunks.map(nodes => Chunk {
-    nodes: nodes.map(node => names[node]),
-    size: nodes.sum(node => graph.sizes[node]),
-  })
-
-  starts = Set.of(graph.starts)
-  entries = layout.load_lists.map((entry, list) => EntryPlan {
-    name: names[entry],
-    is_deferred: not starts.has(entry),
-    loads: list.chunks,
-    size: list.chunks.sum(chunk => chunks[chunk].size),
-    extra: list.extra,
-    allowance: allowances[entry],
-  })
-
-  Plan { chunks, entries, unreached: layout.unreached.map(node => names[node]) }
 }

@@ -1,7 +1,7 @@
 // The rules that `plan` is proved to keep, in terms of what a caller passes and gets back. Only
 // claims use these.
 
-import ./chunkplan { Node, Options }
+import ./chunkplan { Node, Options, Plan }
 import ./planner/network { Steps }
 
 pub spec fn is_node(nodes: [Node], name: Text) -> Bool {
@@ -89,5 +89,161 @@ pub spec fn opens(nodes: [Node], entry: Text, next: Text) -> Bool {
 pub spec fn is_route(nodes: [Node], entry_points: [Text], route: [Text]) -> Bool {
   every at, entry in route {
     entry_points.has(entry) or any earlier in 0..at { opens(nodes, route[earlier], entry) }
+  }
+}
+
+// Rules 1 and 4. A node that's reached is in one chunk, and any other is listed once as unreached.
+// No other name appears.
+pub spec fn places_each_node(nodes: [Node], entry_points: [Text], plan: Plan) -> Bool {
+  are_nodes(nodes, plan.unreached)
+    and (every chunk in plan.chunks { chunk.nodes.size > 0 and are_nodes(nodes, chunk.nodes) })
+    and every node in nodes {
+      times_in_chunks(plan, node.name) + times_in(plan.unreached, node.name) == 1
+        and plan.unreached.has(node.name) == not is_used(nodes, entry_points, node.name)
+    }
+}
+
+pub spec fn times_in(names: [Text], name: Text) -> Int { names.count(each => each == name) }
+
+pub spec fn times_in_chunks(plan: Plan, name: Text) -> Int {
+  plan.chunks.sum(chunk => times_in(chunk.nodes, name))
+}
+
+// Each entry has one load list, which has no chunk twice, and nothing else has one.
+pub spec fn lists_each_entry(nodes: [Node], entry_points: [Text], plan: Plan) -> Bool {
+  plan.entries.all_distinct(entry => entry.name)
+    and (every name: Text {
+      (any entry in plan.entries { entry.name == name }) == is_entry(nodes, entry_points, name)
+    })
+    and every entry in plan.entries {
+      entry.is_deferred == not entry_points.has(entry.name)
+        and entry.loads.all_distinct(chunk => chunk)
+        and every chunk in entry.loads { chunk < plan.chunks.size }
+    }
+}
+
+pub spec fn loads(plan: Plan, name: Text, chunk: Int) -> Bool {
+  any entry in plan.entries {
+    entry.name == name and any listed in entry.loads { listed == chunk }
+  }
+}
+
+// Rule 2. On any route, all that an entry needs is in its own load list or an earlier entry's.
+pub spec fn serves_every_route(nodes: [Node], entry_points: [Text], plan: Plan) -> Bool {
+  every route: List<Text> {
+    if is_route(nodes, entry_points, route) {
+      every at, entry in route {
+        every name: Text {
+          if needs(nodes, entry, name) { has_loaded(plan, route[..at + 1], name) }
+        }
+      }
+    }
+  }
+}
+
+pub spec fn has_loaded(plan: Plan, opened: [Text], name: Text) -> Bool {
+  any chunk in 0..plan.chunks.size {
+    plan.chunks[chunk].nodes.has(name) and any entry in opened { loads(plan, entry, chunk) }
+  }
+}
+
+// Rule 3. An entry's extra weight is told truly, and is within the allowance that's given under its
+// name, or else the general one.
+pub spec fn keeps_allowances(nodes: [Node], options: Options, plan: Plan) -> Bool {
+  every entry in plan.entries {
+    entry.allowance == (options.allowances.get(entry.name) else options.allowance)
+      and entry.extra
+        == entry.loads.sum(chunk => unneeded_weight(nodes, entry.name, members(plan, chunk)))
+      and entry.extra <= entry.allowance
+  }
+}
+
+pub spec fn members(plan: Plan, chunk: Int) -> [Text] {
+  if 0 <= chunk < plan.chunks.size { plan.chunks[chunk].nodes } else { [] }
+}
+
+pub spec fn unneeded_weight(nodes: [Node], entry: Text, names: [Text]) -> Int {
+  names.sum(name => if needs(nodes, entry, name) { 0 } else { size_of(nodes, name) })
+}
+
+pub spec fn weight(nodes: [Node], names: [Text]) -> Int { names.sum(name => size_of(nodes, name)) }
+
+// The size of a chunk or a load list is that of the nodes in it.
+pub spec fn tells_sizes(nodes: [Node], plan: Plan) -> Bool {
+  (every chunk in plan.chunks { chunk.size == weight(nodes, chunk.nodes) })
+    and every entry in plan.entries {
+      entry.size == entry.loads.sum(chunk => weight(nodes, members(plan, chunk)))
+    }
+}
+
+// A spec type's list can be of any length.
+pub spec data Route { entries: List<Text> }
+
+// Whether some route comes to an entry before any other on it has loaded the chunk.
+pub spec fn may_lack(
+  nodes: [Node],
+  entry_points: [Text],
+  plan: Plan,
+  entry: Text,
+  chunk: Int,
+) -> Bool {
+  opaque
+  any route: Route {
+    is_route(nodes, entry_points, route.entries)
+      and route.entries.last() == entry
+      and every at in 0..route.entries.size - 1 { not loads(plan, route.entries[at], chunk) }
+  }
+}
+
+// Rule 5. An entry only loads a chunk that it isn't certain to have already, and needs some of.
+pub spec fn loads_nothing_in_vain(nodes: [Node], entry_points: [Text], plan: Plan) -> Bool {
+  every entry in plan.entries {
+    every chunk in entry.loads {
+      may_lack(nodes, entry_points, plan, entry.name, chunk)
+        and any name in members(plan, chunk) { needs(nodes, entry.name, name) }
+    }
+  }
+}
+
+// Rule 6. No two chunks are loaded by just the same entries.
+pub spec fn has_no_twins(plan: Plan) -> Bool {
+  every a in 0..plan.chunks.size {
+    every b in 0..plan.chunks.size {
+      a == b
+        or any entry in plan.entries { loads(plan, entry.name, a) != loads(plan, entry.name, b) }
+    }
+  }
+}
+
+// Rule 7. A chunk is only left undersized if each merge that it could make is blocked.
+pub spec fn is_fully_merged(
+  nodes: [Node],
+  entry_points: [Text],
+  options: Options,
+  plan: Plan,
+) -> Bool {
+  every small, chunk in plan.chunks {
+    every other in 0..plan.chunks.size {
+      if other != small and chunk.size < options.min_chunk_size {
+        is_blocked(nodes, entry_points, plan, small, other)
+          or is_blocked(nodes, entry_points, plan, other, small)
+      }
+    }
+  }
+}
+
+// Whether some entry that loads `host`, and might not have `guest`, has no room for all of `guest`.
+pub spec fn is_blocked(
+  nodes: [Node],
+  entry_points: [Text],
+  plan: Plan,
+  host: Int,
+  guest: Int,
+) -> Bool {
+  0 <= guest < plan.chunks.size and any entry in plan.entries {
+    loads(plan, entry.name, host)
+      and not loads(plan, entry.name, guest)
+      and may_lack(nodes, entry_points, plan, entry.name, guest)
+      and entry.extra + plan.chunks[guest].size > entry.allowance
   }
 }

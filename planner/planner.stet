@@ -14,6 +14,7 @@ import ./survey { Survey }
 // `allowances` has an item for each node, and those of the entries are used.
 pub fn plan_layout(graph: Network, min_chunk_size: Weight, allowances: [Weight]) -> Layout {
   proved require allowances.size == graph.sizes.size
+  claim rules.is_well_formed(graph, result)
   claim rules.is_partition(graph, result)
   claim rules.is_unreached_exact(graph, result)
   claim rules.is_every_route_served(graph, result)
@@ -30,6 +31,7 @@ pub fn plan_layout(graph: Network, min_chunk_size: Weight, allowances: [Weight])
   prove are_merged(groups, min_chunk_size, room)
   layout = lay_out(groups, survey, needed.complement(graph.sizes.size).list())
 
+  proof layout_is_well_formed(layout, groups, survey)
   proof each_node_has_one_place(layout, groups, survey)
   proof every_route_is_served(layout, groups, survey)
   proof allowances_are_kept(layout, groups, survey, allowances)

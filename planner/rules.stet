@@ -179,3 +179,28 @@ pub spec fn is_fully_merged(
     }
   }
 }
+
+pub spec fn load_weight(graph: Network, layout: Layout, chunks: [Size]) -> Int {
+  chunks.sum(chunk => if chunk < layout.chunks.size {
+    graph.weight(layout.chunks[chunk])
+  } else {
+    0
+  })
+}
+
+// Each entry has a load list, each number is in range, and each total fits in an Int.
+pub spec fn is_well_formed(graph: Network, layout: Layout) -> Bool {
+  (every node in layout.unreached { node < graph.sizes.size })
+    and (every node: Size { layout.load_lists.has(node) == is_entry(graph, node) })
+    and (every nodes in layout.chunks {
+      nodes.size > 0
+        and graph.weight(nodes) <= Int.max_value()
+        and every node in nodes { node < graph.sizes.size }
+    })
+    and every entry, list in layout.load_lists {
+      entry < graph.sizes.size
+        and is_ascending(list.chunks)
+        and load_weight(graph, layout, list.chunks) <= Int.max_value()
+        and every chunk in list.chunks { chunk < layout.chunks.size }
+    }
+}

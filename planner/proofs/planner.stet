@@ -200,3 +200,43 @@ proof fn allowances_are_kept(
     }
   }
 }
+
+proof fn load_is_within_total(
+  layout: Layout,
+  groups: [Group],
+  survey: Survey,
+  chunks: [Size],
+  count: Size,
+) {
+  require is_built(layout, groups, survey), count <= groups.size
+  require rules.is_ascending(chunks), every chunk in chunks { chunk < count }
+  decreases count
+  claim rules.load_weight(survey.graph, layout, chunks) <= groups[..count].sum(group => group.size)
+
+  if count > 0 {
+    rest = if chunks.last() == count - 1 { chunks[..chunks.size - 1] } else { chunks }
+    load_is_within_total(layout, groups, survey, rest, count - 1)
+  }
+}
+
+proof fn layout_is_well_formed(layout: Layout, groups: [Group], survey: Survey) {
+  require is_built(layout, groups, survey), groups.size <= 1 << 48
+  require every node in layout.unreached { node < survey.graph.sizes.size }
+  claim rules.is_well_formed(survey.graph, layout)
+
+  prove every node: Size {
+    layout.load_lists.has(node) == is_listed(survey.entries, node)
+  }
+
+  prove every node, list in layout.load_lists {
+    node < survey.graph.sizes.size
+      and rules.is_ascending(list.chunks)
+      and rules.load_weight(survey.graph, layout, list.chunks) <= Int.max_value()
+      and every chunk in list.chunks { chunk < layout.chunks.size }
+  } by {
+    if survey.entries.find_where(entry => entry.node == node) is some(at) {
+      prove list.is_for(at, groups)
+      load_is_within_total(layout, groups, survey, list.chunks, groups.size)
+    }
+  }
+}
