@@ -6,6 +6,7 @@ import ./planner/naming { name_layout }
 import ./planner/network
 import ./planner/numbering { check_allowances, number_graph }
 import ./planner/planner { plan_layout }
+import ./planner/proofs/transfer { Run, rules_carry_over }
 import ./rules
 
 // A size in any unit that you like, such as bytes.
@@ -78,11 +79,27 @@ Problem is Shown {
 pub fn plan(nodes: [Node], entry_points: [Text], options: Options = Options {}) -> Plan
     fails Problem {
   claim succeeds == rules.is_valid_input(nodes, entry_points, options)
+  claim if succeeds { rules.places_each_node(nodes, entry_points, result) }
+  claim if succeeds { rules.lists_each_entry(nodes, entry_points, result) }
+  claim if succeeds { rules.tells_sizes(nodes, result) }
+  claim if succeeds { rules.keeps_allowances(nodes, options, result) }
 
   (graph, names) = number_graph(nodes, entry_points)
   check_allowances(nodes, entry_points, options)
 
   allowances = names.map(name => options.allowances.get(name) else options.allowance)
   layout = plan_layout(graph, options.min_chunk_size, allowances)
-  name_layout(layout, graph, allowances, names)
+  named = name_layout(layout, graph, allowances, names)
+  proof rules_carry_over(Run {
+    nodes,
+    entry_points,
+    options,
+    names,
+    graph,
+    allowances,
+    layout,
+    plan: named,
+  })
+
+  named
 }

@@ -18,7 +18,7 @@ spec fn are_links(lists: [List<Size>], links: Links, nodes: [Node], names: [Text
   }
 }
 
-proof fn members_agree(numbers: [Size], listed: [Text], names: [Text]) {
+pub proof fn members_agree(numbers: [Size], listed: [Text], names: [Text]) {
   require stands_for(numbers, listed, names), names.all_distinct(name => name)
   claim every name in listed { names.has(name) }
   claim every number, name in names {
