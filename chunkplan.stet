@@ -83,6 +83,10 @@ pub fn plan(nodes: [Node], entry_points: [Text], options: Options = Options {}) 
   claim if succeeds { rules.lists_each_entry(nodes, entry_points, result) }
   claim if succeeds { rules.tells_sizes(nodes, result) }
   claim if succeeds { rules.keeps_allowances(nodes, options, result) }
+  claim if succeeds { rules.serves_every_route(nodes, entry_points, result) }
+  claim if succeeds { rules.loads_nothing_in_vain(nodes, entry_points, result) }
+  claim if succeeds { rules.has_no_twins(result) }
+  claim if succeeds { rules.is_fully_merged(nodes, entry_points, options, result) }
 
   (graph, names) = number_graph(nodes, entry_points)
   check_allowances(nodes, entry_points, options)

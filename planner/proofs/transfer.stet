@@ -44,11 +44,19 @@ pub proof fn rules_carry_over(run: Run) {
   claim rules.lists_each_entry(run.nodes, run.entry_points, run.plan)
   claim rules.tells_sizes(run.nodes, run.plan)
   claim rules.keeps_allowances(run.nodes, run.options, run.plan)
+  claim rules.serves_every_route(run.nodes, run.entry_points, run.plan)
+  claim rules.loads_nothing_in_vain(run.nodes, run.entry_points, run.plan)
+  claim rules.has_no_twins(run.plan)
+  claim rules.is_fully_merged(run.nodes, run.entry_points, run.options, run.plan)
 
   nodes_are_placed(run)
   entries_are_listed(run)
   sizes_are_told(run)
   allowances_are_kept(run)
+  routes_are_served(run)
+  nothing_is_loaded_in_vain(run)
+  chunks_have_own_loaders(run)
+  merging_is_finished(run)
 }
 
 proof fn counts_agree(numbers: [Size], listed: [Text], names: [Text], node: Int) {
@@ -164,6 +172,195 @@ proof fn allowances_are_kept(run: Run) {
           == numbered.unneeded_weight(run.graph, row.key, run.layout.chunks[chunk])
     } by {
       unneeded_weights_agree(run, row.key, chunk)
+    }
+  }
+}
+
+proof fn loads_agree(run: Run) {
+  require run.is_faithful()
+  claim every entry, name in run.names {
+    every chunk: Int {
+      rules.loads(run.plan, name, chunk) == numbered.loads_chunk(run.layout, entry, chunk)
+    }
+  }
+
+  rows = run.layout.load_lists.entry_list()
+  prove every at, entry in run.plan.entries {
+    rows[at].key < run.names.size
+      and entry.name == run.names[rows[at].key]
+      and run.layout.load_lists.get(rows[at].key) is some(list)
+      and list.chunks == entry.loads
+  }
+}
+
+proof fn routes_agree(run: Run, numbers: [Size], route: [Text]) {
+  require run.is_faithful(), stands_for(numbers, route, run.names)
+  claim numbered.is_route(run.graph, numbers) == rules.is_route(run.nodes, run.entry_points, route)
+
+  prove every at, entry in route {
+    run.graph.starts.has(numbers[at]) == run.entry_points.has(entry) and every earlier in 0..at {
+      numbered.opens(run.graph, numbers[earlier], numbers[at])
+        == rules.opens(run.nodes, route[earlier], entry)
+    }
+  }
+}
+
+spec fn number_of(names: [Text], name: Text) -> Size {
+  Size.of(names.find_where(each => each == name) else 0) else 0
+}
+
+proof fn route_has_names(run: Run, route: [Text], at: Int) {
+  require run.is_faithful(),
+    rules.is_route(run.nodes, run.entry_points, route),
+    0 <= at < route.size
+  decreases at
+  claim run.names.has(route[at])
+
+  prove if run.entry_points.has(route[at]) {
+    rules.is_entry(run.nodes, run.entry_points, route[at])
+  }
+
+  prove every earlier in 0..at { run.names.has(route[earlier]) } by {
+    route_has_names(run, route, earlier)
+  }
+}
+
+proof fn route_is_served(run: Run, route: List<Text>, at: Int, name: Text) {
+  require run.is_faithful(), numbered.is_every_route_served(run.graph, run.layout)
+  require rules.is_route(run.nodes, run.entry_points, route), 0 <= at < route.size <= 1 << 48
+  require rules.needs(run.nodes, route[at], name)
+  claim rules.has_loaded(run.plan, route[..at + 1], name)
+
+  prove every i, entry in route { run.names.has(entry) } by { route_has_names(run, route, i) }
+
+  numbers = route.map(entry => number_of(run.names, entry))
+  prove stands_for(numbers, route, run.names)
+  routes_agree(run, numbers, route)
+  prove numbered.is_served(run.graph, run.layout, numbers, at)
+
+  node = number_of(run.names, name)
+  prove node < run.names.size
+    and run.names[node] == name
+    and numbered.needs(run.graph, numbers[at], node)
+  loads_agree(run)
+  prove every chunk: Int {
+    every loader in 0..=at {
+      if numbered.is_in_chunk(run.layout.chunks, chunk, node)
+          and numbered.loads_chunk(run.layout, numbers[loader], chunk) {
+        rules.has_loaded(run.plan, route[..at + 1], name)
+      }
+    }
+  } by {
+    prove run.plan.chunks[chunk].nodes.has(name)
+    prove rules.loads(run.plan, route[..at + 1][loader], chunk)
+  }
+}
+
+proof fn routes_are_served(run: Run) {
+  require run.is_faithful(), numbered.is_every_route_served(run.graph, run.layout)
+  claim rules.serves_every_route(run.nodes, run.entry_points, run.plan)
+
+  prove every route: List<Text> {
+    every at, entry in route {
+      every name: Text {
+        if rules.is_route(run.nodes, run.entry_points, route)
+            and rules.needs(run.nodes, entry, name) {
+          rules.has_loaded(run.plan, route[..at + 1], name)
+        }
+      }
+    }
+  } by {
+    route_is_served(run, route, at, name)
+  }
+}
+
+proof fn route_shows_lack(run: Run, route: rules.Route, entry: Text, chunk: Int) {
+  require rules.is_route(run.nodes, run.entry_points, route.entries), route.entries.last() == entry
+  require every at in 0..route.entries.size - 1 {
+    not rules.loads(run.plan, route.entries[at], chunk)
+  }
+
+  claim rules.may_lack(run.nodes, run.entry_points, run.plan, entry, chunk)
+}
+
+proof fn lack_agrees(run: Run, entry: Size, chunk: Int) {
+  require run.is_faithful(),
+    entry < run.names.size,
+    numbered.may_lack(run.graph, run.layout, entry, chunk)
+  claim rules.may_lack(run.nodes, run.entry_points, run.plan, run.names[entry], chunk)
+
+  loads_agree(run)
+  prove every route: numbered.Route {
+    if numbered.arrives_without(run.graph, run.layout, route.entries, entry, chunk) {
+      rules.may_lack(run.nodes, run.entry_points, run.plan, run.names[entry], chunk)
+    }
+  } by {
+    prove every node in route.entries { node < run.names.size }
+    named = route.entries.map(node => run.names.get(node) else "")
+    routes_agree(run, route.entries, named)
+    route_shows_lack(run, rules.Route { entries: named }, run.names[entry], chunk)
+  }
+}
+
+proof fn nothing_is_loaded_in_vain(run: Run) {
+  require run.is_faithful(), numbered.loads_nothing_in_vain(run.graph, run.layout)
+  claim rules.loads_nothing_in_vain(run.nodes, run.entry_points, run.plan)
+
+  prove every at, entry in run.plan.entries {
+    every chunk in entry.loads {
+      rules.may_lack(run.nodes, run.entry_points, run.plan, entry.name, chunk)
+        and any name in rules.members(run.plan, chunk) { rules.needs(run.nodes, entry.name, name) }
+    }
+  } by {
+    row = run.layout.load_lists.entry_list()[at]
+    lack_agrees(run, row.key, chunk)
+    prove every i, node in run.layout.chunks[chunk] {
+      rules.needs(run.nodes, entry.name, rules.members(run.plan, chunk)[i])
+        == numbered.needs(run.graph, row.key, node)
+    }
+  }
+}
+
+proof fn chunks_have_own_loaders(run: Run) {
+  require run.is_faithful(), numbered.has_no_twins(run.layout)
+  claim rules.has_no_twins(run.plan)
+
+  loads_agree(run)
+  prove every a: Int, b: Int, node: Size {
+    if numbered.loads_chunk(run.layout, node, a) != numbered.loads_chunk(run.layout, node, b) {
+      any entry in run.plan.entries {
+        rules.loads(run.plan, entry.name, a) != rules.loads(run.plan, entry.name, b)
+      }
+    }
+  } by {
+    prove node < run.names.size
+    prove rules.loads(run.plan, run.names[node], a) != rules.loads(run.plan, run.names[node], b)
+  }
+
+  prove run.plan.chunks.size <= 1 << 48
+}
+
+proof fn merging_is_finished(run: Run) {
+  require run.is_faithful()
+  require numbered.is_fully_merged(
+    run.graph, run.options.min_chunk_size, run.allowances, run.layout,
+  )
+  claim rules.is_fully_merged(run.nodes, run.entry_points, run.options, run.plan)
+
+  loads_agree(run)
+  prove every host in 0..run.plan.chunks.size {
+    every guest in 0..run.plan.chunks.size {
+      if numbered.is_blocked(run.graph, run.allowances, run.layout, host, guest) {
+        rules.is_blocked(run.nodes, run.entry_points, run.plan, host, guest)
+      }
+    }
+  } by {
+    prove every at, row in run.layout.load_lists.entry_list() {
+      if numbered.may_lack(run.graph, run.layout, row.key, guest) {
+        rules.may_lack(run.nodes, run.entry_points, run.plan, run.plan.entries[at].name, guest)
+      }
+    } by {
+      lack_agrees(run, row.key, guest)
     }
   }
 }
