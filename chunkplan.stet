@@ -2,6 +2,10 @@
 
 pub module
 
+must not panic
+must terminate
+must be proved
+
 import ./planner/naming { name_layout }
 import ./planner/network
 import ./planner/numbering { check_allowances, number_graph }

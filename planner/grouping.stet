@@ -5,7 +5,8 @@ part proofs/grouping
 
 import bitset { BitSet }
 import ./entries
-import ./routes { Routes, is_below, routes_stay_within }
+import ./network { is_below }
+import ./routes { Routes, routes_stay_within }
 import ./rules { occurrences }
 import ./survey { Survey }
 

@@ -64,6 +64,7 @@ pub fn merge_undersized(
 
   // A merge can make one that was refused affordable, so this goes on until a round makes none.
   loop {
+    decreases merger.groups.size
     invariant has_no_gaps(merger.groups)
     invariant identical(merger.survey, survey)
       and merger.min_size == min_size

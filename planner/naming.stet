@@ -1,7 +1,7 @@
 // Turns a layout into a Plan, with names in place of its numbers.
 
 import ../chunkplan { Chunk, EntryPlan, Plan }
-import ./layout { Layout, LoadList }
+import ./layout { Layout }
 import ./network { Network, Weight }
 import ./numbering { stands_for }
 import ./rules
@@ -48,17 +48,41 @@ pub fn name_layout(layout: Layout, graph: Network, allowances: [Weight], names: 
     layout.chunks.map(nodes => Chunk { nodes: name_each(nodes, names), size: graph.weigh(nodes) })
   prove are_named_chunks(chunks, layout, graph, names)
 
+  prove every _, list in layout.load_lists {
+    size_of_each(list.chunks, chunks) == rules.load_weight(graph, layout, list.chunks)
+  }
+
   starts = Set.of(graph.starts)
   entries = layout.load_lists.map((entry, list) => EntryPlan {
     name: names[entry],
     is_deferred: not starts.has(entry),
     loads: list.chunks,
-    size: list.chunks.sum(chunk => chunks[chunk].size),
+    size: total_size(list.chunks, chunks),
     extra: list.extra,
     allowance: allowances[entry],
   })
 
   Plan { chunks, entries, unreached: name_each(layout.unreached, names) }
+}
+
+spec fn size_of_each(loads: [Size], chunks: [Chunk]) -> Int {
+  loads.sum(chunk => if chunk < chunks.size { chunks[chunk].size } else { 0 })
+}
+
+fn total_size(loads: [Size], chunks: [Chunk]) -> Weight {
+  proved require size_of_each(loads, chunks) <= Int.max_value(),
+    every chunk in loads { chunk < chunks.size }
+  claim result == size_of_each(loads, chunks)
+
+  var total = 0
+  for at, chunk in loads {
+    invariant 0 <= total == size_of_each(loads[..at], chunks)
+
+    prove size_of_each(loads[..at + 1], chunks) <= size_of_each(loads, chunks)
+    total += chunks[chunk].size
+  }
+
+  total
 }
 
 fn name_each(nodes: [Size], names: [Text]) -> List<Text> {

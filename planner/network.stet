@@ -23,6 +23,12 @@ pub spec fn are_in_range(lists: [List<Size>], count: Int) -> Bool {
   }
 }
 
+pub spec fn is_below(set: BitSet, count: Int) -> Bool {
+  every number: Int {
+    if set.has(number) { 0 <= number < count }
+  }
+}
+
 pub fn Network.new(
   take sizes: List<Weight>,
   take immediate: List<List<Size>>,
@@ -53,7 +59,15 @@ pub fn Network.weigh(self, nodes: [Size]) -> Weight {
   proved require @weight(nodes) <= Int.max_value(), every node in nodes { node < @sizes.size }
   claim result == @weight(nodes)
 
-  nodes.sum(node => @sizes[node])
+  var total = 0
+  for at, node in nodes {
+    invariant total == @weight(nodes[..at])
+
+    prove @weight(nodes[..at + 1]) <= @weight(nodes)
+    total += @sizes[node]
+  }
+
+  total
 }
 
 // Whether some number of links lead from one of `starts` to `node`. That number may be 0.
@@ -101,6 +115,7 @@ pub fn Network.needed(self) -> BitSet {
 
 // Returns the nodes that any of `sources` has a deferred link to.
 pub fn Network.deferred_targets(self, sources: BitSet) -> BitSet {
+  proved require is_below(sources, @sizes.size)
   claim every from: Int, to: Int {
     if sources.has(from) and has_link(@deferred, from, to) { result.has(to) }
   }
@@ -142,10 +157,15 @@ fn add_each(edit set: BitSet, nodes: [Size]) {
 
 // Returns `starts` and all that they lead to.
 pub fn reached(links: [List<Size>], starts: [Size]) -> BitSet {
+  proved require are_in_range(links, links.size), every start in starts { start < links.size }
   claim every node: Int { result.has(node) == is_reached(links, starts, node) }
 
   var found = BitSet.of(starts), queue = copy starts, done = 0
   while done < queue.size {
+    decreases missing(found, links.size) + queue.size - done
+    invariant every queued in queue { queued < links.size }
+
+    spec work = missing(found, links.size) + queue.size
     from = queue[done]
     for at, target in links[from] {
       invariant every node: Int {
@@ -158,9 +178,13 @@ pub fn reached(links: [List<Size>], starts: [Size]) -> BitSet {
       }
 
       invariant every i in 0..at { found.has(links[from][i]) }
+      invariant missing(found, links.size) + queue.size <= work
+      invariant every queued in queue { queued < links.size }
 
       proof link_extends_reach(links, starts, from, target)
+      spec before = found
       if found.add(target) { queue.push(target) }
+      proof fewer_are_missing(before, found, links.size)
     }
 
     done += 1

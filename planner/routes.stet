@@ -6,17 +6,11 @@ part proofs/routes
 
 import bitset { BitSet }
 import ./entries { Entry, is_complete, is_listed }
-import ./network { Steps }
+import ./network { Steps, fewer_are_missing, is_below, missing }
 
 // These are bit sets because one shared menu is enough to let every entry open every other.
 pub type Routes { starts: BitSet, opens: List<BitSet> }
   claim is_below(@starts, @opens.size) and every opened in @opens { is_below(opened, @opens.size) }
-
-pub spec fn is_below(set: BitSet, count: Int) -> Bool {
-  every number: Int {
-    if set.has(number) { 0 <= number < count }
-  }
-}
 
 pub spec fn Routes.count(self) -> Int { @opens.size }
 
@@ -111,6 +105,7 @@ pub fn Routes.cover(self, users: BitSet) -> Coverage {
 
   var seen = copy @starts, newest = copy @starts
   while not newest.is_empty() {
+    decreases missing(seen, @count()) + if newest.is_empty() { 0 } else { 1 }
     invariant every entry: Int {
       if @is_start(entry) or newest.has(entry) { seen.has(entry) }
     }
@@ -129,7 +124,13 @@ pub fn Routes.cover(self, users: BitSet) -> Coverage {
     var next = @opened_by(newest)
     proof routes_go_on(self, others)
     next.remove_all(seen)
+    spec before = seen
     seen.add_all(next)
+    proof fewer_are_missing(before, seen, @count())
+    prove next.is_empty() or missing(seen, @count()) < missing(before, @count()) by {
+      prove if next.first_from(0) is some(entry) { seen.has(entry) and not before.has(entry) }
+    }
+
     newest = next
   }
 
@@ -142,6 +143,7 @@ pub fn Routes.cover(self, users: BitSet) -> Coverage {
 }
 
 fn Routes.opened_by(self, openers: BitSet) -> BitSet {
+  proved require is_below(openers, @count())
   claim every to: Int {
     result.has(to) == any from: Int { openers.has(from) and @can_open(from, to) }
   }

@@ -73,3 +73,29 @@ pub proof fn reach_is_in_range(links: [List<Size>], starts: [Size]) {
     if is_reached(links, starts, node) { 0 <= node < links.size }
   }
 }
+
+// How many numbers below `count` aren't in the set. A search ends because this keeps falling.
+pub spec fn missing(set: BitSet, count: Int) -> Int {
+  decreases count
+  claim result >= 0
+
+  if count <= 0 {
+    0
+  } else {
+    missing(set, count - 1) + if set.has(count - 1) { 0 } else { 1 }
+  }
+}
+
+pub proof fn fewer_are_missing(before: BitSet, after: BitSet, count: Int) {
+  require every n: Int {
+    if before.has(n) { after.has(n) }
+  },
+    count <= 1 << 56
+  decreases count
+  claim missing(after, count) <= missing(before, count)
+  claim every n in 0..count {
+    if after.has(n) and not before.has(n) { missing(after, count) < missing(before, count) }
+  }
+
+  if count > 0 { fewer_are_missing(before, after, count - 1) }
+}
