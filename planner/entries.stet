@@ -71,6 +71,5 @@ fn entry_at(graph: Network, node: Size, is_deferred: Bool) -> Entry {
   claim result.node == node and result.is_true_to(graph)
 
   needs = reached(graph.immediate, [node])
-  proof network.reach_is_in_range(graph.immediate, [node])
   Entry { node, is_deferred, opens: graph.deferred_targets(needs).list(), needs }
 }

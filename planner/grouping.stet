@@ -135,9 +135,7 @@ fn new_group(take nodes: List<Size>, users: [Size], survey: Survey) -> Group {
   loaders = coverage.loaders.list()
   loads = loaders.map(entry => Load { entry, extra: 0 })
   prove every at, load in loads { load.entry == loaders[at] }
-  prove every load in loads { survey.unneeded_weight(load.entry, nodes) == 0 } by {
-    prove every node in nodes { survey.needs(load.entry, node) }
-  }
+  prove every load in loads { survey.unneeded_weight(load.entry, nodes) == 0 }
 
   Group { size: survey.graph.weigh(nodes), nodes, loads, lacking: coverage.lacking }
 }
@@ -153,7 +151,6 @@ fn Group.absorb(edit self, other: Group, survey: Survey) {
     load.entry == @loaders()[at] and other.loads[at].entry == load.entry
   }
 
-  prove @has_loaders_of(other)
   proof same_loaders_mean_same_lacking(self, other, survey.routes)
   @nodes.extend(other.nodes)
   @size += other.size
@@ -180,14 +177,8 @@ fn nodes_by_users(survey: Survey) -> Map<List<Size>, List<Size>> {
     }
 
     users = set.list()
-    prove every entry: Int {
-      (any user in users { user == entry }) == survey.needs(entry, node)
-    }
 
-    prove if users.size > 0 { survey.needs(users[0], node) }
-    prove (users.size > 0) == rules.is_used(survey.graph, node) by {
-      prove (users.size > 0) == entries.is_needed(survey.entries, node)
-    }
+    prove (users.size > 0) == rules.is_used(survey.graph, node)
 
     if not users.is_empty() { shares.get_or_insert(users, []).push(node) }
   }
@@ -222,10 +213,6 @@ fn add_to_each(edit sets: [BitSet], places: BitSet, number: Size) {
   }
 
   for place in places.iter() {
-    invariant every at: Int {
-      if _rest.has(at) { places.has(at) }
-    }
-
     invariant every at, set in sets {
       every n: Int {
         set.has(n)
@@ -269,19 +256,12 @@ pub fn Group.joined(take self, other: Group, survey: Survey) -> Group {
   coverage = survey.routes.cover(either_loaders(self, other))
   proof routes_stay_within(survey.routes, coverage.lacking, @lacking)
   proof routes_stay_within(survey.routes, coverage.lacking, other.lacking)
-  prove every entry: Int {
-    if survey.routes.is_next(coverage.lacking, entry) {
-      (@is_loaded_by(entry) or @lacking.has(entry))
-        and (other.is_loaded_by(entry) or other.lacking.has(entry))
-    }
-  }
 
   loads = joined_loads(coverage.loaders, self, other, survey)
   @nodes.extend(other.nodes)
   joined = Group { nodes: take @nodes, size: @size + other.size, loads, lacking: coverage.lacking }
   prove joined.is_routed(survey.routes)
   prove joined.meets_needs(survey)
-  prove joined.is_weighed(survey)
   proof joining_charges_fairly(joined, first, other, survey)
   joined
 }
@@ -332,7 +312,6 @@ fn Group.extra_for(self, entry: Size, survey: Survey) -> Int {
   proved require @is_sound(survey), @is_loaded_by(entry) or @lacking.has(entry)
   claim 0 <= result <= @size and result == survey.unneeded_weight(entry, @nodes)
 
-  proof extra_is_unneeded_weight(self, survey, entry)
   at = @loads.partition_point(load => load.entry < entry)
   if @loads.get(at) is some(load) and load.entry == entry { load.extra } else { @size }
 }

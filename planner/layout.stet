@@ -25,12 +25,7 @@ pub fn put_in_order(edit groups: List<Group>, survey: Survey) {
   }
 
   spec given = groups
-  for edit group in groups {
-    invariant groups.size == given.size
-    invariant every i in 0..groups.size { is_reordering(groups[i], given[i]) }
-
-    group.nodes.sort()
-  }
+  for edit group in groups { group.nodes.sort() }
 
   proof order_of_nodes_is_free(groups, given, survey)
   spec unsorted = groups
@@ -67,17 +62,7 @@ pub fn lay_out(groups: [Group], survey: Survey, take unreached: List<Size>) -> L
 
   lists = list_loads(groups, survey)
   var load_lists = Map<Size, LoadList>()
-  for position, list in lists {
-    invariant every node, _ in load_lists {
-      any entry in survey.entries { entry.node == node }
-    }
-
-    invariant every at in 0..position {
-      load_lists.get(survey.entries[at].node) is some(found) and identical(found, lists[at])
-    }
-
-    load_lists[survey.entries[position].node] = list
-  }
+  for position, list in lists { load_lists[survey.entries[position].node] = list }
 
   Layout { chunks: groups.map(group => group.nodes), load_lists, unreached }
 }
@@ -118,7 +103,6 @@ fn add_chunk(edit lists: [LoadList], chunk: Size, loads: [Load]) {
       is_extended(list, (old lists)[entry], entry, chunk, loads[..at])
     }
 
-    prove extra_in(loads[..at + 1], load.entry) <= extra_in(loads, load.entry)
     edit list = lists[load.entry]
     list.chunks.push(chunk)
     list.extra += load.extra

@@ -65,10 +65,6 @@ pub fn merge_undersized(
   // A merge can make one that was refused affordable, so this goes on until a round makes none.
   loop {
     decreases merger.groups.size
-    invariant has_no_gaps(merger.groups)
-    invariant identical(merger.survey, survey)
-      and merger.min_size == min_size
-      and merger.allowances == allowances
 
     merger.run_round()
     if merger.groups.all(slot => slot is not none) { break }
@@ -130,7 +126,6 @@ fn Merger.run_round(edit self) {
       every done in 0..turn { @is_stuck(turns[done]) }
     }
 
-    invariant @groups.size == turns.size
     invariant every later in turn..turns.size { @groups[turns[later]] is not none }
 
     if @group(at).size < @min_size and @best_partner(at) is some(partner) { @merge(at, partner) }
@@ -145,10 +140,7 @@ fn Merger.smallest_first(self) -> List<Int> {
 
   sizes = List.filled_by(@groups.size, at => @group(at).size)
   var turns = List.filled_by(@groups.size, at => at)
-  spec unsorted = turns
   turns.sort_by(at => sizes[at])
-  proof permutation_distinct(turns, unsorted, at => at)
-  proof pigeonhole_in_range(turns, at => at, 0, @groups.size)
   turns
 }
 
@@ -211,7 +203,6 @@ fn Merger.best_partner(self, at: Int) -> Int? {
   group = @group(at)
   var best: Int? = none, least_waste = i128.max_value(), best_size = -1
   for other_at, slot in @groups {
-    invariant is_best(@groups, @room, at, best, other_at) and least_waste >= 0
     invariant if best is some(chosen) {
       @groups[chosen] is some(partner)
         and least_waste == waste_of(group, partner)
@@ -245,10 +236,7 @@ fn waste(host: Group, guest: Group, room: [Int], limit: i128) -> i128? {
   claim if result is some(total) { total == price(host.loads, guest) }
 
   var total = i128(0)
-  for at, load in host.loads {
-    invariant total == price(host.loads[..at], guest) and total <= limit
-    invariant 0 <= total <= at * Int.max_value()
-
+  for load in host.loads {
     if not guest.lacking.has(load.entry) { continue }
     total += guest.size
     if total > limit or room[load.entry] < guest.size { return none }
@@ -303,12 +291,7 @@ fn give_back(edit room: [Int], loads: [Load]) {
   proved require every entry, left in room { left + extra_in(loads, entry) <= Int.max_value() }
   claim every entry, left in room { left == (old room)[entry] + extra_in(loads, entry) }
 
-  for at, load in loads {
-    invariant every entry, left in room { left == (old room)[entry] + extra_in(loads[..at], entry) }
-
-    prove extra_in(loads[..at + 1], load.entry) <= extra_in(loads, load.entry)
-    room[load.entry] += load.extra
-  }
+  for load in loads { room[load.entry] += load.extra }
 }
 
 fn charge(edit room: [Int], loads: [Load]) {
@@ -316,10 +299,5 @@ fn charge(edit room: [Int], loads: [Load]) {
   proved require every entry, left in room { extra_in(loads, entry) <= left }
   claim every entry, left in room { left == (old room)[entry] - extra_in(loads, entry) }
 
-  for at, load in loads {
-    invariant every entry, left in room { left == (old room)[entry] - extra_in(loads[..at], entry) }
-
-    prove extra_in(loads[..at + 1], load.entry) <= extra_in(loads, load.entry)
-    room[load.entry] -= load.extra
-  }
+  for load in loads { room[load.entry] -= load.extra }
 }

@@ -75,12 +75,7 @@ fn total_size(loads: [Size], chunks: [Chunk]) -> Weight {
   claim result == size_of_each(loads, chunks)
 
   var total = 0
-  for at, chunk in loads {
-    invariant 0 <= total == size_of_each(loads[..at], chunks)
-
-    prove size_of_each(loads[..at + 1], chunks) <= size_of_each(loads, chunks)
-    total += chunks[chunk].size
-  }
+  for chunk in loads { total += chunks[chunk].size }
 
   total
 }

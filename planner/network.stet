@@ -60,12 +60,7 @@ pub fn Network.weigh(self, nodes: [Size]) -> Weight {
   claim result == @weight(nodes)
 
   var total = 0
-  for at, node in nodes {
-    invariant total == @weight(nodes[..at])
-
-    prove @weight(nodes[..at + 1]) <= @weight(nodes)
-    total += @sizes[node]
-  }
+  for node in nodes { total += @sizes[node] }
 
   total
 }
@@ -109,7 +104,6 @@ pub fn Network.needed(self) -> BitSet {
   claim every node: Int { result.has(node) == is_reached(@links(), @starts, node) }
 
   links = List.filled_by(@sizes.size, node => @immediate[node] + @deferred[node])
-  prove identical(links, @links())
   reached(links, @starts)
 }
 
@@ -135,12 +129,6 @@ pub fn Network.deferred_targets(self, sources: BitSet) -> BitSet {
       }
     }
 
-    invariant every to: Int {
-      if targets.has(to) {
-        any from: Int { sources.has(from) and has_link(@deferred, from, to) }
-      }
-    }
-
     add_each(edit targets, @deferred[source])
   }
 
@@ -163,7 +151,6 @@ pub fn reached(links: [List<Size>], starts: [Size]) -> BitSet {
   var found = BitSet.of(starts), queue = copy starts, done = 0
   while done < queue.size {
     decreases missing(found, links.size) + queue.size - done
-    invariant every queued in queue { queued < links.size }
 
     spec work = missing(found, links.size) + queue.size
     from = queue[done]
@@ -179,7 +166,6 @@ pub fn reached(links: [List<Size>], starts: [Size]) -> BitSet {
 
       invariant every i in 0..at { found.has(links[from][i]) }
       invariant missing(found, links.size) + queue.size <= work
-      invariant every queued in queue { queued < links.size }
 
       proof link_extends_reach(links, starts, from, target)
       spec before = found

@@ -97,11 +97,7 @@ fn sorted_names(nodes: [Node]) -> List<Text> {
   claim if rules.has_unique_names(nodes) { are_names(result, nodes) }
 
   var names = nodes.map(node => node.name)
-  spec unsorted = names
   names.sort()
-  proof permutation_distinct(names, unsorted, name => name)
-  proof permutation_has_same_items(names, unsorted)
-  proof permutation_has_same_items(unsorted, names)
   names
 }
 
@@ -140,8 +136,6 @@ fn number_nodes(
   for at, node in nodes {
     invariant sizes.sum() <= total and total == nodes[..at].sum(done => done.size)
     invariant are_copied(nodes[..at], names, sizes, immediate, deferred)
-    invariant network.are_in_range(immediate, names.size)
-      and network.are_in_range(deferred, names.size)
     invariant every done in nodes[..at] {
       are_nodes(nodes, done.immediate) and are_nodes(nodes, done.deferred)
     }

@@ -150,10 +150,6 @@ fn Routes.opened_by(self, openers: BitSet) -> BitSet {
 
   var opened = BitSet.new()
   for entry in openers.iter() {
-    invariant every from: Int {
-      if _rest.has(from) { openers.has(from) }
-    }
-
     invariant every to: Int {
       opened.has(to) == any from: Int {
         openers.has(from) and not _rest.has(from) and @can_open(from, to)

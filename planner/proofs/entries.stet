@@ -12,7 +12,6 @@ proof fn entries_need_what_is_used(entries: [Entry], graph: Network) {
       if entry.needs.has(node) { rules.is_used(graph, node) }
     }
   } by {
-    prove is_listed(entries, entry.node) and rules.is_entry(graph, entry.node)
     needs_are_used(graph, entry.node)
   }
 
@@ -23,13 +22,6 @@ proof fn entries_need_what_is_used(entries: [Entry], graph: Network) {
   } by {
     used_is_needed(entries, graph, node, steps.count)
   }
-
-  prove every entry in entries {
-    every next in entry.opens { is_listed(entries, next) }
-  } by {
-    prove rules.opens(graph, entry.node, next)
-    prove rules.is_entry(graph, next)
-  }
 }
 
 proof fn needs_are_used(graph: Network, entry: Size) {
@@ -39,7 +31,6 @@ proof fn needs_are_used(graph: Network, entry: Size) {
   }
 
   network.reach_is_closed(graph.links(), graph.starts)
-  prove rules.is_used(graph, entry)
   prove every steps: network.Steps, node: Int {
     if network.is_reached_in(graph.immediate, [entry], node, steps.count) {
       rules.is_used(graph, node)
@@ -81,10 +72,7 @@ proof fn used_is_needed(entries: [Entry], graph: Network, node: Int, steps: Int)
     network.reach_is_closed(graph.immediate, [entry.node])
   }
 
-  if steps <= 0 {
-    prove rules.is_entry(graph, node)
-    prove is_listed(entries, node)
-  } else {
+  if steps <= 0 {} else {
     prove every from in 0..graph.sizes.size {
       if has_link(graph.links(), from, node)
           and network.is_reached_in(graph.links(), graph.starts, from, steps - 1) {
@@ -93,9 +81,6 @@ proof fn used_is_needed(entries: [Entry], graph: Network, node: Int, steps: Int)
     } by {
       used_is_needed(entries, graph, from, steps - 1)
       network.reached_after(graph.links(), graph.starts, from, network.Steps { count: steps - 1 })
-      prove if has_link(graph.deferred, from, node) {
-        rules.is_entry(graph, node) and is_listed(entries, node)
-      }
     }
   }
 }

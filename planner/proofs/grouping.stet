@@ -71,8 +71,6 @@ proof fn joining_charges_fairly(joined: Group, a: Group, b: Group, survey: Surve
     extra_is_unneeded_weight(joined, survey, entry)
     extra_is_unneeded_weight(a, survey, entry)
     extra_is_unneeded_weight(b, survey, entry)
-    prove survey.unneeded_weight(entry, joined.nodes)
-      == survey.unneeded_weight(entry, a.nodes) + survey.unneeded_weight(entry, b.nodes)
     prove if joined.is_loaded_by(entry) {
       survey.routes.is_next(a.lacking, entry) and survey.routes.is_next(b.lacking, entry)
     }

@@ -32,9 +32,7 @@ proof fn reordering_is_sound(group: Group, before: Group, survey: Survey) {
     occurrences(group.nodes, node) == occurrences(before.nodes, node)
   }
 
-  permutation_size(group.nodes, before.nodes)
   permutation_has_same_items(group.nodes, before.nodes)
-  permutation_has_same_items(before.nodes, group.nodes)
   prove every entry: Int {
     survey.unneeded_weight(entry, group.nodes) == survey.unneeded_weight(entry, before.nodes)
   }
@@ -72,22 +70,9 @@ proof fn order_of_groups_is_free(groups: [Group], before: [Group], survey: Surve
 
   permutation_has_same_items(groups, before)
   prove every entry: Int { total_extra(groups, entry) == total_extra(before, entry) }
-  prove if have_own_loaders(before) { have_own_loaders(groups) } by {
-    prove before.all_distinct(group => group)
-    permutation_distinct(groups, before, group => group)
-    prove every a, group in groups {
-      every b, other in groups { a == b or not identical(group, other) }
-    }
-  }
 
   prove every min_size: Int, allowances: List<Weight> {
     if are_merged(before, min_size, allowances) { are_settled(groups, min_size, allowances) }
-  } by {
-    prove before.all_distinct(group => group)
-    permutation_distinct(groups, before, group => group)
-    prove every host: Group, guest: Group {
-      is_overdrawn(groups, allowances, host, guest) == is_overdrawn(before, allowances, host, guest)
-    }
   }
 }
 

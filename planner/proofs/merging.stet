@@ -47,15 +47,7 @@ proof fn slots_are_groups(slots: [Group?], groups: [Group], survey: Survey) {
   claim are_slots(slots, survey) == are_groups(groups, survey)
   claim every entry: Int { slot_extra(slots, entry) == total_extra(groups, entry) }
 
-  filtering_keeps_all(slots)
   held_sums_agree(slots, groups)
-}
-
-proof fn filtering_keeps_all(slots: [Group?]) {
-  require has_no_gaps(slots)
-  claim are_held(slots.filter_map(slot => slot), slots)
-
-  if slots.size > 0 { filtering_keeps_all(slots[..slots.size - 1]) }
 }
 
 proof fn held_sums_agree(slots: [Group?], groups: [Group]) {

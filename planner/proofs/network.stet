@@ -54,10 +54,6 @@ pub proof fn reach_is_closed(links: [List<Size>], starts: [Size]) {
     }
   }
 
-  prove every start in starts { is_reached(links, starts, start) } by {
-    reached_after(links, starts, start, Steps { count: 0 })
-  }
-
   prove every from: Int, to: Int {
     if is_reached(links, starts, from) and has_link(links, from, to) {
       is_reached(links, starts, to)

@@ -109,9 +109,7 @@ proof fn steps_agree(
       == rules.is_reached_in(nodes, links, start_names, name, steps)
   }
 
-  if steps <= 0 {
-    members_agree(starts, start_names, names)
-  } else {
+  if steps <= 0 {} else {
     steps_agree(lists, links, nodes, names, starts, start_names, steps - 1)
   }
 }

@@ -48,12 +48,7 @@ proof fn route_has_entries(graph: Network, route: [Size], at: Size, survey: Surv
     if rules.opens(graph, route[earlier], route[at]) { rules.is_entry(graph, route[at]) }
   } by {
     route_has_entries(graph, route, earlier, survey)
-    prove every node: Int {
-      if rules.needs(graph, route[earlier], node) { is_needed(survey.entries, node) }
-    }
   }
-
-  prove rules.is_entry(graph, route[at])
 }
 
 // At each place on a route, a chunk has been loaded, or else the entry there is one that lacks it.
@@ -73,7 +68,6 @@ proof fn route_loads_or_lacks(
   decreases at
   claim groups[chunk].lacking.has(position)
 
-  loaders_are_listed(layout, groups, survey)
   prove every earlier in 0..at {
     if rules.opens(survey.graph, route[earlier], route[at]) {
       survey.routes.is_next(groups[chunk].lacking, position)
@@ -82,11 +76,8 @@ proof fn route_loads_or_lacks(
     route_has_entries(survey.graph, route, earlier, survey)
     if survey.entries.find_where(entry => entry.node == route[earlier]) is some(opener) {
       route_loads_or_lacks(layout, groups, survey, route, earlier, opener, chunk)
-      prove survey.routes.can_open(opener, position)
     }
   }
-
-  prove survey.routes.is_next(groups[chunk].lacking, position)
 }
 
 proof fn used_node_has_a_group(groups: [Group], survey: Survey, node: Int) {
@@ -195,7 +186,6 @@ proof fn allowances_are_kept(
       and list.extra == rules.extra_weight(survey.graph, layout, node, list.chunks)
   } by {
     if survey.entries.find_where(entry => entry.node == node) is some(at) {
-      prove list.is_for(at, groups)
       extra_is_exact(layout, groups, survey, at, list.chunks, groups.size)
     }
   }
@@ -224,10 +214,6 @@ proof fn layout_is_well_formed(layout: Layout, groups: [Group], survey: Survey) 
   require every node in layout.unreached { node < survey.graph.sizes.size }
   claim rules.is_well_formed(survey.graph, layout)
 
-  prove every node: Size {
-    layout.load_lists.has(node) == is_listed(survey.entries, node)
-  }
-
   prove every node, list in layout.load_lists {
     node < survey.graph.sizes.size
       and rules.is_ascending(list.chunks)
@@ -235,7 +221,6 @@ proof fn layout_is_well_formed(layout: Layout, groups: [Group], survey: Survey) 
       and every chunk in list.chunks { chunk < layout.chunks.size }
   } by {
     if survey.entries.find_where(entry => entry.node == node) is some(at) {
-      prove list.is_for(at, groups)
       load_is_within_total(layout, groups, survey, list.chunks, groups.size)
     }
   }

@@ -15,8 +15,6 @@ proof fn route_after(routes: Routes, passed: BitSet, entry: Int, steps: Steps) {
 proof fn starts_have_routes(routes: Routes, passed: BitSet) {
   claim every entry: Int {
     if routes.is_start(entry) { routes.has_route(passed, entry) }
-  } by {
-    route_after(routes, passed, entry, Steps { count: 0 })
   }
 }
 
@@ -31,7 +29,6 @@ pub proof fn routes_go_on(routes: Routes, passed: BitSet) {
     }
   }
 
-  starts_have_routes(routes, passed)
   prove every from: Int, to: Int, steps: Steps {
     if passed.has(from)
         and routes.has_route_in(passed, from, steps.count)
@@ -61,7 +58,6 @@ pub proof fn routes_stay_within(routes: Routes, passed: BitSet, bound: BitSet) {
     }
   } by {
     route_stays_within(routes, passed, bound, entry, steps.count)
-    route_after(routes, bound, entry, steps)
   }
 }
 

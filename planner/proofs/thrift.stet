@@ -88,10 +88,6 @@ proof fn nothing_is_loaded_in_vain(layout: Layout, groups: [Group], survey: Surv
     if survey.entries.find_where(entry => entry.node == node) is some(at) {
       prove list.is_for(at, groups)
       prove any member in groups[chunk].nodes { survey.needs(at, member) }
-      prove layout.chunks[chunk] == groups[chunk].nodes
-      prove every member in layout.chunks[chunk] {
-        survey.needs(at, member) == rules.needs(survey.graph, node, member)
-      }
 
       loaders_and_lackers_may_lack(layout, groups, survey, chunk, at)
     }
@@ -113,9 +109,6 @@ proof fn chunks_have_own_loaders(layout: Layout, groups: [Group], survey: Survey
         }
       }
     }
-  } by {
-    prove rules.loads_chunk(layout, survey.entries[at].node, a)
-      != rules.loads_chunk(layout, survey.entries[at].node, b)
   }
 }
 

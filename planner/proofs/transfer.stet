@@ -77,20 +77,6 @@ proof fn nodes_are_placed(run: Run) {
     rules.times_in_chunks(run.plan, name) + rules.times_in(run.plan.unreached, name) == 1
   } by {
     counts_agree(run.layout.unreached, run.plan.unreached, run.names, node)
-    prove every at, chunk in run.plan.chunks {
-      rules.times_in(chunk.nodes, name) == numbered.occurrences(run.layout.chunks[at], node)
-    } by {
-      counts_agree(run.layout.chunks[at], chunk.nodes, run.names, node)
-    }
-
-    prove rules.times_in_chunks(run.plan, name)
-      == run.layout.chunks.sum(chunk => numbered.occurrences(chunk, node))
-  }
-
-  prove every at, chunk in run.plan.chunks {
-    chunk.nodes.size > 0 and rules.are_nodes(run.nodes, chunk.nodes)
-  } by {
-    numbering.members_agree(run.layout.chunks[at], chunk.nodes, run.names)
   }
 }
 
@@ -110,30 +96,12 @@ proof fn entries_are_listed(run: Run) {
   }
 }
 
-proof fn weights_agree(run: Run, chunk: Int) {
-  require run.is_faithful(), 0 <= chunk < run.layout.chunks.size
-  claim rules.weight(run.nodes, rules.members(run.plan, chunk))
-    == run.graph.weight(run.layout.chunks[chunk])
-
-  prove every at, name in run.plan.chunks[chunk].nodes {
-    rules.size_of(run.nodes, name) == run.graph.size_of(run.layout.chunks[chunk][at])
-  }
-}
-
 proof fn sizes_are_told(run: Run) {
   require run.is_faithful()
   claim rules.tells_sizes(run.nodes, run.plan)
 
   prove every chunk, nodes in run.layout.chunks {
     rules.weight(run.nodes, rules.members(run.plan, chunk)) == run.graph.weight(nodes)
-  } by {
-    weights_agree(run, chunk)
-  }
-
-  prove every at, entry in run.plan.entries {
-    entry.size == entry.loads.sum(chunk => rules.weight(run.nodes, rules.members(run.plan, chunk)))
-  } by {
-    prove entry.loads == run.layout.load_lists.entry_list()[at].value.chunks
   }
 }
 
@@ -196,13 +164,6 @@ proof fn loads_agree(run: Run) {
 proof fn routes_agree(run: Run, numbers: [Size], route: [Text]) {
   require run.is_faithful(), stands_for(numbers, route, run.names)
   claim numbered.is_route(run.graph, numbers) == rules.is_route(run.nodes, run.entry_points, route)
-
-  prove every at, entry in route {
-    run.graph.starts.has(numbers[at]) == run.entry_points.has(entry) and every earlier in 0..at {
-      numbered.opens(run.graph, numbers[earlier], numbers[at])
-        == rules.opens(run.nodes, route[earlier], entry)
-    }
-  }
 }
 
 spec fn number_of(names: [Text], name: Text) -> Size {
@@ -215,10 +176,6 @@ proof fn route_has_names(run: Run, route: [Text], at: Int) {
     0 <= at < route.size
   decreases at
   claim run.names.has(route[at])
-
-  prove if run.entry_points.has(route[at]) {
-    rules.is_entry(run.nodes, run.entry_points, route[at])
-  }
 
   prove every earlier in 0..at { run.names.has(route[earlier]) } by {
     route_has_names(run, route, earlier)
@@ -297,7 +254,6 @@ proof fn lack_agrees(run: Run, entry: Size, chunk: Int) {
   } by {
     prove every node in route.entries { node < run.names.size }
     named = route.entries.map(node => run.names.get(node) else "")
-    routes_agree(run, route.entries, named)
     route_shows_lack(run, rules.Route { entries: named }, run.names[entry], chunk)
   }
 }
@@ -326,18 +282,6 @@ proof fn chunks_have_own_loaders(run: Run) {
   claim rules.has_no_twins(run.plan)
 
   loads_agree(run)
-  prove every a: Int, b: Int, node: Size {
-    if numbered.loads_chunk(run.layout, node, a) != numbered.loads_chunk(run.layout, node, b) {
-      any entry in run.plan.entries {
-        rules.loads(run.plan, entry.name, a) != rules.loads(run.plan, entry.name, b)
-      }
-    }
-  } by {
-    prove node < run.names.size
-    prove rules.loads(run.plan, run.names[node], a) != rules.loads(run.plan, run.names[node], b)
-  }
-
-  prove run.plan.chunks.size <= 1 << 48
 }
 
 proof fn merging_is_finished(run: Run) {

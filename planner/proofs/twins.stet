@@ -33,28 +33,6 @@ proof fn stuck_groups_are_settled(merger: Merger, groups: [Group]) {
       can_carry(host, guest, merger.room) or is_overdrawn(groups, merger.allowances, host, guest)
     }
   }
-
-  prove every a, group in groups {
-    every b, other in groups {
-      if a != b and group.size < merger.min_size { not can_merge(group, other, merger.room) }
-    }
-  } by {
-    prove merger.is_stuck(a)
-  }
-
-  prove every group in groups {
-    every other in groups {
-      if group.has_loaders_of(other) { can_merge(group, other, merger.room) }
-    }
-  } by {
-    prove every load in group.loads {
-      group.is_loaded_by(load.entry) and not other.lacking.has(load.entry)
-    }
-
-    prove every load in other.loads {
-      other.is_loaded_by(load.entry) and not group.lacking.has(load.entry)
-    }
-  }
 }
 
 proof fn merged_group_has_no_large_twin(merger: Merger, from: Int, into: Int, merged: Group) {
@@ -75,10 +53,7 @@ proof fn merged_group_has_no_large_twin(merger: Merger, from: Int, into: Int, me
       routes = merger.survey.routes
       twin_of_join_is_cheap(small, partner, merged, twin, routes, merger.room)
       prove is_as_good(small, partner, twin)
-      price_is_bounded(small.loads, partner)
-      prove price(small.loads, partner) == 0 and partner.size >= merger.min_size
       free_partner_keeps_its_loaders(small, partner, merged, routes)
-      prove partner.has_loaders_of(twin)
     }
   }
 }
@@ -102,13 +77,6 @@ proof fn twin_of_join_is_cheap(
   grouping.same_loaders_mean_same_lacking(merged, twin, routes)
   prove every load in small.loads { not twin.lacking.has(load.entry) } by {
     prove small.is_loaded_by(load.entry)
-  }
-
-  prove price(small.loads, twin) == 0
-  prove every load in twin.loads {
-    if small.lacking.has(load.entry) { partner.is_loaded_by(load.entry) }
-  } by {
-    prove twin.is_loaded_by(load.entry) and merged.is_loaded_by(load.entry)
   }
 
   fewer_payers_pay_less(twin.loads, partner.loads, small)
@@ -147,8 +115,5 @@ proof fn free_partner_keeps_its_loaders(
   require price(small.loads, partner) == 0, partner.size > 0
   claim merged.has_loaders_of(partner)
 
-  prove every load in small.loads { not partner.lacking.has(load.entry) }
-
   routes_stay_within(routes, partner.lacking, merged.lacking)
-  prove every entry: Int { merged.lacking.has(entry) == partner.lacking.has(entry) }
 }
