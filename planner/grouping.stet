@@ -100,20 +100,20 @@ pub fn group_nodes(survey: Survey) -> List<Group> {
 
   // Nodes that different entries need can still have the same loaders.
   var groups = Map<List<Size>, Group>()
-  shares = nodes_by_users(survey).entry_list()
+  shares = nodes_by_users(survey)
   for at, share in shares {
     invariant every loaders, group in groups {
       group.is_sound(survey) and group.wastes_nothing() and identical(loaders, group.loaders())
     }
 
     invariant groups.values().sum(group => group.size)
-      == shares[..at].sum(done => survey.graph.weight(done.value))
+      == shares[..at].sum(done => survey.graph.weight(done.nodes))
     invariant every node in 0..survey.graph.sizes.size {
       groups.values().sum(group => occurrences(group.nodes, node))
-        == shares[..at].sum(done => occurrences(done.value, node))
+        == shares[..at].sum(done => occurrences(done.nodes, node))
     }
 
-    added = new_group(share.value, share.key, survey)
+    added = new_group(share, survey)
     loaders = added.loads.map(load => load.entry)
     if edit groups.get(loaders) is some(group) {
       group.absorb(added, survey)
@@ -127,17 +127,18 @@ pub fn group_nodes(survey: Survey) -> List<Group> {
   listed
 }
 
-fn new_group(take nodes: List<Size>, users: [Size], survey: Survey) -> Group {
-  proved require is_share(nodes, users, survey), survey.graph.weight(nodes) <= Int.max_value()
-  claim result.nodes == old nodes and result.is_sound(survey) and result.wastes_nothing()
+fn new_group(share: Share, survey: Survey) -> Group {
+  proved require share.is_sound(survey), survey.graph.weight(share.nodes) <= Int.max_value()
+  claim result.nodes == share.nodes and result.is_sound(survey) and result.wastes_nothing()
 
-  coverage = survey.routes.cover(BitSet.of(users))
+  coverage = survey.routes.cover(share.users)
   loaders = coverage.loaders.list()
   loads = loaders.map(entry => Load { entry, extra: 0 })
   prove every at, load in loads { load.entry == loaders[at] }
-  prove every load in loads { survey.unneeded_weight(load.entry, nodes) == 0 }
+  prove every load in loads { survey.unneeded_weight(load.entry, share.nodes) == 0 }
 
-  Group { size: survey.graph.weigh(nodes), nodes, loads, lacking: coverage.lacking }
+  size = survey.graph.weigh(share.nodes)
+  Group { nodes: share.nodes, size, loads, lacking: coverage.lacking }
 }
 
 // Takes in the nodes of a group that the same entries load.
@@ -156,35 +157,50 @@ fn Group.absorb(edit self, other: Group, survey: Survey) {
   @size += other.size
 }
 
+// Some nodes, and the entries that need each of them.
+data Share { users: BitSet, nodes: List<Size> }
+
 // Sorts the needed nodes by the entries that need them.
-fn nodes_by_users(survey: Survey) -> Map<List<Size>, List<Size>> {
-  claim every users, nodes in result { is_share(nodes, users, survey) }
-  claim result.entry_list().sum(share => survey.graph.weight(share.value)) <= Int.max_value()
+fn nodes_by_users(survey: Survey) -> List<Share> {
+  claim every share in result { share.is_sound(survey) }
+  claim result.sum(share => survey.graph.weight(share.nodes)) <= Int.max_value()
   claim every node in 0..survey.graph.sizes.size {
-    result.entry_list().sum(share => occurrences(share.value, node))
+    result.sum(share => occurrences(share.nodes, node))
       == if rules.is_used(survey.graph, node) { 1 } else { 0 }
   }
 
-  var shares = Map<List<Size>, List<Size>>()
+  var shares = List<Share>(), places = Map<List<u64>, Size>()
   sets = users_of_each_node(survey)
-  for node, set in sets {
-    invariant every users, nodes in shares { is_share(nodes, users, survey) }
-    invariant shares.entry_list().sum(share => survey.graph.weight(share.value))
+  for node, users in sets {
+    invariant every share in shares { share.is_sound(survey) }
+    invariant every _, place in places { place < shares.size }
+    invariant shares.sum(share => survey.graph.weight(share.nodes))
       <= survey.graph.sizes[..node].sum()
     invariant every other in 0..survey.graph.sizes.size {
-      shares.entry_list().sum(share => occurrences(share.value, other))
+      shares.sum(share => occurrences(share.nodes, other))
         == if other < node and rules.is_used(survey.graph, other) { 1 } else { 0 }
     }
 
-    users = set.list()
+    prove users.is_empty() == not rules.is_used(survey.graph, node) by {
+      prove if users.first_from(0) is some(user) { survey.needs(user, node) }
+    }
 
-    prove (users.size > 0) == rules.is_used(survey.graph, node)
+    if users.is_empty() { continue }
 
-    if not users.is_empty() { shares.get_or_insert(users, []).push(node) }
+    // Only equal sets have the same key, but proofs don't know that. A list of the users would be a
+    // key that they could follow, at up to 64 times the memory.
+    if places.get(users.key()) is some(place) and are_equal(shares[place].users, users) {
+      shares[place].nodes.push(node)
+    } else {
+      places[users.key()] = shares.size
+      shares.push(Share { users, nodes: [node] })
+    }
   }
 
   shares
 }
+
+fn are_equal(a: BitSet, b: BitSet) -> Bool { a.has_all(b) and b.has_all(a) }
 
 fn users_of_each_node(survey: Survey) -> List<BitSet> {
   claim result.size == survey.graph.sizes.size

@@ -4,12 +4,10 @@ part of grouping
 
 spec fn Group.loaders(self) -> [Size] { @loads.map(load => load.entry) }
 
-// Whether there are some nodes, and `users` are just the entries that need each.
-spec fn is_share(nodes: [Size], users: [Size], survey: Survey) -> Bool {
-  nodes.size > 0 and every node in nodes {
-    node < survey.graph.sizes.size and every entry: Int {
-      (any user in users { user == entry }) == survey.needs(entry, node)
-    }
+spec fn Share.is_sound(self, survey: Survey) -> Bool {
+  @nodes.size > 0 and every node in @nodes {
+    node < survey.graph.sizes.size
+      and every entry: Int { @users.has(entry) == survey.needs(entry, node) }
   }
 }
 
