@@ -54,6 +54,9 @@ pub data EntryPlan {
 
 // Returns the plan for the entry of this name, or none if there's no such entry.
 pub fn Plan.entry(self, name: Str) -> read EntryPlan? {
+  claim (result is not none) == @entries.any(entry => entry.name == name)
+  claim if result is some(found) { found.name == name and @entries.has(found) }
+
   @entries.first_where(entry => entry.name == name)
 }
 
@@ -79,7 +82,7 @@ Problem is Shown {
 }
 
 // Plans the chunks for a graph. `entry_points` names the nodes that can be opened with nothing
-// loaded.
+// loaded. rules.stet says what each claim means.
 pub fn plan(nodes: [Node], entry_points: [Text], options: Options = Options {}) -> Plan
     fails Problem {
   claim succeeds == rules.is_valid_input(nodes, entry_points, options)

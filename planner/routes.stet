@@ -101,7 +101,7 @@ pub fn Routes.cover(self, users: BitSet) -> Coverage {
   }
 
   spec others = users.complement(@opens.size)
-  proof starts_have_routes(self, others)
+  proof routes_go_on(self, others)
 
   var seen = copy @starts, newest = copy @starts
   while not newest.is_empty() {

@@ -1,4 +1,5 @@
-// What a layout has to satisfy, in terms of the graph alone. Only claims use these.
+// What a layout has to satisfy, in terms of the graph alone. Only claims use these. They're a
+// step on the way to ../rules.stet, which says the same of a Plan.
 
 import ./layout { Layout }
 import ./network { Network, Weight, has_link, is_reached }

@@ -19,6 +19,13 @@ test "with no entry points, nothing is reached" {
   expect plan([Node { name: "a", size: 1 }], []).unreached == ["a"]
 }
 
+test "names are compared and ordered by their bytes, and one may be empty" {
+  names: List<Text> = ["é", "a", "", "e\u{301}", "B", "a "]
+  nodes = names.map(name => Node { name, size: 1 })
+  expect plan(nodes, []).unreached == ["", "B", "a", "a ", "e\u{301}", "é"]
+  expect plan(nodes, ["é", ""]).entries.map(entry => entry.name) == ["", "é"]
+}
+
 test "a name can only be used once" {
   nodes = [Node { name: "a", size: 1 }, Node { name: "b", size: 1 }, Node { name: "a", size: 1 }]
   expect plan(nodes, ["b"]) fails :duplicate_node("a")

@@ -72,7 +72,7 @@ proof fn used_is_needed(entries: [Entry], graph: Network, node: Int, steps: Int)
     network.reach_is_closed(graph.immediate, [entry.node])
   }
 
-  if steps <= 0 {} else {
+  if steps > 0 {
     prove every from in 0..graph.sizes.size {
       if has_link(graph.links(), from, node)
           and network.is_reached_in(graph.links(), graph.starts, from, steps - 1) {

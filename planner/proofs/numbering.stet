@@ -109,7 +109,7 @@ proof fn steps_agree(
       == rules.is_reached_in(nodes, links, start_names, name, steps)
   }
 
-  if steps <= 0 {} else {
+  if steps > 0 {
     steps_agree(lists, links, nodes, names, starts, start_names, steps - 1)
   }
 }

@@ -12,12 +12,6 @@ proof fn route_after(routes: Routes, passed: BitSet, entry: Int, steps: Steps) {
   claim routes.has_route(passed, entry)
 }
 
-proof fn starts_have_routes(routes: Routes, passed: BitSet) {
-  claim every entry: Int {
-    if routes.is_start(entry) { routes.has_route(passed, entry) }
-  }
-}
-
 pub proof fn routes_go_on(routes: Routes, passed: BitSet) {
   claim every entry: Int {
     if routes.is_start(entry) { routes.has_route(passed, entry) }

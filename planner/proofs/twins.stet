@@ -53,7 +53,13 @@ proof fn merged_group_has_no_large_twin(merger: Merger, from: Int, into: Int, me
       routes = merger.survey.routes
       twin_of_join_is_cheap(small, partner, merged, twin, routes, merger.room)
       prove is_as_good(small, partner, twin)
+
+      // So the partner is large, and costs the small group's loaders nothing.
+      prove price(small.loads, partner) == 0 and partner.size >= merger.min_size
       free_partner_keeps_its_loaders(small, partner, merged, routes)
+
+      // That makes two large twins before the merge, which can't be.
+      prove partner.has_loaders_of(twin)
     }
   }
 }
