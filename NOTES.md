@@ -13,8 +13,11 @@
 2. An entry has all that it needs, by whichever route it's opened.
 3. No entry loads more extra weight than its allowance, and the plan says truly how much it loads.
 4. The nodes that no entry reaches are all listed, and none of them is in a chunk.
-5. No entry loads a chunk that's certain to be loaded already when it opens.
+5. No entry loads a chunk that's certain to be loaded already when it opens, or that it needs
+   none of.
 6. Nodes that the same entries load are in the same chunk.
+7. No chunk is left undersized while it has a merge that every entry can afford.
+8. Every valid input gets a plan. Planning never panics, and always ends.
 
 ## Other rules
 - A merge is judged by charging each entry that loads one of the two chunks, and isn't certain to
@@ -23,7 +26,8 @@
 - Two chunks may be merged though no entry loads both. That makes fewer chunks, and no load list
   gets shorter.
 - Of two partners that waste the same, the larger is chosen. Any other tie, for a turn or for a
-  partner, goes to the chunk with the first node by name. A merged chunk takes its partner's place.
+  partner, goes to the earlier chunk. Chunks start in order of their first nodes' names, and a
+  merged one takes its partner's place.
 - A node that's loaded as extra weight counts as loaded for the entries that come later.
 - A repeated link or entry point counts once. A broken link is refused even if nothing reaches it.
 - Names are compared and ordered by their bytes.

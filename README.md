@@ -70,17 +70,34 @@ Graphs of 100,000 nodes and 2,000 entries took between 0.4 and 4 seconds (test/l
 grows with the number of undersized chunks times the number of chunks, and with the square of the
 number of entries.
 
-## What's checked, proved and tested
-These rules are **checked on every call**, by an audit that would panic and not return a bad plan:
+## What's proved and tested
+These are **proved** of the `Plan` that `plan` returns, for every input, in terms of your own names
+and options. rules.stet states them exactly. Nothing is left to a check at run time.
+- `plan` always ends, and never panics. It fails for just the inputs that are listed above, and
+  returns a plan for all others.
 - Every node that's reached is in exactly one chunk. The others are listed, and are in none.
+- Each entry has one load list, and nothing else has one.
 - On every route, of any length, each entry's needs are in its own load list or an earlier one.
-- Each entry's extra weight is reported exactly, and is within its allowance.
+- Each entry's extra weight is reported exactly. It's within the allowance that you gave under the
+  entry's name, or else the general one.
+- The sizes of chunks and of load lists are those of the nodes in them.
+- An entry only loads a chunk if it needs some of it, and some route comes to the entry without it.
+- No two chunks are loaded by just the same entries.
+- A chunk is only left undersized if no merge is affordable. NOTES.md says how that's judged.
 
-It's **proved** that any plan which passes the audit keeps those rules, as planner/rules.stet states
-them. The audit works on numbered nodes, so turning your names and options into numbers, and the
-result back into names, is only tested.
+It's also proved that each merge joins an undersized chunk to the affordable partner that wastes the
+least, added up over the loaders of both, or to the largest of those that tie. That proof is about
+one step, in planner/merging.stet, and not about the finished plan.
 
-The rest is **only tested**, by examples and against a model that plays out every visit to
-thousands of small applications: that planning ends and passes the audit, that no entry loads a
-chunk that it's certain to have already, that nodes which the same entries load share a chunk, the
-sizes that are reported, and which merges are made.
+The proofs don't cover running out of memory, or how long planning takes. They rely on what Stet's
+own libraries claim, some of which is assumed.
+
+The rest is **only tested**:
+- The order of the turns, and the other ties. So is the grouping before any merge: that it joins
+  only nodes which the same entries load.
+- The order of the lists in a plan, and that the order of the input doesn't affect it.
+- Which `Problem` a bad input gets, and its message.
+
+Besides examples, the tests compare whole plans with a plain planner's, for up to about 300 entries
+(tests/plain.tests), and play out every visit to thousands of small applications
+(tests/model.tests). test/large.stet runs the largest graphs.
