@@ -72,7 +72,7 @@ number of entries.
 
 ## What's proved and tested
 These are **proved** of the `Plan` that `plan` returns, for every input, in terms of your own names
-and options. rules.stet states them exactly. Nothing is left to a check at run time.
+and options. rules.stet states them exactly. None relies on a check of the answer at run time.
 - `plan` always ends, and never panics. It fails for just the inputs that are listed above, and
   returns a plan for all others.
 - Every node that's reached is in exactly one chunk. The others are listed, and are in none.

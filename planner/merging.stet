@@ -64,11 +64,10 @@ pub fn merge_undersized(
 
   // A merge can make one that was refused affordable, so this goes on until a round makes none.
   loop {
-    decreases merger.groups.size
-
+    count = merger.groups.size
     merger.run_round()
-    if merger.groups.all(slot => slot is not none) { break }
     merger.close_gaps()
+    if merger.groups.size >= count { break }
   }
 
   merged = merger.groups.filter_map(slot => slot)
@@ -107,7 +106,11 @@ fn Merger.new(
 
 fn Merger.close_gaps(edit self) {
   claim has_no_gaps(@groups)
-  claim has_no_gaps(old @groups) or @groups.size < old @groups.size
+  claim if has_no_gaps(old @groups) {
+    identical(self, old self)
+  } else {
+    @groups.size < old @groups.size
+  }
 
   @groups.retain(slot => slot is not none)
 }

@@ -148,11 +148,14 @@ pub fn reached(links: [List<Size>], starts: [Size]) -> BitSet {
   proved require are_in_range(links, links.size), every start in starts { start < links.size }
   claim every node: Int { result.has(node) == is_reached(links, starts, node) }
 
-  var found = BitSet.of(starts), queue = copy starts, done = 0
-  while done < queue.size {
-    decreases missing(found, links.size) + queue.size - done
+  var found = BitSet.of(starts), queue = copy starts
 
-    spec work = missing(found, links.size) + queue.size
+  // After the starts, a node is queued at most once, so this many turns always empty the queue.
+  turns = starts.size + links.size
+  for done in 0..turns {
+    invariant missing(found, links.size) + queue.size <= turns and done <= queue.size
+
+    if done == queue.size { break }
     from = queue[done]
     for at, target in links[from] {
       invariant every node: Int {
@@ -165,15 +168,13 @@ pub fn reached(links: [List<Size>], starts: [Size]) -> BitSet {
       }
 
       invariant every i in 0..at { found.has(links[from][i]) }
-      invariant missing(found, links.size) + queue.size <= work
+      invariant missing(found, links.size) + queue.size <= turns
 
       proof link_extends_reach(links, starts, from, target)
       spec before = found
       if found.add(target) { queue.push(target) }
       proof fewer_are_missing(before, found, links.size)
     }
-
-    done += 1
   }
 
   proof closed_set_has_all_reached(links, starts, found)

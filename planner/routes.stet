@@ -104,8 +104,11 @@ pub fn Routes.cover(self, users: BitSet) -> Coverage {
   proof routes_go_on(self, others)
 
   var seen = copy @starts, newest = copy @starts
-  while not newest.is_empty() {
-    decreases missing(seen, @count()) + if newest.is_empty() { 0 } else { 1 }
+
+  // Each round but the last comes to a new entry, so this many always follow every route.
+  rounds = @opens.size + 1
+  for round in 0..rounds {
+    invariant newest.is_empty() or missing(seen, @count()) + round < rounds
     invariant every entry: Int {
       if @is_start(entry) or newest.has(entry) { seen.has(entry) }
     }
@@ -120,6 +123,7 @@ pub fn Routes.cover(self, users: BitSet) -> Coverage {
       }
     }
 
+    if newest.is_empty() { break }
     newest.remove_all(users)
     var next = @opened_by(newest)
     proof routes_go_on(self, others)

@@ -73,7 +73,7 @@ pub proof fn reach_is_in_range(links: [List<Size>], starts: [Size]) {
 // How many numbers below `count` aren't in the set. A search ends because this keeps falling.
 pub spec fn missing(set: BitSet, count: Int) -> Int {
   decreases count
-  claim result >= 0
+  claim 0 <= result <= max(count, 0)
 
   if count <= 0 {
     0
