@@ -134,7 +134,6 @@ fn new_group(share: Share, survey: Survey) -> Group {
   coverage = survey.routes.cover(share.users)
   loaders = coverage.loaders.list()
   loads = loaders.map(entry => Load { entry, extra: 0 })
-  prove every at, load in loads { load.entry == loaders[at] }
   prove every load in loads { survey.unneeded_weight(load.entry, share.nodes) == 0 }
 
   size = survey.graph.weigh(share.nodes)
@@ -172,8 +171,6 @@ fn nodes_by_users(survey: Survey) -> List<Share> {
   var shares = List<Share>(), places = Map<List<u64>, Size>()
   sets = users_of_each_node(survey)
   for node, users in sets {
-    invariant every share in shares { share.is_sound(survey) }
-    invariant every _, place in places { place < shares.size }
     invariant shares.sum(share => survey.graph.weight(share.nodes))
       <= survey.graph.sizes[..node].sum()
     invariant every other in 0..survey.graph.sizes.size {
@@ -181,9 +178,7 @@ fn nodes_by_users(survey: Survey) -> List<Share> {
         == if other < node and rules.is_used(survey.graph, other) { 1 } else { 0 }
     }
 
-    prove users.is_empty() == not rules.is_used(survey.graph, node) by {
-      prove if users.first_from(0) is some(user) { survey.needs(user, node) }
-    }
+    prove users.is_empty() == not rules.is_used(survey.graph, node)
 
     if users.is_empty() { continue }
 

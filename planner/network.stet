@@ -153,6 +153,7 @@ pub fn reached(links: [List<Size>], starts: [Size]) -> BitSet {
   // After the starts, a node is queued at most once, so this many turns always empty the queue.
   turns = starts.size + links.size
   for done in 0..turns {
+    // Queueing a node leaves one fewer to find.
     invariant missing(found, links.size) + queue.size <= turns and done <= queue.size
 
     if done == queue.size { break }

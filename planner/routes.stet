@@ -126,7 +126,6 @@ pub fn Routes.cover(self, users: BitSet) -> Coverage {
     if newest.is_empty() { break }
     newest.remove_all(users)
     var next = @opened_by(newest)
-    proof routes_go_on(self, others)
     next.remove_all(seen)
     spec before = seen
     seen.add_all(next)

@@ -69,8 +69,5 @@ proof fn joining_charges_fairly(joined: Group, a: Group, b: Group, survey: Surve
     extra_is_unneeded_weight(joined, survey, entry)
     extra_is_unneeded_weight(a, survey, entry)
     extra_is_unneeded_weight(b, survey, entry)
-    prove if joined.is_loaded_by(entry) {
-      survey.routes.is_next(a.lacking, entry) and survey.routes.is_next(b.lacking, entry)
-    }
   }
 }

@@ -98,7 +98,6 @@ proof fn chunks_have_own_loaders(layout: Layout, groups: [Group], survey: Survey
   require is_built(layout, groups, survey), grouping.have_own_loaders(groups)
   claim rules.has_no_twins(layout)
 
-  loaders_are_listed(layout, groups, survey)
   prove every a, group in groups {
     every b, other in groups {
       every at: Int {

@@ -52,6 +52,8 @@ proof fn merged_group_has_no_large_twin(merger: Merger, from: Int, into: Int, me
         and merged.has_loaders_of(twin) {
       routes = merger.survey.routes
       twin_of_join_is_cheap(small, partner, merged, twin, routes, merger.room)
+
+      // The twin was affordable, and yet the partner was chosen.
       prove is_as_good(small, partner, twin)
 
       // So the partner is large, and costs the small group's loaders nothing.
