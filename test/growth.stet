@@ -2,6 +2,7 @@
 // application is timed against the same screens as separate pages, so a slow machine can pass too.
 
 import chunkplan { Node, plan }
+import random
 
 const screen_count = 12_000
 
@@ -26,6 +27,45 @@ fn shared_menu() -> List<Node> {
   nodes + [Node { name: "menu", size: 1, deferred: names(nodes) }]
 }
 
+// Draws an application in which screen0 leads to every other. Its routes may be deep or shallow,
+// and may lead back. Its links may be in the screens, in nodes that a few share, or in menus.
+fn random_application(edit rng: random.Rng) -> List<Node> {
+  var nodes = screens()
+  rng.shuffle(edit nodes[1..])
+  screen_names = names(nodes)
+
+  reach = pick(edit rng, [1, 3, 100, screen_count])
+  sharers = pick(edit rng, [1, 2, 4])
+  has_back_links = rng.below(2) == 0
+  for n in 1..screen_count {
+    opener = n - 1 - rng.below(min(n, reach))
+    nodes.push(Node { name: "link{n}", size: 1, deferred: [screen_names[n]] })
+    for user in max(opener + 1 - sharers, 0)..=opener { nodes[user].immediate.push("link{n}") }
+    if has_back_links { nodes[n].deferred.push(screen_names[opener]) }
+  }
+
+  // A menu is on one screen in so many, and lists one in so many, in one file or in several.
+  for menu in 0..pick(edit rng, [0, 1, 10]) {
+    (rarity, sparseness) = (1 + rng.below(4), 1 + rng.below(4))
+    for edit screen in nodes[..screen_count] {
+      if rng.below(rarity) == 0 { screen.immediate.push("menu{menu}") }
+    }
+
+    listed = screen_names.filter(_ => rng.below(sparseness) == 0)
+    var files = List<Node>()
+    for part in listed.chunks(pick(edit rng, [100, screen_count])) {
+      files.push(Node { name: "menu{menu}.{files.size}", size: 1, deferred: copy part })
+    }
+
+    nodes.push(Node { name: "menu{menu}", size: 1, immediate: names(files) })
+    nodes.append(files)
+  }
+
+  nodes
+}
+
+fn pick(edit rng: random.Rng, choices: [Size]) -> Size { choices[rng.below(choices.size)] }
+
 fn time_to_plan(nodes: [Node], entry_points: [Text]) -> Duration {
   started = Clock.monotonic()
   if plan(nodes, entry_points).entries.size != screen_count { panic("a screen has no plan") }
@@ -46,6 +86,13 @@ fn keeps_pace(shape: Str, nodes: [Node]) -> Bool {
 }
 
 fn main() {
-  verdicts = [keeps_pace("a chain of levels", chain()), keeps_pace("a shared menu", shared_menu())]
+  var verdicts = List<Bool>()
+  verdicts.push(keeps_pace("a chain of levels", chain()))
+  verdicts.push(keeps_pace("a shared menu", shared_menu()))
+  for seed in 0..8 {
+    var rng = random.new(u64(seed))
+    verdicts.push(keeps_pace("application {seed}", random_application(edit rng)))
+  }
+
   if verdicts.has(false) { panic("following the routes took too long") }
 }
