@@ -5,9 +5,10 @@ part proofs/grouping
 
 import bitset { BitSet }
 import ./entries
-import ./network { is_below }
+import ./network
 import ./routes { Routes, routes_stay_within }
 import ./rules { occurrences }
+import ./sharing { Share, are_shares }
 import ./survey { Survey }
 
 // A chunk in the making.
@@ -94,13 +95,13 @@ pub spec fn Group.wastes_nothing(self) -> Bool {
 }
 
 // Returns groups that hold each needed node once, and give no entry any extra weight.
-pub fn group_nodes(survey: Survey) -> List<Group> {
+pub fn group_nodes(shares: [Share], survey: Survey) -> List<Group> {
+  proved require are_shares(shares, survey.entries, survey.graph)
   claim are_groups(result, survey) and have_own_loaders(result)
   claim every group in result { group.wastes_nothing() }
 
   // Nodes that different entries need can still have the same loaders.
   var groups = Map<List<Size>, Group>()
-  shares = nodes_by_users(survey)
   for at, share in shares {
     invariant every loaders, group in groups {
       group.is_sound(survey) and group.wastes_nothing() and identical(loaders, group.loaders())
@@ -128,7 +129,8 @@ pub fn group_nodes(survey: Survey) -> List<Group> {
 }
 
 fn new_group(share: Share, survey: Survey) -> Group {
-  proved require share.is_sound(survey), survey.graph.weight(share.nodes) <= Int.max_value()
+  proved require share.is_sound(survey.entries, survey.graph)
+  proved require survey.graph.weight(share.nodes) <= Int.max_value()
   claim result.nodes == share.nodes and result.is_sound(survey) and result.wastes_nothing()
 
   coverage = survey.routes.cover(share.users)
@@ -154,85 +156,6 @@ fn Group.absorb(edit self, other: Group, survey: Survey) {
   proof same_loaders_mean_same_lacking(self, other, survey.routes)
   @nodes.extend(other.nodes)
   @size += other.size
-}
-
-// Some nodes, and the entries that need each of them.
-data Share { users: BitSet, nodes: List<Size> }
-
-// Sorts the needed nodes by the entries that need them.
-fn nodes_by_users(survey: Survey) -> List<Share> {
-  claim every share in result { share.is_sound(survey) }
-  claim result.sum(share => survey.graph.weight(share.nodes)) <= Int.max_value()
-  claim every node in 0..survey.graph.sizes.size {
-    result.sum(share => occurrences(share.nodes, node))
-      == if rules.is_used(survey.graph, node) { 1 } else { 0 }
-  }
-
-  var shares = List<Share>(), places = Map<List<u64>, Size>()
-  sets = users_of_each_node(survey)
-  for node, users in sets {
-    invariant shares.sum(share => survey.graph.weight(share.nodes))
-      <= survey.graph.sizes[..node].sum()
-    invariant every other in 0..survey.graph.sizes.size {
-      shares.sum(share => occurrences(share.nodes, other))
-        == if other < node and rules.is_used(survey.graph, other) { 1 } else { 0 }
-    }
-
-    prove users.is_empty() == not rules.is_used(survey.graph, node)
-
-    if users.is_empty() { continue }
-
-    // Only equal sets have the same key, but proofs don't know that. A list of the users would be a
-    // key that they could follow, at up to 64 times the memory.
-    if places.get(users.key()) is some(place) and are_equal(shares[place].users, users) {
-      shares[place].nodes.push(node)
-    } else {
-      places[users.key()] = shares.size
-      shares.push(Share { users, nodes: [node] })
-    }
-  }
-
-  shares
-}
-
-fn are_equal(a: BitSet, b: BitSet) -> Bool { a.has_all(b) and b.has_all(a) }
-
-fn users_of_each_node(survey: Survey) -> List<BitSet> {
-  claim result.size == survey.graph.sizes.size
-  claim every node, users in result {
-    every entry: Int { users.has(entry) == survey.needs(entry, node) }
-  }
-
-  var users = List.filled(survey.graph.sizes.size, BitSet.new())
-  for position, entry in survey.entries {
-    invariant every node, set in users {
-      every at: Int { set.has(at) == (at < position and survey.needs(at, node)) }
-    }
-
-    add_to_each(edit users, entry.needs, position)
-  }
-
-  users
-}
-
-fn add_to_each(edit sets: [BitSet], places: BitSet, number: Size) {
-  proved require is_below(places, sets.size)
-  claim every at, set in sets {
-    every n: Int {
-      set.has(n) == ((old sets)[at].has(n) or (n == number and places.has(at)))
-    }
-  }
-
-  for place in places.iter() {
-    invariant every at, set in sets {
-      every n: Int {
-        set.has(n)
-          == ((old sets)[at].has(n) or (n == number and places.has(at) and not _rest.has(at)))
-      }
-    }
-
-    sets[place].add(number)
-  }
 }
 
 // Whether an entry would have to take on all of `guest`, were that joined to this group.

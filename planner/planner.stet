@@ -2,13 +2,14 @@
 
 part proofs/planner, proofs/thrift
 
-import ./entries { is_listed, is_needed }
+import ./entries { find_entries, is_listed, is_needed }
 import ./grouping { Group, are_groups, extra_in, group_nodes }
 import ./layout { Layout, lay_out, put_in_order }
 import ./merging { are_merged, merge_undersized, total_extra }
 import ./network { Network, Steps, Weight }
 import ./routes
 import ./rules { Route, occurrences }
+import ./sharing { find_shares }
 import ./survey { Survey }
 
 // `allowances` has an item for each node, and those of the entries are used.
@@ -24,9 +25,11 @@ pub fn plan_layout(graph: Network, min_chunk_size: Weight, allowances: [Weight])
   claim rules.is_fully_merged(graph, min_chunk_size, allowances, result)
 
   needed = graph.needed()
-  survey = Survey(graph, needed)
+  found = find_entries(graph, needed)
+  shares = find_shares(found, graph)
+  survey = Survey(graph, found)
   room = survey.entries.map(entry => allowances[entry.node])
-  var groups = merge_undersized(group_nodes(survey), survey, min_chunk_size, room)
+  var groups = merge_undersized(group_nodes(shares, survey), survey, min_chunk_size, room)
   put_in_order(edit groups, survey)
   prove are_merged(groups, min_chunk_size, room)
   layout = lay_out(groups, survey, needed.complement(graph.sizes.size).list())

@@ -1,7 +1,6 @@
 // All that the later stages know about a graph.
 
-import bitset { BitSet }
-import ./entries { Entry, are_entries, find_entries, is_needed }
+import ./entries { Entry, are_entries, is_complete, is_needed }
 import ./network { Network }
 import ./routes { Routes }
 import ./rules
@@ -14,11 +13,11 @@ pub type Survey {
   claim are_entries(@entries, @graph) and @routes.are_among(@entries)
   claim every node: Int { is_needed(@entries, node) == rules.is_used(@graph, node) }
 
-pub fn Survey.new(graph: Network, needed: BitSet) -> Survey {
-  proved require every node: Int { needed.has(node) == rules.is_used(graph, node) }
-  claim identical(result.graph, graph)
+pub fn Survey.new(graph: Network, take entries: List<Entry>) -> Survey {
+  proved require are_entries(entries, graph), is_complete(entries)
+  proved require every node: Int { is_needed(entries, node) == rules.is_used(graph, node) }
+  claim identical(result.graph, graph) and identical(result.entries, old entries)
 
-  entries = find_entries(graph, needed)
   Survey { graph, routes: Routes(entries), entries }
 }
 

@@ -4,13 +4,6 @@ part of grouping
 
 spec fn Group.loaders(self) -> [Size] { @loads.map(load => load.entry) }
 
-spec fn Share.is_sound(self, survey: Survey) -> Bool {
-  @nodes.size > 0 and every node in @nodes {
-    node < survey.graph.sizes.size
-      and every entry: Int { @users.has(entry) == survey.needs(entry, node) }
-  }
-}
-
 pub proof fn same_loaders_mean_same_lacking(a: Group, b: Group, routes: Routes) {
   require a.is_routed(routes), b.is_routed(routes), a.has_loaders_of(b)
   claim every entry: Int { a.lacking.has(entry) == b.lacking.has(entry) }
