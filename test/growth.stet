@@ -1,13 +1,13 @@
-// Checks that following the routes never costs much more than having that many entries does. Each
-// application is timed against the same screens as separate pages, so a slow machine can pass too.
+// Checks that planning, with merging off, costs little more than searching the application once for
+// each chunk. Both are timed here, so a slow machine can pass too.
 
 import chunkplan { Node, plan }
 import random
 
 const screen_count = 12_000
 
-// How many times as long as separate pages an application may take.
-const most_slowdown = 8
+// How many times as long as those searches planning may take.
+const most_slowdown = 4
 
 fn screens() -> List<Node> {
   List.filled_by(screen_count, n => Node { name: "screen{n}", size: 1 })
@@ -66,20 +66,42 @@ fn random_application(edit rng: random.Rng) -> List<Node> {
 
 fn pick(edit rng: random.Rng, choices: [Size]) -> Size { choices[rng.below(choices.size)] }
 
-fn time_to_plan(nodes: [Node], entry_points: [Text]) -> Duration {
+// Times a plain search of all the links from the first node.
+fn time_to_search(nodes: [Node]) -> Duration {
+  var numbers = Map<Text, Size>()
+  for number, node in nodes { numbers[node.name] = number }
+  links = nodes.map(node => (node.immediate + node.deferred).filter_map(name => numbers.get(name)))
+
+  searches = 500
   started = Clock.monotonic()
-  if plan(nodes, entry_points).entries.size != screen_count { panic("a screen has no plan") }
-  Clock.monotonic() - started
+  for _ in 0..searches {
+    var is_seen = List.filled(nodes.size, false), queue: List<Size> = [0], done = 0
+    is_seen[0] = true
+    while done < queue.size {
+      for target in links[queue[done]] {
+        if not replace(edit is_seen[target], true) { queue.push(target) }
+      }
+
+      done += 1
+    }
+
+    if done < screen_count { panic("a screen wasn't found") }
+  }
+
+  (Clock.monotonic() - started) / searches
 }
 
 // Other work on the machine can slow any one run, so this tries three times.
 fn keeps_pace(shape: Str, nodes: [Node]) -> Bool {
-  pages = screens()
   for _ in 0..3 {
-    as_pages = time_to_plan(pages, names(pages))
-    with_routes = time_to_plan(nodes, ["screen0"])
-    Log.line("{shape}: {with_routes}, and {as_pages} as separate pages")
-    if with_routes <= as_pages * most_slowdown { return true }
+    started = Clock.monotonic()
+    planned = plan(nodes, ["screen0"])
+    planning = Clock.monotonic() - started
+    if planned.entries.size != screen_count { panic("a screen has no plan") }
+
+    searching = time_to_search(nodes) * planned.chunks.size
+    Log.line("{shape}: {planning}, and {searching} to search it once for each chunk")
+    if planning <= searching * most_slowdown { return true }
   }
 
   false
