@@ -1,4 +1,4 @@
-// Finds the entries of a graph, and what each one needs and can open.
+// Finds the entries of a graph, and what each one needs.
 
 part proofs/entries
 
@@ -10,7 +10,6 @@ pub data Entry {
   node: Size,
   is_deferred: Bool,  // An entry point isn't, even if a deferred link leads to it too.
   needs: BitSet,      // Its node, and all that immediate links lead to from there.
-  opens: List<Size>,  // The nodes that those have deferred links to.
 }
 
 pub spec fn Entry.is_true_to(self, graph: Network) -> Bool {
@@ -20,7 +19,6 @@ pub spec fn Entry.is_true_to(self, graph: Network) -> Bool {
     and (every node: Int {
       if @needs.has(node) { 0 <= node < graph.sizes.size }
     })
-    and every next: Size { @opens.has(next) == rules.opens(graph, @node, next) }
 }
 
 pub spec fn is_listed(entries: [Entry], node: Int) -> Bool {
@@ -36,13 +34,6 @@ pub spec fn are_entries(entries: [Entry], graph: Network) -> Bool {
     and every node: Size { is_listed(entries, node) == rules.is_entry(graph, node) }
 }
 
-// Whether there's an entry for each one that can be opened.
-pub spec fn is_complete(entries: [Entry]) -> Bool {
-  every entry in entries {
-    every next in entry.opens { is_listed(entries, next) }
-  }
-}
-
 pub spec fn is_needed(entries: [Entry], node: Int) -> Bool {
   any entry in entries { entry.needs.has(node) }
 }
@@ -50,7 +41,7 @@ pub spec fn is_needed(entries: [Entry], node: Int) -> Bool {
 // Returns the entry points and the targets of the needed nodes' deferred links, in order of node.
 pub fn find_entries(graph: Network, needed: BitSet) -> List<Entry> {
   proved require every node: Int { needed.has(node) == rules.is_used(graph, node) }
-  claim are_entries(result, graph) and is_complete(result)
+  claim are_entries(result, graph)
   claim every node: Int { is_needed(result, node) == rules.is_used(graph, node) }
 
   proof network.reach_is_in_range(graph.links(), graph.starts)
@@ -70,6 +61,5 @@ fn entry_at(graph: Network, node: Size, is_deferred: Bool) -> Entry {
   proved require node < graph.sizes.size, is_deferred == not graph.starts.has(node)
   claim result.node == node and result.is_true_to(graph)
 
-  needs = reached(graph.immediate, [node])
-  Entry { node, is_deferred, opens: graph.deferred_targets(needs).list(), needs }
+  Entry { node, is_deferred, needs: reached(graph.immediate, [node]) }
 }

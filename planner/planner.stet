@@ -27,7 +27,7 @@ pub fn plan_layout(graph: Network, min_chunk_size: Weight, allowances: [Weight])
   needed = graph.needed()
   found = find_entries(graph, needed)
   shares = find_shares(found, graph)
-  survey = Survey(graph, found)
+  survey = Survey(graph, found, shares)
   room = survey.entries.map(entry => allowances[entry.node])
   var groups = merge_undersized(group_nodes(shares, survey), survey, min_chunk_size, room)
   put_in_order(edit groups, survey)

@@ -5,27 +5,40 @@
 part proofs/routes
 
 import bitset { BitSet }
-import ./entries { Entry, is_complete, is_listed }
-import ./network { Steps, fewer_are_missing, is_below, missing }
+import ./entries { Entry, are_entries, is_listed }
+import ./network { Network, Steps, are_in_range, fewer_are_missing, has_link, is_below, missing }
+import ./rules
+import ./sharing { Share, add_to_each, are_shares }
 
-// These are bit sets because one shared menu is enough to let every entry open every other.
-pub type Routes { starts: BitSet, opens: List<BitSet> }
-  claim is_below(@starts, @opens.size) and every opened in @opens { is_below(opened, @opens.size) }
+// A search runs for every chunk, so it mustn't spend a whole set of bits on each entry. A few links
+// are kept as a list. Many are kept as a menu, which entries may share, and is followed only once.
+pub type Routes {
+  starts: BitSet,
+  links: List<List<Size>>,  // What each entry opens, apart from its menus.
+  shown: List<List<Size>>,  // The menus of each entry.
+  menus: List<BitSet>,      // What each menu opens.
+}
+  claim @shown.size == @links.size and is_below(@starts, @links.size)
+  claim are_in_range(@links, @links.size) and are_in_range(@shown, @menus.size)
+  claim every menu in @menus { is_below(menu, @links.size) }
 
-pub spec fn Routes.count(self) -> Int { @opens.size }
+pub spec fn Routes.count(self) -> Int { @links.size }
 
 pub spec fn Routes.is_start(self, entry: Int) -> Bool { @starts.has(entry) }
 
 pub spec fn Routes.can_open(self, from: Int, to: Int) -> Bool {
-  0 <= from < @opens.size and @opens[from].has(to)
+  has_link(@links, from, to)
+    or any at, menu in @menus { has_link(@shown, from, at) and menu.has(to) }
 }
 
 // Whether these are the routes among `entries`.
-pub spec fn Routes.are_among(self, entries: [Entry]) -> Bool {
+pub spec fn Routes.are_among(self, entries: [Entry], graph: Network) -> Bool {
   @count() == entries.size
     and (every at, entry in entries { @is_start(at) == not entry.is_deferred })
     and every from, opener in entries {
-      every to, entry in entries { @can_open(from, to) == opener.opens.has(entry.node) }
+      every to, entry in entries {
+        @can_open(from, to) == rules.opens(graph, opener.node, entry.node)
+      }
     }
 }
 
@@ -60,9 +73,9 @@ pub data Coverage {
   lacking: BitSet,  // The entries that can be open without it.
 }
 
-pub fn Routes.new(entries: [Entry]) -> Routes {
-  proved require is_complete(entries), entries.all_distinct(entry => entry.node)
-  claim result.are_among(entries)
+pub fn Routes.new(graph: Network, entries: [Entry], shares: [Share]) -> Routes {
+  proved require are_entries(entries, graph), are_shares(shares, entries, graph)
+  claim result.are_among(entries, graph)
 
   var positions = Map<Size, Size>(), starts = BitSet.new()
   for position, entry in entries {
@@ -75,7 +88,39 @@ pub fn Routes.new(entries: [Entry]) -> Routes {
     if not entry.is_deferred { starts.add(position) }
   }
 
-  Routes { starts, opens: entries.map(entry => look_up(entry.opens, positions, entries)) }
+  nothing = List.filled(entries.size, List<Size>())
+  var routes = Routes { starts, links: nothing, shown: nothing, menus: [] }
+
+  // A search takes about as long over this many links as over one menu. It only affects speed.
+  few = 4 + entries.size / 512
+
+  var own = List.filled(entries.size, BitSet.new())
+  for share in shares {
+    targets = look_up(graph.deferred_targets(BitSet.of(share.nodes)).list(), positions, entries)
+    if share.users.count() > few and targets.count() > few {
+      routes.add_menu(share.users.list(), targets)
+    } else {
+      for target in targets.list() { add_to_each(edit own, share.users, target) }
+    }
+  }
+
+  for entry, targets in own {
+    if targets.count() > few {
+      routes.add_menu([entry], targets)
+    } else {
+      routes.links[entry] = targets.list()
+    }
+  }
+
+  routes
+}
+
+// Lets each of `users` open each of `targets`.
+fn Routes.add_menu(edit self, users: [Size], targets: BitSet) {
+  proved require is_below(targets, @count()), every user in users { user < @count() }
+
+  for user in users { @shown[user].push(@menus.size) }
+  @menus.push(targets)
 }
 
 fn look_up(nodes: [Size], positions: Map<Size, Size>, entries: [Entry]) -> BitSet {
@@ -100,67 +145,37 @@ pub fn Routes.cover(self, users: BitSet) -> Coverage {
     result.lacking.has(entry) == (@is_next(result.lacking, entry) and not users.has(entry))
   }
 
-  spec others = users.complement(@opens.size)
-  proof routes_go_on(self, others)
+  var seen = copy @starts, queue = @starts.list()
+  var followed = BitSet.new()  // These are menus.
+  var offered = BitSet.new()   // What those open, until it's queued.
 
-  var seen = copy @starts, newest = copy @starts
-
-  // Each round but the last comes to a new entry, so this many always follow every route.
-  rounds = @opens.size + 1
-  for round in 0..rounds {
-    invariant newest.is_empty() or missing(seen, @count()) + round < rounds
-    invariant every entry: Int {
-      if @is_start(entry) or newest.has(entry) { seen.has(entry) }
+  // After the starts, an entry is queued at most once, so this many turns follow every route.
+  turns = queue.size + @links.size + 1
+  for done in 0..turns {
+    // This goes over whole sets, so it isn't done on every turn.
+    if done == queue.size or done % 256 == 0 {
+      offered.remove_all(seen)
+      enqueue(edit queue, edit seen, offered.list())
+      if done == queue.size or seen.complement(@links.size).is_empty() { break }
     }
 
-    invariant every entry: Int {
-      if seen.has(entry) { 0 <= entry < @count() and @has_route(others, entry) }
+    from = queue[done]
+    if users.has(from) { continue }
+    enqueue(edit queue, edit seen, @links[from])
+    for menu in @shown[from] {
+      if followed.add(menu) { offered.add_all(@menus[menu]) }
     }
-
-    invariant every from: Int, to: Int {
-      if seen.has(from) and not newest.has(from) and not users.has(from) and @can_open(from, to) {
-        seen.has(to)
-      }
-    }
-
-    if newest.is_empty() { break }
-    newest.remove_all(users)
-    var next = @opened_by(newest)
-    next.remove_all(seen)
-    spec before = seen
-    seen.add_all(next)
-    proof fewer_are_missing(before, seen, @count())
-    prove next.is_empty() or missing(seen, @count()) < missing(before, @count()) by {
-      prove if next.first_from(0) is some(entry) { seen.has(entry) and not before.has(entry) }
-    }
-
-    newest = next
   }
 
-  prove every entry: Int { not newest.has(entry) }
   var loaders = copy seen
   loaders.retain_all(users)
   seen.remove_all(users)
-  proof routes_stay_within(self, others, seen)
   Coverage { loaders, lacking: seen }
 }
 
-fn Routes.opened_by(self, openers: BitSet) -> BitSet {
-  proved require is_below(openers, @count())
-  claim every to: Int {
-    result.has(to) == any from: Int { openers.has(from) and @can_open(from, to) }
+// Queues each of `targets` that hasn't been seen.
+fn enqueue(edit queue: List<Size>, edit seen: BitSet, targets: [Size]) {
+  for target in targets {
+    if seen.add(target) { queue.push(target) }
   }
-
-  var opened = BitSet.new()
-  for entry in openers.iter() {
-    invariant every to: Int {
-      opened.has(to) == any from: Int {
-        openers.has(from) and not _rest.has(from) and @can_open(from, to)
-      }
-    }
-
-    opened.add_all(@opens[entry])
-  }
-
-  opened
 }

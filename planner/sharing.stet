@@ -82,7 +82,7 @@ fn users_of_each_node(entries: [Entry], graph: Network) -> List<BitSet> {
   users
 }
 
-fn add_to_each(edit sets: [BitSet], places: BitSet, number: Size) {
+pub fn add_to_each(edit sets: [BitSet], places: BitSet, number: Size) {
   proved require is_below(places, sets.size)
   claim every at, set in sets {
     every n: Int {

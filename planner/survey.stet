@@ -1,24 +1,25 @@
 // All that the later stages know about a graph.
 
-import ./entries { Entry, are_entries, is_complete, is_needed }
+import ./entries { Entry, are_entries, is_needed }
 import ./network { Network }
 import ./routes { Routes }
 import ./rules
+import ./sharing { Share, are_shares }
 
 pub type Survey {
   pub readonly graph: read Network,
   pub readonly entries: List<Entry>,
   pub readonly routes: Routes,
 }
-  claim are_entries(@entries, @graph) and @routes.are_among(@entries)
+  claim are_entries(@entries, @graph) and @routes.are_among(@entries, @graph)
   claim every node: Int { is_needed(@entries, node) == rules.is_used(@graph, node) }
 
-pub fn Survey.new(graph: Network, take entries: List<Entry>) -> Survey {
-  proved require are_entries(entries, graph), is_complete(entries)
+pub fn Survey.new(graph: Network, take entries: List<Entry>, shares: [Share]) -> Survey {
+  proved require are_entries(entries, graph), are_shares(shares, entries, graph)
   proved require every node: Int { is_needed(entries, node) == rules.is_used(graph, node) }
   claim identical(result.graph, graph) and identical(result.entries, old entries)
 
-  Survey { graph, routes: Routes(entries), entries }
+  Survey { graph, routes: Routes(graph, entries, shares), entries }
 }
 
 // Whether the entry at this position needs a node.

@@ -72,3 +72,23 @@ test "plans with many entries are the plain planner's" {
   var rng = random.new(u64(screen_count))
   expect expect_same_plans(edit rng, screen_count) > screen_count * 3 / 4
 }
+
+// Routes are kept in one way for a few links, in another for many, and in a third if those are
+// shared.
+test "plans with menus of every size are the plain planner's" {
+  set_time_limit(120s)
+  screen_count = each(8, 12, 20, 40, 280)
+  var rng = random.new(u64(screen_count))
+  for _ in 0..300 / screen_count {
+    var nodes = random_nodes(edit rng, screen_count)
+    for menu in 0..4 {
+      name = "menu{menu}"
+      deferred = List.filled_by(rng.below(screen_count), _ => "n{rng.below(screen_count)}")
+      nodes.push(Node { name, size: rng.below(12), deferred })
+      for _ in 0..1 + rng.below(12) { nodes[rng.below(screen_count)].immediate.push(name) }
+    }
+
+    options = Options { min_chunk_size: rng.below(30), allowance: rng.below(30) }
+    expect plan(nodes, ["n0", "n1"], options) == plain_plan(nodes, ["n0", "n1"], options)
+  }
+}

@@ -4,7 +4,6 @@ part of entries
 
 proof fn entries_need_what_is_used(entries: [Entry], graph: Network) {
   require are_entries(entries, graph)
-  claim is_complete(entries)
   claim every node: Int { is_needed(entries, node) == rules.is_used(graph, node) }
 
   prove every entry in entries {
