@@ -5,7 +5,7 @@
 part proofs/routes
 
 import bitset { BitSet }
-import ./entries { Entry, are_entries, is_listed }
+import ./entries { Entry, are_entries, is_listed, is_needed }
 import ./network { Network, Steps, are_in_range, fewer_are_missing, has_link, is_below, missing }
 import ./rules
 import ./sharing { Share, add_to_each, are_shares }
@@ -75,6 +75,7 @@ pub data Coverage {
 
 pub fn Routes.new(graph: Network, entries: [Entry], shares: [Share]) -> Routes {
   proved require are_entries(entries, graph), are_shares(shares, entries, graph)
+  proved require every node: Int { is_needed(entries, node) == rules.is_used(graph, node) }
   claim result.are_among(entries, graph)
 
   var positions = Map<Size, Size>(), starts = BitSet.new()
@@ -90,21 +91,42 @@ pub fn Routes.new(graph: Network, entries: [Entry], shares: [Share]) -> Routes {
 
   nothing = List.filled(entries.size, List<Size>())
   var routes = Routes { starts, links: nothing, shown: nothing, menus: [] }
+  spec blank = routes
 
   // A search takes about as long over this many links as over one menu. It only affects speed.
   few = 4 + entries.size / 512
 
   var own = List.filled(entries.size, BitSet.new())
-  for share in shares {
+  for at, share in shares {
+    invariant own.size == routes.count() == entries.size and identical(routes.starts, blank.starts)
+    invariant every list in routes.links { list.size == 0 }
+    invariant every set in own { is_below(set, entries.size) }
+    invariant every from, set in own {
+      every to, entry in entries {
+        (set.has(to) or routes.can_open(from, to))
+          == any done in shares[..at] { share_opens(done, graph, from, entry.node) }
+      }
+    }
+
     targets = look_up(graph.deferred_targets(BitSet.of(share.nodes)).list(), positions, entries)
     if share.users.count() > few and targets.count() > few {
       routes.add_menu(share.users.list(), targets)
     } else {
-      for target in targets.list() { add_to_each(edit own, share.users, target) }
+      add_all_to_each(edit own, share.users, targets)
     }
   }
 
+  proof shares_open_what_entries_do(shares, entries, graph)
+  spec shared = routes
   for entry, targets in own {
+    invariant routes.count() == entries.size and identical(routes.starts, blank.starts)
+    invariant every later in entry..own.size { routes.links[later].size == 0 }
+    invariant every from, set in own {
+      every to: Int {
+        routes.can_open(from, to) == (shared.can_open(from, to) or (from < entry and set.has(to)))
+      }
+    }
+
     if targets.count() > few {
       routes.add_menu([entry], targets)
     } else {
@@ -118,9 +140,46 @@ pub fn Routes.new(graph: Network, entries: [Entry], shares: [Share]) -> Routes {
 // Lets each of `users` open each of `targets`.
 fn Routes.add_menu(edit self, users: [Size], targets: BitSet) {
   proved require is_below(targets, @count()), every user in users { user < @count() }
+  claim identical(@starts, old @starts) and identical(@links, old @links)
+  claim every from: Int, to: Int {
+    @can_open(from, to)
+      == ((old self).can_open(from, to) or (targets.has(to) and any user in users { user == from }))
+  }
 
-  for user in users { @shown[user].push(@menus.size) }
+  menu = @menus.size
   @menus.push(targets)
+  for at, user in users {
+    invariant @shown.size == @links.size and are_in_range(@shown, @menus.size)
+    invariant every from: Int, shown: Int {
+      has_link(@shown, from, shown)
+        == (has_link(old @shown, from, shown)
+          or (shown == menu and any done in users[..at] { done == from }))
+    }
+
+    @shown[user].push(menu)
+  }
+}
+
+fn add_all_to_each(edit sets: [BitSet], places: BitSet, numbers: BitSet) {
+  proved require is_below(places, sets.size)
+  claim every at, set in sets {
+    every n: Int {
+      set.has(n) == ((old sets)[at].has(n) or (numbers.has(n) and places.has(at)))
+    }
+  }
+
+  listed = numbers.list()
+  for done, number in listed {
+    invariant every at, set in sets {
+      every n: Int {
+        set.has(n)
+          == ((old sets)[at].has(n)
+            or (places.has(at) and any added in listed[..done] { added == n }))
+      }
+    }
+
+    add_to_each(edit sets, places, number)
+  }
 }
 
 fn look_up(nodes: [Size], positions: Map<Size, Size>, entries: [Entry]) -> BitSet {
@@ -145,6 +204,9 @@ pub fn Routes.cover(self, users: BitSet) -> Coverage {
     result.lacking.has(entry) == (@is_next(result.lacking, entry) and not users.has(entry))
   }
 
+  spec others = users.complement(@links.size)
+  proof routes_go_on(self, others)
+
   var seen = copy @starts, queue = @starts.list()
   var followed = BitSet.new()  // These are menus.
   var offered = BitSet.new()   // What those open, until it's queued.
@@ -152,6 +214,25 @@ pub fn Routes.cover(self, users: BitSet) -> Coverage {
   // After the starts, an entry is queued at most once, so this many turns follow every route.
   turns = queue.size + @links.size + 1
   for done in 0..turns {
+    invariant missing(seen, @count()) + queue.size < turns and done <= queue.size
+    invariant is_queued(seen, queue)
+    invariant every entry: Int {
+      if @is_start(entry) { seen.has(entry) }
+    }
+
+    invariant every entry: Int {
+      if seen.has(entry) or offered.has(entry) {
+        0 <= entry < @count() and @has_route(others, entry)
+      }
+    }
+
+    invariant @are_followed(followed, seen, offered)
+    invariant every at in 0..done {
+      every to: Int {
+        if not users.has(queue[at]) and @can_open(queue[at], to) { seen.has(to) or offered.has(to) }
+      }
+    }
+
     // This goes over whole sets, so it isn't done on every turn.
     if done == queue.size or done % 256 == 0 {
       offered.remove_all(seen)
@@ -162,20 +243,77 @@ pub fn Routes.cover(self, users: BitSet) -> Coverage {
     from = queue[done]
     if users.has(from) { continue }
     enqueue(edit queue, edit seen, @links[from])
-    for menu in @shown[from] {
-      if followed.add(menu) { offered.add_all(@menus[menu]) }
-    }
+    @follow_menus(from, edit followed, edit offered)
+  }
+
+  prove every from: Int, to: Int {
+    if seen.has(from) and not users.has(from) and @can_open(from, to) { seen.has(to) }
   }
 
   var loaders = copy seen
   loaders.retain_all(users)
   seen.remove_all(users)
+  proof routes_stay_within(self, others, seen)
   Coverage { loaders, lacking: seen }
+}
+
+// Adds what an entry's menus open to `offered`, except for those that were followed before.
+fn Routes.follow_menus(self, from: Size, edit followed: BitSet, edit offered: BitSet) {
+  proved require from < @count()
+  claim every at: Int {
+    followed.has(at) == ((old followed).has(at) or has_link(@shown, from, at))
+  }
+
+  claim every to: Int {
+    offered.has(to)
+      == ((old offered).has(to) or any at, menu in @menus {
+        followed.has(at) and not (old followed).has(at) and menu.has(to)
+      })
+  }
+
+  for menu in @shown[from] {
+    if followed.add(menu) { offered.add_all(@menus[menu]) }
+  }
 }
 
 // Queues each of `targets` that hasn't been seen.
 fn enqueue(edit queue: List<Size>, edit seen: BitSet, targets: [Size]) {
-  for target in targets {
+  proved require is_queued(seen, queue)
+  claim is_queued(seen, queue)
+    and queue.size >= old queue.size
+    and queue[..old queue.size] == old queue
+  claim every entry: Int {
+    seen.has(entry) == ((old seen).has(entry) or any target in targets { target == entry })
+  }
+
+  claim every count: Size {
+    if every target in targets { target < count } {
+      missing(seen, count) + queue.size <= missing(old seen, count) + old queue.size
+    }
+  }
+
+  for at, target in targets {
+    invariant is_queued(seen, queue)
+      and queue.size >= old queue.size
+      and queue[..old queue.size] == old queue
+    invariant every entry: Int {
+      seen.has(entry) == ((old seen).has(entry) or any added in targets[..at] { added == entry })
+    }
+
+    invariant every count: Size {
+      if every added in targets { added < count } {
+        missing(seen, count) + queue.size <= missing(old seen, count) + old queue.size
+      }
+    }
+
+    spec before = seen
     if seen.add(target) { queue.push(target) }
+    prove every count: Size {
+      if target < count {
+        missing(seen, count) + (if before.has(target) { 0 } else { 1 }) <= missing(before, count)
+      }
+    } by {
+      fewer_are_missing(before, seen, count)
+    }
   }
 }

@@ -16,6 +16,7 @@ spec fn needs(entries: [Entry], entry: Int, node: Int) -> Bool {
 pub spec fn Share.is_sound(self, entries: [Entry], graph: Network) -> Bool {
   @nodes.size > 0 and every node in @nodes {
     node < graph.sizes.size
+      and rules.is_used(graph, node)
       and every entry: Int { @users.has(entry) == needs(entries, entry, node) }
   }
 }

@@ -7,6 +7,47 @@ spec fn are_positions(positions: Map<Size, Size>, entries: [Entry]) -> Bool {
     and every node, at in positions { at < entries.size and entries[at].node == node }
 }
 
+// Whether an entry needs the nodes of this share, and one of them has a deferred link to `next`.
+spec fn share_opens(share: Share, graph: Network, entry: Int, next: Int) -> Bool {
+  share.users.has(entry) and any node in share.nodes { has_link(graph.deferred, node, next) }
+}
+
+proof fn shares_open_what_entries_do(shares: [Share], entries: [Entry], graph: Network) {
+  require are_entries(entries, graph), are_shares(shares, entries, graph)
+  require every node: Int { is_needed(entries, node) == rules.is_used(graph, node) }
+  claim every from, opener in entries {
+    every next: Size {
+      rules.opens(graph, opener.node, next)
+        == any share in shares { share_opens(share, graph, from, next) }
+    }
+  }
+
+  prove every node: Int {
+    if rules.is_used(graph, node) and 0 <= node < graph.sizes.size {
+      any share in shares {
+        any member in share.nodes { member == node }
+      }
+    }
+  } by {
+    prove any share in shares { rules.occurrences(share.nodes, node) != 0 }
+  }
+}
+
+spec fn is_queued(seen: BitSet, queue: [Size]) -> Bool {
+  every entry: Int {
+    seen.has(entry) == any queued in queue { queued == entry }
+  }
+}
+
+// Whether all that these menus open has been seen, or is waiting in `offered`.
+spec fn Routes.are_followed(self, menus: BitSet, seen: BitSet, offered: BitSet) -> Bool {
+  every at, menu in @menus {
+    every to: Int {
+      if menus.has(at) and menu.has(to) { seen.has(to) or offered.has(to) }
+    }
+  }
+}
+
 proof fn route_after(routes: Routes, passed: BitSet, entry: Int, steps: Steps) {
   require routes.has_route_in(passed, entry, steps.count)
   claim routes.has_route(passed, entry)
