@@ -44,7 +44,6 @@ pub fn find_entries(graph: Network, needed: BitSet) -> List<Entry> {
   claim are_entries(result, graph)
   claim every node: Int { is_needed(result, node) == rules.is_used(graph, node) }
 
-  proof network.reach_is_in_range(graph.links(), graph.starts)
   starts = BitSet.of(graph.starts)
   var nodes = graph.deferred_targets(needed)
   nodes.add_all(starts)

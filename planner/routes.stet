@@ -96,6 +96,7 @@ pub fn Routes.new(graph: Network, entries: [Entry], shares: [Share]) -> Routes {
   // A search takes about as long over this many links as over one menu. It only affects speed.
   few = 4 + entries.size / 512
 
+  // What each entry opens, apart from the menus that it shares.
   var own = List.filled(entries.size, BitSet.new())
   for at, share in shares {
     invariant own.size == routes.count() == entries.size and identical(routes.starts, blank.starts)
@@ -148,16 +149,7 @@ fn Routes.add_menu(edit self, users: [Size], targets: BitSet) {
 
   menu = @menus.size
   @menus.push(targets)
-  for at, user in users {
-    invariant @shown.size == @links.size and are_in_range(@shown, @menus.size)
-    invariant every from: Int, shown: Int {
-      has_link(@shown, from, shown)
-        == (has_link(old @shown, from, shown)
-          or (shown == menu and any done in users[..at] { done == from }))
-    }
-
-    @shown[user].push(menu)
-  }
+  for user in users { @shown[user].push(menu) }
 }
 
 fn add_all_to_each(edit sets: [BitSet], places: BitSet, numbers: BitSet) {
@@ -233,7 +225,8 @@ pub fn Routes.cover(self, users: BitSet) -> Coverage {
       }
     }
 
-    // This goes over whole sets, so it isn't done on every turn.
+    // Queueing what's offered lets the search end as soon as it has seen every entry. That goes
+    // over whole sets, so it isn't done on every turn.
     if done == queue.size or done % 256 == 0 {
       offered.remove_all(seen)
       enqueue(edit queue, edit seen, offered.list())
@@ -292,20 +285,7 @@ fn enqueue(edit queue: List<Size>, edit seen: BitSet, targets: [Size]) {
     }
   }
 
-  for at, target in targets {
-    invariant is_queued(seen, queue)
-      and queue.size >= old queue.size
-      and queue[..old queue.size] == old queue
-    invariant every entry: Int {
-      seen.has(entry) == ((old seen).has(entry) or any added in targets[..at] { added == entry })
-    }
-
-    invariant every count: Size {
-      if every added in targets { added < count } {
-        missing(seen, count) + queue.size <= missing(old seen, count) + old queue.size
-      }
-    }
-
+  for target in targets {
     spec before = seen
     if seen.add(target) { queue.push(target) }
     prove every count: Size {

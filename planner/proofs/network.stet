@@ -63,13 +63,6 @@ pub proof fn reach_is_closed(links: [List<Size>], starts: [Size]) {
   }
 }
 
-pub proof fn reach_is_in_range(links: [List<Size>], starts: [Size]) {
-  require are_in_range(links, links.size), every start in starts { start < links.size }
-  claim every node: Int {
-    if is_reached(links, starts, node) { 0 <= node < links.size }
-  }
-}
-
 // How many numbers below `count` aren't in the set. A search ends because this keeps falling.
 pub spec fn missing(set: BitSet, count: Int) -> Int {
   decreases count

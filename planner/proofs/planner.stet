@@ -105,7 +105,6 @@ proof fn entry_is_served(layout: Layout, groups: [Group], survey: Survey, route:
         }
       }
     } by {
-      prove survey.needs(position, node) and is_needed(survey.entries, node)
       used_node_has_a_group(groups, survey, node)
       if groups.find_where(group => any member in group.nodes { member == node }) is some(home) {
         prove rules.is_in_chunk(layout.chunks, home, node)

@@ -124,7 +124,6 @@ proof fn merging_is_finished(
   require every at, entry in survey.entries { room[at] == allowances[entry.node] }
   claim rules.is_fully_merged(survey.graph, min_size, allowances, layout)
 
-  loaders_are_listed(layout, groups, survey)
   prove every a, host in groups {
     every b, guest in groups {
       every at, allowance in room {
