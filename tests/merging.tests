@@ -116,3 +116,42 @@ test "sizes and allowances near the largest Int don't overflow" {
   expect planned.chunks.map(chunk => chunk.size) == [3 * third]
   expect planned.entries.all(entry => entry.extra == 2 * third)
 }
+
+// The rest show the open questions in NOTES.md, as they're answered today.
+
+test "a merge is passed over if an entry can't afford its charge, though it would pay nothing" {
+  nodes = sketch(["x 50 a ~e", "y 50 b ~e", "z 50 b", "e 50 a", "a 2", "b 5"])
+  var options = Options { min_chunk_size: 3, allowance: 5 }
+  expect load_lists(plan(nodes, ["x", "y", "z"], options))
+    == ["e: [e]", "x: [a b] [x] +5", "y: [a b] [y] +2", "z: [a b] [z] +2"]
+
+  options.allowances["e"] = 0
+  expect load_lists(plan(nodes, ["x", "y", "z"], options))
+    == ["e: [a] [e]", "x: [a] [x]", "y: [b] [y]", "z: [b] [z]"]
+}
+
+test "the partner with the least charge is chosen, though another would add less extra weight" {
+  // Joining a to b would add 9, and not 11. But it's charged 19, as if e and f would still load it.
+  lines: List<Text> = [
+    "x 50 a ~e ~f", "y 50 b ~e ~f", "z 50 b", "e 50 a", "f 50 a", "a 2", "b 5", "w 3",
+  ]
+
+  expect merged(lines, ["x", "y", "z", "w"], 3, 10) == [
+    "e: [a w] [e] +3",
+    "f: [a w] [f] +3",
+    "w: [a w] +2",
+    "x: [a w] [x] +3",
+    "y: [b] [y]",
+    "z: [b] [z]",
+  ]
+}
+
+test "chunks are merged even if no load list gets shorter" {
+  expect merged(["a 4", "b 900"], ["a", "b"], 10, 1000) == ["a: [a b] +900", "b: [a b] +4"]
+}
+
+test "each entry on a route may use all of its own allowance" {
+  lines: List<Text> = ["a 50 ~b ~x", "b 50 ~c ~y", "c 50 ~z", "x 5", "y 5", "z 5"]
+  expect merged(lines, ["a"], 10, 5)
+    == ["a: [a x] +5", "b: [b y] +5", "c: [c z] +5", "x:", "y:", "z:"]
+}
