@@ -49,8 +49,12 @@ demo/main.stet is a longer example. Build it with `stet build demo/main.stet -o 
 | `allowance` | The most extra weight that an entry's load list may have | 0 |
 | `allowances` | Other allowances for particular entries, by name | None |
 
+An allowance is for one load list, so a route through three entries may carry the extra weight of
+all three.
+
 `plan` fails with a `Problem` if two nodes have one name, a link or an entry point names no node, an
-allowance names no entry, or the sizes add up to more than an Int holds.
+allowance names neither an entry point nor the target of a deferred link, or the sizes add up to
+more than an Int holds.
 
 ## What comes out
 - `plan.chunks` has each chunk's nodes and size. The nodes are in order of name, and not in an
@@ -62,13 +66,20 @@ allowance names no entry, or the sizes add up to more than an Int holds.
 When an entry opens, load whichever of its chunks you don't have yet. Run only the nodes that it
 needs, since an extra node's own dependencies may be missing.
 
-Undersized chunks take turns, smallest first, and each joins the chunk that adds the least extra
-weight over all entries. One that no allowance has room for stays as it is. This is a greedy
+Undersized chunks take turns, smallest first. For a merge, each entry that loads one of the two
+chunks, and might not have the other, is **charged** for all of the other. That's never less than
+the extra weight that it gains, and is sometimes more. A chunk joins the partner with the least
+total charge that every allowance has room for, or stays as it is if there's none. This is a greedy
 search, so another choice of merges may be better. The order of the input doesn't affect the plan.
 
-Graphs of 100,000 nodes and 2,000 entries took between 0.4 and 4 seconds (test/large.stet). Time
-grows with the number of undersized chunks times the number of chunks, and with the square of the
-number of entries.
+## How long it takes
+Graphs of 100,000 nodes and 2,000 entries take up to about 5 seconds (test/large.stet).
+- **Grouping** searches the routes once for each set of nodes that the same entries need. A chain of
+  20,000 levels, or 20,000 pages that share a menu, takes about 3 seconds and 230 MB. With a few
+  links from each screen, time and memory grow with the square of the number of screens.
+- **Merging** weighs every partner for every undersized chunk, and takes longer the more entries
+  load them. 20,000 tiny pages took 15 to 55 seconds. So did 4,000 pages that each need the
+  libraries of all the pages before them, and there the time grows with the cube of their number.
 
 ## What's proved and tested
 These are **proved** of the `Plan` that `plan` returns, for every input, in terms of your own names
@@ -83,21 +94,23 @@ and options. rules.stet states them exactly. None relies on a check of the answe
 - The sizes of chunks and of load lists are those of the nodes in them.
 - An entry only loads a chunk if it needs some of it, and some route comes to the entry without it.
 - No two chunks are loaded by just the same entries.
-- A chunk is only left undersized if no merge is affordable. NOTES.md says how that's judged.
+- A chunk is only left undersized if, for each partner, some entry has no room for the charge.
 
-It's also proved that each merge joins an undersized chunk to the affordable partner that wastes the
-least, added up over the loaders of both, or to the largest of those that tie. That proof is about
-one step, in planner/merging.stet, and not about the finished plan.
+It's also proved that each merge joins an undersized chunk to the affordable partner with the least
+total charge, or to the largest of those that tie. That proof is about one step, in
+planner/merging.stet, and not about the finished plan.
 
 The proofs don't cover running out of memory, or how long planning takes. They rely on what Stet's
 own libraries claim, some of which is assumed.
 
 The rest is **only tested**:
-- The order of the turns, and the other ties. So is the grouping before any merge: that it joins
-  only nodes which the same entries load.
+- That nodes which the same entries need stay together, and that nodes which different entries load
+  are only joined for the sake of an undersized chunk.
+- The order of the turns, and the other ties.
 - The order of the lists in a plan, and that the order of the input doesn't affect it.
 - Which `Problem` a bad input gets, and its message.
 
 Besides examples, the tests compare whole plans with a plain planner's, for up to about 300 entries
 (tests/plain.tests), and play out every visit to thousands of small applications
-(tests/model.tests). test/large.stet runs the largest graphs.
+(tests/model.tests). test/large.stet runs the largest graphs, and test/growth.stet limits how long
+grouping may take for 12,000 entries.
