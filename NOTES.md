@@ -1,22 +1,7 @@
 # Notes
 
 ## Open questions
-- **Should chunks be merged if no entry loads both?** They are. That makes fewer chunks, but no load
-  list gets shorter: with an allowance of 1,000, a page of size 4 takes on an unrelated one of 900.
-  The alternative is to leave such a chunk undersized.
-- **Should a merge be judged by its exact cost?** It's judged by a charge, which is never too low.
-  Each entry that loads one of the two chunks, and isn't certain to have the other, is charged for
-  all of the other. That's too high where the joined chunk would be on every route to the entry, so
-  an affordable merge may be passed over, or a more wasteful one chosen. The exact cost would take a
-  search of the routes for each pair of chunks.
-- **How large a graph has to be merged quickly?** Every partner is weighed for every undersized
-  chunk, which can take a minute (README.md has figures). Weighing only some would change the plans.
-- **Is the waste allowance for one load list, or for a whole route?** It's taken to be for one
-  entry's own load list. A route through three entries may carry the extra weight of all three.
-- **Can a deferred entry be opened directly, as by a bookmark?** Only if it's also listed as an
-  entry point. It then counts on nothing being loaded already.
-- **Does a node run when it's only loaded as extra weight?** It's taken not to. So its immediate
-  links aren't loaded for its sake, and its deferred links add no routes.
+None.
 
 ## What must always hold
 1. Every node that an entry needs is in exactly one chunk.
@@ -26,14 +11,26 @@
 5. No entry loads a chunk that's certain to be loaded already when it opens, or that it needs
    none of.
 6. Nodes that the same entries load are in the same chunk.
-7. No chunk is left undersized while it has a merge whose charge every entry can afford.
+7. No chunk is left undersized while it has a merge that helps and whose charge every entry can
+   afford.
 8. Every valid input gets a plan. Planning never panics, and always ends.
+9. Every merge makes some entry's load list shorter, and none longer.
 
 ## Other rules
+- A merge helps if some entry loads one of the two chunks, and either loads the other too or is
+  certain to have it already. Only such merges are made, even where another would cost nothing.
+  That's judged on the chunks as they stand at that turn, after the merges so far.
+- A merge is judged by its charge, and not by its exact cost. So an affordable merge may be passed
+  over, or a more wasteful one chosen.
+- Every partner is weighed for an undersized chunk, however large the graph is.
 - Of two partners with the same charge, the larger is chosen. Any other tie, for a turn or for a
   partner, goes to the earlier chunk. Chunks start in order of their first nodes' names, and a
   merged one takes its partner's place.
-- A node that's loaded as extra weight counts as loaded for the entries that come later.
+- A deferred entry can be opened directly, as by a bookmark, only if it's also listed as an entry
+  point. It then counts on nothing being loaded already.
+- A node that's loaded only as extra weight doesn't run. So its immediate links aren't loaded for
+  its sake, and its deferred links add no routes. It does count as loaded for the entries that come
+  later.
 - A repeated link or entry point counts once. A broken link is refused even if nothing reaches it.
 - Names are compared and ordered by their bytes.
 - An allowance for the target of a deferred link that nothing reaches does nothing.
