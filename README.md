@@ -3,7 +3,7 @@
 A Stet package that splits a dependency graph into chunks, so that each screen, level or report of
 an application loads only what it uses. It groups the nodes that the same entries need, leaves out
 what's certain to be loaded already when a deferred entry opens, and merges undersized chunks where
-little is wasted.
+that saves a request and little is wasted.
 
 Add it to your project with `stet add PATH/TO/THIS/FOLDER local/chunkplan`, and then:
 
@@ -66,11 +66,21 @@ more than an Int holds.
 When an entry opens, load whichever of its chunks you don't have yet. Run only the nodes that it
 needs, since an extra node's own dependencies may be missing.
 
-Undersized chunks take turns, smallest first. For a merge, each entry that loads one of the two
-chunks, and might not have the other, is **charged** for all of the other. That's never less than
-the extra weight that it gains, and is sometimes more. A chunk joins the partner with the least
-total charge that every allowance has room for, or stays as it is if there's none. This is a greedy
-search, so another choice of merges may be better. The order of the input doesn't affect the plan.
+## Which chunks are merged
+Merging is there to save requests. A merge **helps** if some entry loads one of the two chunks, and
+either loads the other too or is certain to have it already. That entry's load list gets shorter.
+
+Each entry that loads one of the two chunks, and might not have the other, is **charged** for all of
+the other. That's never less than the extra weight that it gains, and is sometimes more.
+
+For both, an entry is only certain of a chunk that's on every route to it. If one part is on some of
+its routes and the other on the rest, it would be certain to have the joined chunk. But that doesn't
+make the merge help, and it doesn't spare the entry its charge.
+
+Undersized chunks take turns, smallest first. Of the merges that help and that every allowance has
+room for, a chunk makes the one with the least total charge, or stays as it is if there's none. This
+is a greedy search, so another choice of merges may be better. The order of the input doesn't affect
+the plan.
 
 ## How long it takes
 Graphs of 100,000 nodes and 2,000 entries take up to about 5 seconds (test/large.stet).
@@ -94,11 +104,12 @@ and options. rules.stet states them exactly. None relies on a check of the answe
 - The sizes of chunks and of load lists are those of the nodes in them.
 - An entry only loads a chunk if it needs some of it, and some route comes to the entry without it.
 - No two chunks are loaded by just the same entries.
-- A chunk is only left undersized if, for each partner, some entry has no room for the charge.
+- A chunk is only left undersized if, for each merge that would help, some entry has no room for the
+  charge.
 
-It's also proved that each merge joins an undersized chunk to the affordable partner with the least
-total charge, or to the largest of those that tie. That proof is about one step, in
-planner/merging.stet, and not about the finished plan.
+It's also proved that each merge joins an undersized chunk to the partner with the least total
+charge among those that help and are affordable, or to the largest of those that tie. That proof is
+about one step, in planner/merging.stet, and not about the finished plan.
 
 The proofs don't cover running out of memory, or how long planning takes. They rely on what Stet's
 own libraries claim, some of which is assumed.

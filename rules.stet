@@ -215,7 +215,7 @@ pub spec fn has_no_twins(plan: Plan) -> Bool {
   }
 }
 
-// Rule 7. A chunk is only left undersized if each merge that it could make is blocked.
+// Rule 7. A chunk is only left undersized if each merge that would help is blocked.
 pub spec fn is_fully_merged(
   nodes: [Node],
   entry_points: [Text],
@@ -224,11 +224,33 @@ pub spec fn is_fully_merged(
 ) -> Bool {
   every small, chunk in plan.chunks {
     every other in 0..plan.chunks.size {
-      if other != small and chunk.size < options.min_chunk_size {
+      if other != small
+          and chunk.size < options.min_chunk_size
+          and helps(nodes, entry_points, plan, small, other) {
         is_blocked(nodes, entry_points, plan, small, other)
           or is_blocked(nodes, entry_points, plan, other, small)
       }
     }
+  }
+}
+
+// Whether merging two chunks would make some entry's load list shorter.
+pub spec fn helps(nodes: [Node], entry_points: [Text], plan: Plan, a: Int, b: Int) -> Bool {
+  is_had_with(nodes, entry_points, plan, a, b) or is_had_with(nodes, entry_points, plan, b, a)
+}
+
+// Whether some entry loads `host`, and either loads `guest` too or is certain to have it already.
+pub spec fn is_had_with(
+  nodes: [Node],
+  entry_points: [Text],
+  plan: Plan,
+  host: Int,
+  guest: Int,
+) -> Bool {
+  any entry in plan.entries {
+    loads(plan, entry.name, host)
+      and (loads(plan, entry.name, guest)
+        or not may_lack(nodes, entry_points, plan, entry.name, guest))
   }
 }
 

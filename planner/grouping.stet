@@ -163,6 +163,11 @@ pub spec fn Group.would_pay(self, entry: Int, guest: Group) -> Bool {
   @is_loaded_by(entry) and guest.lacking.has(entry)
 }
 
+// Whether some entry that loads this group also loads `other`, or is certain to have it already.
+pub spec fn Group.has_loader_with(self, other: Group) -> Bool {
+  any load in @loads { not other.lacking.has(load.entry) }
+}
+
 // Whether this group is loaded by the first entry on each route that loaded `a` or `b`.
 pub spec fn Group.is_join_of(self, a: Group, b: Group, routes: Routes) -> Bool {
   @is_routed(routes) and every entry: Int {

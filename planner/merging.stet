@@ -1,4 +1,4 @@
-// Merges undersized groups into others, as far as the entries' allowances go.
+// Merges undersized groups into others, where that shortens a load list and the allowances let it.
 
 part proofs/merging, proofs/twins
 
@@ -30,11 +30,14 @@ pub spec fn is_overdrawn(groups: [Group], allowances: [Weight], host: Group, gue
   }
 }
 
-// Whether no undersized group has an affordable partner.
+// Whether merging two groups would make some entry's load list shorter.
+pub spec fn helps(a: Group, b: Group) -> Bool { a.has_loader_with(b) or b.has_loader_with(a) }
+
+// Whether no undersized group has an affordable merge that helps.
 pub spec fn are_settled(groups: [Group], min_size: Int, allowances: [Weight]) -> Bool {
   every a, small in groups {
     every b, other in groups {
-      if a != b and small.size < min_size {
+      if a != b and small.size < min_size and helps(small, other) {
         is_overdrawn(groups, allowances, small, other)
           or is_overdrawn(groups, allowances, other, small)
       }
@@ -49,7 +52,7 @@ pub spec fn are_merged(groups: [Group], min_size: Int, allowances: [Weight]) -> 
 }
 
 // The groups that come in have no extra weight. Those that come out may still be undersized, if no
-// merge is affordable.
+// merge that helps is affordable.
 pub fn merge_undersized(
   take groups: List<Group>,
   survey: Survey,
@@ -160,8 +163,9 @@ spec fn can_carry(host: Group, guest: Group, room: [Int]) -> Bool {
   }
 }
 
+// Whether a merge helps, and is affordable.
 spec fn can_merge(a: Group, b: Group, room: [Int]) -> Bool {
-  can_carry(a, b, room) and can_carry(b, a, room)
+  helps(a, b) and can_carry(a, b, room) and can_carry(b, a, room)
 }
 
 // What the entries with these loads would pay together for `guest`.
@@ -178,8 +182,8 @@ spec fn is_as_good(group: Group, partner: Group, other: Group) -> Bool {
     or (waste_of(group, partner) == waste_of(group, other) and partner.size >= other.size)
 }
 
-// Whether `best` is the best affordable partner among the first `count` slots, or is none if
-// there's no affordable one.
+// Whether `best` is the best partner among the first `count` slots, or is none if the group can
+// merge with none of them.
 spec fn is_best(groups: [Group?], room: [Int], at: Int, best: Int?, count: Int) -> Bool {
   0 <= at < groups.size and 0 <= count <= groups.size and groups[at] is some(group) and match best {
     none => every other_at in 0..count {
@@ -197,8 +201,9 @@ spec fn is_best(groups: [Group?], room: [Int], at: Int, best: Int?, count: Int) 
   }
 }
 
-// Returns the affordable partner that wastes the least. A tie goes to the largest, which keeps two
-// groups with the same loaders from both growing too large to be merged.
+// Of the partners that help and are affordable, returns the one that wastes the least. A tie goes
+// to the largest, which keeps two groups with the same loaders from both growing too large to be
+// merged.
 fn Merger.best_partner(self, at: Int) -> Int? {
   proved require 0 <= at < @groups.size, @groups[at] is not none
   claim is_best(@groups, @room, at, result, @groups.size)
@@ -222,12 +227,19 @@ fn Merger.best_partner(self, at: Int) -> Int? {
     for_group = waste(group, other, @room, least_waste) else continue
     for_other = waste(other, group, @room, least_waste - for_group) else continue
     total = for_group + for_other
-    if total < least_waste or other.size > best_size {
+    if (total < least_waste or other.size > best_size) and is_helpful(group, other) {
       (best, least_waste, best_size) = (other_at, total, other.size)
     }
   }
 
   best
+}
+
+fn is_helpful(a: Group, b: Group) -> Bool {
+  claim result == helps(a, b)
+
+  a.loads.any(load => not b.lacking.has(load.entry))
+    or b.loads.any(load => not a.lacking.has(load.entry))
 }
 
 // Each entry that loads `host`, and might not have `guest`, would pay for all of `guest`. This

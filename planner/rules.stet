@@ -164,7 +164,19 @@ pub spec fn is_blocked(
   }
 }
 
-// A chunk is only left undersized if each merge that it could make is blocked.
+// Whether some entry loads `host`, and either loads `guest` too or is certain to have it already.
+pub spec fn is_had_with(graph: Network, layout: Layout, host: Int, guest: Int) -> Bool {
+  any entry: Size {
+    loads_chunk(layout, entry, host)
+      and (loads_chunk(layout, entry, guest) or not may_lack(graph, layout, entry, guest))
+  }
+}
+
+pub spec fn helps(graph: Network, layout: Layout, a: Int, b: Int) -> Bool {
+  is_had_with(graph, layout, a, b) or is_had_with(graph, layout, b, a)
+}
+
+// A chunk is only left undersized if each merge that would help is blocked.
 pub spec fn is_fully_merged(
   graph: Network,
   min_size: Int,
@@ -173,7 +185,7 @@ pub spec fn is_fully_merged(
 ) -> Bool {
   every small, nodes in layout.chunks {
     every other in 0..layout.chunks.size {
-      if other != small and graph.weight(nodes) < min_size {
+      if other != small and graph.weight(nodes) < min_size and helps(graph, layout, small, other) {
         is_blocked(graph, allowances, layout, small, other)
           or is_blocked(graph, allowances, layout, other, small)
       }

@@ -1,6 +1,6 @@
 // Which undersized chunks are merged, and who pays for it.
 
-import chunkplan { Options, plan }
+import chunkplan { Node, Options, plan }
 import ./sketch { load_lists, sketch }
 
 // Only icon is small, and c is the one entry that has no use for it.
@@ -79,8 +79,8 @@ test "of two partners that waste the same, the larger is chosen" {
 }
 
 test "small chunks go on merging until they're large enough" {
-  expect merged(["a 4", "b 4", "c 4", "d 50"], ["a", "b", "c", "d"], 10, 1000)
-    == ["a: [a b c] +8", "b: [a b c] +8", "c: [a b c] +8", "d: [d]"]
+  expect merged(["a 4 ~b", "b 4 ~c", "c 4 ~d", "d 50"], ["a"], 10, 1000)
+    == ["a: [a b c] +8", "b:", "c:", "d: [d]"]
 }
 
 test "a node of no size is merged into its opener's chunk with no allowance" {
@@ -88,17 +88,19 @@ test "a node of no size is merged into its opener's chunk with no allowance" {
 }
 
 test "an entry stops loading a merged chunk that each of its routes has loaded" {
-  lines: List<Text> = ["a 2 ~tip", "b 2 ~tip", "tip 3"]
-  expect merged(lines, ["a", "b"], 10, 5) == ["a: [a b tip] +5", "b: [a b tip] +5", "tip:"]
+  lines: List<Text> = ["a 2 ~tip", "b 2 ~tip", "c 50 a b", "tip 3"]
+  expect merged(lines, abc, 10, 5)
+    == ["a: [a b tip] +5", "b: [a b tip] +5", "c: [a b tip] [c] +3", "tip:"]
 }
 
 test "an entry gets its room back when it stops loading a chunk" {
   // First p and q merge, and q pays 1. That chunk then joins core, so q can afford all of r.
   lines: List<Text> = [
-    "a 50 core", "b 50 core", "c 50 core", "core 50 ~p ~q", "p 1", "q 1 lib", "r 3 lib", "lib 50",
+    "a 50 core", "b 50 core", "c 50 core", "core 50 ~q", "p 1", "q 1 lib ~p", "r 3 lib", "lib 50",
   ]
 
-  expect merged(lines, ["a", "b", "c", "r"], 10, 3) == [
+  options = Options { min_chunk_size: 10, allowance: 3, allowances: Map.of_pairs([("r", 0)]) }
+  expect load_lists(plan(sketch(lines), ["a", "b", "c", "r"], options)) == [
     "a: [a] [core p q] +2",
     "b: [b] [core p q] +2",
     "c: [c] [core p q] +2",
@@ -110,35 +112,45 @@ test "an entry gets its room back when it stops loading a chunk" {
 
 test "sizes and allowances near the largest Int don't overflow" {
   third = Int.max_value() / 3
-  nodes = sketch(["a 0 x", "b 0 x", "c 0 x", "d 0 x", "e {third}", "f {third}", "x {third}"])
+  nodes = sketch([
+    "a 0 x",
+    "b 0 x",
+    "c 0 x",
+    "d 0 x",
+    "e {third}",
+    "f {third}",
+    "x {third}",
+    "all 0 e f x",
+  ])
   options = Options { min_chunk_size: Int.max_value(), allowance: Int.max_value() }
-  planned = plan(nodes, ["a", "b", "c", "d", "e", "f"], options)
+  planned = plan(nodes, ["a", "b", "c", "d", "e", "f", "all"], options)
   expect planned.chunks.map(chunk => chunk.size) == [3 * third]
-  expect planned.entries.all(entry => entry.extra == 2 * third)
+  expect planned.entries.all(
+    entry => entry.extra == if entry.name == "all" { 0 } else { 2 * third }
+  )
 }
 
-// The rest show the open questions in NOTES.md, as they're answered today.
-
 test "a merge is passed over if an entry can't afford its charge, though it would pay nothing" {
-  nodes = sketch(["x 50 a ~e", "y 50 b ~e", "z 50 b", "e 50 a", "a 2", "b 5"])
+  nodes = sketch(["w 50 a b", "x 50 a ~e", "y 50 b ~e", "z 50 b", "e 50 a", "a 2", "b 5"])
   var options = Options { min_chunk_size: 3, allowance: 5 }
-  expect load_lists(plan(nodes, ["x", "y", "z"], options))
-    == ["e: [e]", "x: [a b] [x] +5", "y: [a b] [y] +2", "z: [a b] [z] +2"]
+  expect load_lists(plan(nodes, ["w", "x", "y", "z"], options))
+    == ["e: [e]", "w: [a b] [w]", "x: [a b] [x] +5", "y: [a b] [y] +2", "z: [a b] [z] +2"]
 
   options.allowances["e"] = 0
-  expect load_lists(plan(nodes, ["x", "y", "z"], options))
-    == ["e: [a] [e]", "x: [a] [x]", "y: [b] [y]", "z: [b] [z]"]
+  expect load_lists(plan(nodes, ["w", "x", "y", "z"], options))
+    == ["e: [a] [e]", "w: [a] [b] [w]", "x: [a] [x]", "y: [b] [y]", "z: [b] [z]"]
 }
 
 test "the partner with the least charge is chosen, though another would add less extra weight" {
   // Joining a to b would add 9, and not 11. But it's charged 19, as if e and f would still load it.
   lines: List<Text> = [
-    "x 50 a ~e ~f", "y 50 b ~e ~f", "z 50 b", "e 50 a", "f 50 a", "a 2", "b 5", "w 3",
+    "v 50 a b w", "x 50 a ~e ~f", "y 50 b ~e ~f", "z 50 b", "e 50 a", "f 50 a", "a 2", "b 5", "w 3",
   ]
 
-  expect merged(lines, ["x", "y", "z", "w"], 3, 10) == [
+  expect merged(lines, ["v", "w", "x", "y", "z"], 3, 10) == [
     "e: [a w] [e] +3",
     "f: [a w] [f] +3",
+    "v: [a w] [b] [v]",
     "w: [a w] +2",
     "x: [a w] [x] +3",
     "y: [b] [y]",
@@ -146,12 +158,63 @@ test "the partner with the least charge is chosen, though another would add less
   ]
 }
 
-test "chunks are merged even if no load list gets shorter" {
-  expect merged(["a 4", "b 900"], ["a", "b"], 10, 1000) == ["a: [a b] +900", "b: [a b] +4"]
-}
-
 test "each entry on a route may use all of its own allowance" {
   lines: List<Text> = ["a 50 ~b ~x", "b 50 ~c ~y", "c 50 ~z", "x 5", "y 5", "z 5"]
   expect merged(lines, ["a"], 10, 5)
     == ["a: [a x] +5", "b: [b y] +5", "c: [c z] +5", "x:", "y:", "z:"]
+}
+
+// The rest show which merges help.
+
+test "unrelated pages aren't merged" {
+  expect merged(["a 4", "b 900"], ["a", "b"], 10, 1000) == ["a: [a]", "b: [b]"]
+
+  reports = List.filled_by(60, n => "report{n}")
+  nodes = List.filled_by(60, n => Node { name: reports[n], size: 2_000 + 300 * n })
+  options = Options { min_chunk_size: 20_000, allowance: 20_000 }
+  expect plan(nodes, reports, options).chunks == plan(nodes, reports).chunks
+}
+
+test "a merge that doesn't help isn't made, even if it costs nothing" {
+  expect merged(["a 0", "b 0"], ["a", "b"], 1, 0) == ["a: [a]", "b: [b]"]
+}
+
+test "a merge helps an entry that loads one chunk, and is certain to have the other" {
+  options = Options { min_chunk_size: 10, allowance: 5, allowances: Map.of_pairs([("sec", 0)]) }
+  expect load_lists(plan(sketch(["main 50 ~sec", "sec 40 ~tip", "tip 3"]), ["main"], options))
+    == ["main: [main tip] +3", "sec: [sec]", "tip:"]
+
+  // Here the undersized chunk is the one that's certain.
+  expect merged(["main 3 ~page", "page 50"], ["main"], 10, 50) == ["main: [main page] +50", "page:"]
+}
+
+test "two pages aren't merged just because one entry opens both" {
+  options = Options { min_chunk_size: 10, allowance: 10, allowances: Map.of_pairs([("main", 0)]) }
+  expect load_lists(plan(sketch(["main 50 ~p ~q", "p 4", "q 3"]), ["main"], options))
+    == ["main: [main]", "p: [p]", "q: [q]"]
+}
+
+test "an unrelated page doesn't get in the way of a merge that helps" {
+  lines: List<Text> = ["a 50 ui dot", "b 50 ui dot", "c 50 ui", "d 50 ui", "w 1", "ui 50", "dot 5"]
+  expect merged(lines, ["a", "b", "c", "d", "w"], 10, 5)
+    == ["a: [a] [dot ui]", "b: [b] [dot ui]", "c: [c] [dot ui] +5", "d: [d] [dot ui] +5", "w: [w]"]
+}
+
+test "it isn't enough to be certain of the joined chunk, but of neither part" {
+  lines: List<Text> = ["x 50 a ~e", "y 50 b ~e", "z 50 b", "e 50 a", "a 2", "b 5"]
+  expect merged(lines, ["x", "y", "z"], 3, 5)
+    == ["e: [a] [e]", "x: [a] [x]", "y: [b] [y]", "z: [b] [z]"]
+}
+
+test "whether a merge helps is judged after the merges so far" {
+  lines: List<Text> = ["a 50 x", "b 50 x y", "c 50 y z", "d 50 z", "x 2", "y 3", "z 4"]
+  expect merged(lines, ["a", "b", "c", "d"], 10, 10)
+    == ["a: [a] [x y z] +7", "b: [b] [x y z] +4", "c: [c] [x y z] +2", "d: [d] [x y z] +5"]
+}
+
+test "a chunk that had no partner joins one that a later merge makes certain" {
+  // At its first turn, tip is certain of neither a nor b.
+  lines: List<Text> = ["a 2 ~tip", "b 2 ~tip", "c 50 a b", "tip 1"]
+  expect merged(lines, abc, 10, 3)
+    == ["a: [a b tip] +3", "b: [a b tip] +3", "c: [a b tip] [c] +1", "tip:"]
 }

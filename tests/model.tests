@@ -60,6 +60,13 @@ fn is_certain(plan: Plan, openings: [Opening], entry: Str, chunk: Int) -> Bool {
   openings.all(opening => opening.entry != entry or opening.earlier.any(name => loaders.has(name)))
 }
 
+// Whether some entry that loads `host` would have a shorter load list, were `guest` joined to it.
+fn saves_a_request(plan: Plan, openings: [Opening], host: Int, guest: Int) -> Bool {
+  plan.entries.filter(entry => entry.loads.has(host)).any(entry => {
+    entry.loads.has(guest) or is_certain(plan, openings, entry.name, guest)
+  })
+}
+
 // Whether each entry that loads `host` could take `guest` too.
 fn can_carry(plan: Plan, openings: [Opening], host: Int, guest: Int) -> Bool {
   plan.entries.filter(entry => entry.loads.has(host)).all(entry => {
@@ -108,11 +115,14 @@ pub fn expect_rules_hold(nodes: [Node], entry_points: [Text], options: Options, 
   loaders = List.filled_by(plan.chunks.size, chunk => loaders_of(plan, chunk))
   expect Set.of(loaders).size == loaders.size
 
-  // No chunk is left undersized while there's a merge that everyone could afford.
+  // No chunk is left undersized while there's a merge that helps, and that everyone can afford.
   for small, chunk in plan.chunks {
     if chunk.size >= options.min_chunk_size { continue }
     for other in 0..plan.chunks.size {
+      helps = saves_a_request(plan, openings, small, other)
+        or saves_a_request(plan, openings, other, small)
       expect other == small
+        or not helps
         or not (can_carry(plan, openings, small, other) and can_carry(plan, openings, other, small))
     }
   }

@@ -63,6 +63,16 @@ fn charges(a: Piece, b: Piece) -> List<(Text, Int)> {
     + b.loaders.filter(name => a.lacking.has(name)).map(name => (name, a.size))
 }
 
+// Whether an entry loads one piece, and either loads the other too or is certain to have it.
+fn helps(a: Piece, b: Piece) -> Bool {
+  a.loaders.any(name => b.loaders.has(name) or b.is_certain_for(name))
+    or b.loaders.any(name => a.is_certain_for(name))
+}
+
+fn Piece.is_certain_for(self, entry: Text) -> Bool {
+  not @loaders.has(entry) and not @lacking.has(entry)
+}
+
 fn App.partner(self, pieces: [Piece], small: Piece) -> Int? {
   extras = @extras(pieces)
   affordable = List.filled_by(pieces.size, at => at).filter(at => {
@@ -70,7 +80,8 @@ fn App.partner(self, pieces: [Piece], small: Piece) -> Int? {
       .all(((name, charge)) => { (extras.get(name) else 0) + charge <= @entry(name).allowance })
   })
 
-  affordable.min_by(at => (charges(small, pieces[at]).sum(charge => charge.1), -pieces[at].size))
+  helpful = affordable.filter(at => helps(small, pieces[at]))
+  helpful.min_by(at => (charges(small, pieces[at]).sum(charge => charge.1), -pieces[at].size))
 }
 
 fn App.merged(self, take pieces: List<Piece>, min_size: Int) -> List<Piece> {

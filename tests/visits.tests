@@ -1,6 +1,6 @@
 // Compares plans for many small graphs with the model.
 
-import chunkplan { Node, Options, plan }
+import chunkplan { Node, Options, Plan, plan }
 import random
 import ./model { expect_rules_hold, needs_of }
 
@@ -33,6 +33,15 @@ fn random_options(edit rng: random.Rng, app: App) -> Options {
   }
 
   options
+}
+
+// No load list has grown, and at least one request is saved for each merge.
+fn expect_shorter_load_lists(merged: Plan, unmerged: Plan) {
+  for at, entry in merged.entries { expect entry.loads.size <= unmerged.entries[at].loads.size }
+
+  saved =
+    unmerged.entries.sum(entry => entry.loads.size) - merged.entries.sum(entry => entry.loads.size)
+  expect saved >= unmerged.chunks.size - merged.chunks.size
 }
 
 test "every graph of three nodes keeps the rules" {
@@ -77,9 +86,10 @@ test "merging keeps the rules, and only joins chunks for the sake of an undersiz
     planned = plan(app.nodes, app.entry_points, options)
     expect_rules_hold(app.nodes, app.entry_points, options, planned)
 
-    unmerged = plan(app.nodes, app.entry_points).chunks
+    unmerged = plan(app.nodes, app.entry_points)
+    expect_shorter_load_lists(planned, unmerged)
     for chunk in planned.chunks {
-      parts = unmerged.filter(part => part.nodes.any(name => chunk.nodes.has(name)))
+      parts = unmerged.chunks.filter(part => part.nodes.any(name => chunk.nodes.has(name)))
       expect parts.flat_map(part => part.nodes).sorted() == chunk.nodes
       expect parts.count(part => part.size >= options.min_chunk_size) <= 1
     }

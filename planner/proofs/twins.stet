@@ -16,7 +16,7 @@ spec fn large_have_own_loaders(slots: [Group?], min_size: Int) -> Bool {
   }
 }
 
-// Whether the group here is large enough, or has no affordable partner.
+// Whether the group here is large enough, or has no affordable merge that helps.
 spec fn Merger.is_stuck(self, at: Int) -> Bool {
   0 <= at < @groups.size
     and @groups[at] is some(group)
