@@ -127,6 +127,7 @@ fn Merger.run_round(edit self) {
   }
 
   turns = @smallest_first()
+  var owners = List.filled_by(@groups.size, at => sole_owner(@group(at), @room.size))
   for turn, at in turns {
     invariant if has_no_gaps(@groups) {
       every done in 0..turn { @is_stuck(turns[done]) }
@@ -134,7 +135,32 @@ fn Merger.run_round(edit self) {
 
     invariant every later in turn..turns.size { @groups[turns[later]] is not none }
 
-    if @group(at).size < @min_size and @best_partner(at) is some(partner) { @merge(at, partner) }
+    if @group(at).size < @min_size and @best_partner(at, owners) is some(partner) {
+      @merge(at, partner)
+      owners[partner] = sole_owner(@group(partner), @room.size)
+    }
+  }
+}
+
+// Returns the entry that has a group, if all the others lack it, as with a page's own nodes. Only
+// the groups that this entry has can help it, which rules out most pairs without weighing them.
+fn sole_owner(group: Group, entry_count: Size) -> Size? {
+  claim is_sole_owner(result, group, entry_count)
+
+  having = group.lacking.complement(entry_count)
+  first = try having.first_from(0)
+  if having.first_from(first + 1) is none { first } else { none }
+}
+
+spec fn is_sole_owner(owner: Size?, group: Group, entry_count: Int) -> Bool {
+  if owner is some(sole) {
+    every entry in 0..entry_count { entry == sole or group.lacking.has(entry) }
+  }
+}
+
+spec fn are_sole_owners(owners: [Size?], slots: [Group?], entry_count: Int) -> Bool {
+  owners.size == slots.size and every at, slot in slots {
+    if slot is some(group) { is_sole_owner(owners[at], group, entry_count) }
   }
 }
 
@@ -204,13 +230,15 @@ spec fn is_best(groups: [Group?], room: [Int], at: Int, best: Int?, count: Int) 
 // Of the partners that help and are affordable, returns the one that wastes the least. A tie goes
 // to the largest, which keeps two groups with the same loaders from both growing too large to be
 // merged.
-fn Merger.best_partner(self, at: Int) -> Int? {
+fn Merger.best_partner(self, at: Int, owners: [Size?]) -> Int? {
+  proved require are_sole_owners(owners, @groups, @room.size)
   proved require 0 <= at < @groups.size, @groups[at] is not none
   claim is_best(@groups, @room, at, result, @groups.size)
 
   group = @group(at)
+  owner = owners[at]
   var best: Int? = none, least_waste = i128.max_value(), best_size = -1
-  for other_at, slot in @groups {
+  for other_at, other_owner in owners {
     invariant if best is some(chosen) {
       @groups[chosen] is some(partner)
         and least_waste == waste_of(group, partner)
@@ -219,8 +247,9 @@ fn Merger.best_partner(self, at: Int) -> Int? {
       least_waste == i128.max_value() and best_size == -1
     }
 
-    other = slot else continue
-    if other_at == at { continue }
+    if other_owner is some(entry) and group.lacking.has(entry) { continue }
+    other = @groups[other_at] else continue
+    if other_at == at or (owner is some(entry) and other.lacking.has(entry)) { continue }
 
     proof price_is_bounded(group.loads, other)
     proof price_is_bounded(other.loads, group)
@@ -245,7 +274,7 @@ fn is_helpful(a: Group, b: Group) -> Bool {
 // Each entry that loads `host`, and might not have `guest`, would pay for all of `guest`. This
 // returns what they'd pay together, or none if one of them can't afford it or it's over `limit`.
 // Most of the planner's time is spent here, and the limit ends most calls after an entry or two.
-fn waste(host: Group, guest: Group, room: [Int], limit: i128) -> i128? {
+inline fn waste(host: Group, guest: Group, room: [Int], limit: i128) -> i128? {
   proved require limit >= 0, guest.size >= 0, every load in host.loads { load.entry < room.size }
   claim (result is not none) == (can_carry(host, guest, room) and price(host.loads, guest) <= limit)
   claim if result is some(total) { total == price(host.loads, guest) }

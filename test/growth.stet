@@ -1,7 +1,8 @@
 // Checks that planning, with merging off, costs little more than searching the application once for
-// each chunk. Both are timed here, so a slow machine can pass too.
+// each chunk. So does merging, where few of the pairs help. Both are timed here, so a slow machine
+// can pass too.
 
-import chunkplan { Node, plan }
+import chunkplan { Node, Options, plan }
 import random
 
 const screen_count = 12_000
@@ -92,10 +93,10 @@ fn time_to_search(nodes: [Node]) -> Duration {
 }
 
 // Other work on the machine can slow any one run, so this tries three times.
-fn keeps_pace(shape: Str, nodes: [Node]) -> Bool {
+fn keeps_pace(shape: Str, nodes: [Node], options: Options = Options {}) -> Bool {
   for _ in 0..3 {
     started = Clock.monotonic()
-    planned = plan(nodes, ["screen0"])
+    planned = plan(nodes, ["screen0"], options)
     planning = Clock.monotonic() - started
     if planned.entries.size != screen_count { panic("a screen has no plan") }
 
@@ -111,10 +112,15 @@ fn main() {
   var verdicts = List<Bool>()
   verdicts.push(keeps_pace("a chain of levels", chain()))
   verdicts.push(keeps_pace("a shared menu", shared_menu()))
+
+  // Only screen0 can take on other pages, and most of them stay undersized.
+  merging = Options { min_chunk_size: 10, allowance: 10 }
+  verdicts.push(keeps_pace("a shared menu, with merging", shared_menu(), merging))
+
   for seed in 0..8 {
     var rng = random.new(u64(seed))
     verdicts.push(keeps_pace("application {seed}", random_application(edit rng)))
   }
 
-  if verdicts.has(false) { panic("following the routes took too long") }
+  if verdicts.has(false) { panic("planning took too long") }
 }
