@@ -276,8 +276,13 @@ fn is_helpful(a: Group, b: Group) -> Bool {
 // Most of the planner's time is spent here, and the limit ends most calls after an entry or two.
 inline fn waste(host: Group, guest: Group, room: [Int], limit: i128) -> i128? {
   proved require limit >= 0, guest.size >= 0, every load in host.loads { load.entry < room.size }
+  proved require every load in host.loads { not host.lacking.has(load.entry) }
   claim (result is not none) == (can_carry(host, guest, room) and price(host.loads, guest) <= limit)
   claim if result is some(total) { total == price(host.loads, guest) }
+
+  // Nobody pays for a guest that's wherever the host is. With many loads, the sets show that
+  // sooner.
+  if host.loads.size > 64 and host.lacking.has_all(guest.lacking) { return 0 }
 
   var total = i128(0)
   for load in host.loads {

@@ -73,6 +73,20 @@ test "plans with many entries are the plain planner's" {
   expect expect_same_plans(edit rng, screen_count) > screen_count * 3 / 4
 }
 
+// A chunk with many loaders is weighed in another way.
+test "plans with nested libraries are the plain planner's" {
+  set_time_limit(120s)
+  var rng = random.new(1), nodes = List<Node>()
+  pages = List.filled_by(100, n => "page{n}")
+  for n, page in pages {
+    nodes.push(Node { name: page, size: rng.below(12), immediate: ["lib{n}"] })
+    nodes.push(Node { name: "lib{n}", size: rng.below(12), immediate: ["lib{max(n - 1, 0)}"] })
+  }
+
+  options = Options { min_chunk_size: 20, allowance: each(0, 10, 100) }
+  expect plan(nodes, pages, options) == plain_plan(nodes, pages, options)
+}
+
 // Routes are kept in one way for a few links, in another for many, and in a third if those are
 // shared.
 test "plans with menus of every size are the plain planner's" {
