@@ -133,6 +133,7 @@ fn Merger.run_round(edit self) {
       every done in 0..turn { @is_stuck(turns[done]) }
     }
 
+    invariant are_sole_owners(owners, @groups, @room.size)
     invariant every later in turn..turns.size { @groups[turns[later]] is not none }
 
     if @group(at).size < @min_size and @best_partner(at, owners) is some(partner) {
@@ -239,12 +240,20 @@ fn Merger.best_partner(self, at: Int, owners: [Size?]) -> Int? {
   owner = owners[at]
   var best: Int? = none, least_waste = i128.max_value(), best_size = -1
   for other_at, other_owner in owners {
+    invariant is_best(@groups, @room, at, best, other_at)
     invariant if best is some(chosen) {
       @groups[chosen] is some(partner)
         and least_waste == waste_of(group, partner)
         and best_size == partner.size
     } else {
       least_waste == i128.max_value() and best_size == -1
+    }
+
+    prove if @groups[other_at] is some(candidate) and helps(group, candidate) {
+      (if other_owner is some(entry) { not group.lacking.has(entry) })
+        and (if owner is some(entry) { not candidate.lacking.has(entry) })
+    } by {
+      if @groups[other_at] is some(candidate) { helpers_share_an_entry(group, candidate, @survey) }
     }
 
     if other_owner is some(entry) and group.lacking.has(entry) { continue }

@@ -64,3 +64,78 @@ proof fn joining_charges_fairly(joined: Group, a: Group, b: Group, survey: Surve
     extra_is_unneeded_weight(b, survey, entry)
   }
 }
+
+// Some route comes to an entry that needs the node, so the group is loaded on the way.
+pub proof fn used_group_has_a_loader(group: Group, survey: Survey) {
+  require group.is_sound(survey), rules.is_used(survey.graph, group.nodes[0])
+  claim group.loads.size > 0
+
+  if group.loads.size == 0 {
+    prove every steps: network.Steps {
+      not network.is_reached_in(
+        survey.graph.links(),
+        survey.graph.starts,
+        group.nodes[0],
+        steps.count,
+      )
+    } by {
+      if network.is_reached_in(
+        survey.graph.links(),
+        survey.graph.starts,
+        group.nodes[0],
+        steps.count,
+      ) {
+        closed_set_needs_what_is_used(survey, group.lacking, group.nodes[0], steps.count)
+      }
+    }
+  }
+}
+
+// If no route leaves a set of entries, each node that's reached is needed by one of them.
+proof fn closed_set_needs_what_is_used(survey: Survey, set: BitSet, node: Int, steps: Int) {
+  require every entry: Int {
+    if survey.routes.is_next(set, entry) { set.has(entry) }
+  }
+
+  require network.is_reached_in(survey.graph.links(), survey.graph.starts, node, steps)
+  decreases steps
+  claim any entry: Int { set.has(entry) and survey.needs(entry, node) }
+
+  graph = survey.graph
+  prove every entry in survey.entries {
+    entry.needs.has(entry.node) and every from: Int, to: Int {
+      if entry.needs.has(from) and network.has_link(graph.immediate, from, to) {
+        entry.needs.has(to)
+      }
+    }
+  } by {
+    network.reach_is_closed(graph.immediate, [entry.node])
+  }
+
+  if steps > 0 {
+    prove every from in 0..graph.sizes.size {
+      if network.has_link(graph.links(), from, node)
+          and network.is_reached_in(graph.links(), graph.starts, from, steps - 1) {
+        any entry: Int { set.has(entry) and survey.needs(entry, node) }
+      }
+    } by {
+      closed_set_needs_what_is_used(survey, set, from, steps - 1)
+      network.reached_after(graph.links(), graph.starts, from, network.Steps { count: steps - 1 })
+      if network.has_link(graph.deferred, from, node) {
+        prove rules.is_entry(graph, node)
+        prove entries.is_listed(survey.entries, node)
+        if survey.entries.find_where(entry => entry.node == node) is some(at) {
+          prove survey.routes.is_next(set, at)
+          prove survey.needs(at, node)
+        }
+      }
+    }
+  } else {
+    prove rules.is_entry(graph, node)
+    prove entries.is_listed(survey.entries, node)
+    if survey.entries.find_where(entry => entry.node == node) is some(at) {
+      prove survey.routes.is_next(set, at)
+      prove survey.needs(at, node)
+    }
+  }
+}

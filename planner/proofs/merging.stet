@@ -63,6 +63,19 @@ proof fn held_sums_agree(slots: [Group?], groups: [Group]) {
   }
 }
 
+proof fn slots_have_loaders(slots: [Group?], survey: Survey) {
+  require are_slots(slots, survey)
+  claim every slot in slots {
+    if slot is some(group) { group.loads.size > 0 }
+  } by {
+    if slot is some(group) {
+      prove occurrences(group.nodes, group.nodes[0]) > 0
+      prove slot_occurrences(slots, group.nodes[0]) > 0
+      grouping.used_group_has_a_loader(group, survey)
+    }
+  }
+}
+
 proof fn extras_are_not_negative(group: Group, survey: Survey) {
   require group.is_sound(survey)
   claim every entry: Int { extra_in(group.loads, entry) >= 0 }
@@ -80,4 +93,14 @@ proof fn slots_are_not_negative(slots: [Group?], survey: Survey) {
 proof fn price_is_bounded(loads: [Load], guest: Group) {
   require guest.size >= 0
   claim 0 <= price(loads, guest) <= loads.size * Int.max_value()
+}
+
+proof fn helpers_share_an_entry(a: Group, b: Group, survey: Survey) {
+  require a.is_sound(survey), b.is_sound(survey), helps(a, b)
+  claim any entry in 0..survey.entries.size {
+    not a.lacking.has(entry) and not b.lacking.has(entry)
+  }
+
+  prove every load in a.loads { a.is_loaded_by(load.entry) and not a.lacking.has(load.entry) }
+  prove every load in b.loads { b.is_loaded_by(load.entry) and not b.lacking.has(load.entry) }
 }

@@ -137,4 +137,17 @@ proof fn merging_is_finished(
     prove layout.load_lists.get(survey.entries[at].node) is some(list)
       and list.extra == total_extra(groups, at)
   }
+
+  prove every a, host in groups {
+    every b, guest in groups {
+      if rules.is_had_with(survey.graph, layout, a, b) { host.has_loader_with(guest) }
+    }
+  } by {
+    loaders_are_listed(layout, groups, survey)
+    prove every at, entry in survey.entries {
+      if guest.lacking.has(at) { rules.may_lack(survey.graph, layout, entry.node, b) }
+    } by {
+      loaders_and_lackers_may_lack(layout, groups, survey, b, at)
+    }
+  }
 }

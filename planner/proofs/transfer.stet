@@ -307,4 +307,20 @@ proof fn merging_is_finished(run: Run) {
       lack_agrees(run, row.key, guest)
     }
   }
+
+  prove every host in 0..run.plan.chunks.size {
+    every guest in 0..run.plan.chunks.size {
+      if rules.is_had_with(run.nodes, run.entry_points, run.plan, host, guest) {
+        numbered.is_had_with(run.graph, run.layout, host, guest)
+      }
+    }
+  } by {
+    prove every at, row in run.layout.load_lists.entry_list() {
+      if numbered.may_lack(run.graph, run.layout, row.key, guest) {
+        rules.may_lack(run.nodes, run.entry_points, run.plan, run.plan.entries[at].name, guest)
+      }
+    } by {
+      lack_agrees(run, row.key, guest)
+    }
+  }
 }

@@ -1,8 +1,9 @@
 // Why merging never leaves twins, which are two groups that the same entries load.
 //
-// An undersized twin is merged in the end, since that costs nothing. Two large twins never arise:
-// if a merge would make the twin of a large group, that group wastes no more than the partner does,
-// and so a partner that's chosen over it is large too, and was its twin already.
+// An undersized twin is merged in the end, since that helps its loaders and costs nothing. Two
+// large twins never arise: if a merge would make the twin of a large group, that group helps too,
+// and wastes no more than the partner does. So a partner that's chosen over it is large, and was
+// its twin already.
 
 part of merging
 
@@ -28,6 +29,15 @@ proof fn stuck_groups_are_settled(merger: Merger, groups: [Group]) {
   claim are_settled(groups, merger.min_size, merger.allowances) and have_own_loaders(groups)
 
   held_sums_agree(merger.groups, groups)
+  slots_have_loaders(merger.groups, merger.survey)
+  prove every a in groups {
+    every b in groups {
+      if a.has_loaders_of(b) { helps(a, b) }
+    }
+  } by {
+    prove a.is_loaded_by(a.loads[0].entry)
+  }
+
   prove every host in groups {
     every guest in groups {
       can_carry(host, guest, merger.room) or is_overdrawn(groups, merger.allowances, host, guest)
@@ -51,6 +61,7 @@ proof fn merged_group_has_no_large_twin(merger: Merger, from: Int, into: Int, me
         and slot is some(twin)
         and merged.has_loaders_of(twin) {
       routes = merger.survey.routes
+      slots_have_loaders(merger.groups, merger.survey)
       twin_of_join_is_cheap(small, partner, merged, twin, routes, merger.room)
 
       // The twin was affordable, and yet the partner was chosen.
@@ -77,7 +88,8 @@ proof fn twin_of_join_is_cheap(
   require small.is_routed(routes),
     partner.is_routed(routes),
     twin.is_routed(routes),
-    small.size >= 0
+    small.size >= 0,
+    small.loads.size > 0
   require merged.is_join_of(partner, small, routes), merged.has_loaders_of(twin)
   require can_carry(partner, small, room)
   claim can_merge(small, twin, room) and waste_of(small, twin) <= price(partner.loads, small)
@@ -87,6 +99,7 @@ proof fn twin_of_join_is_cheap(
     prove small.is_loaded_by(load.entry)
   }
 
+  prove not twin.lacking.has(small.loads[0].entry)
   fewer_payers_pay_less(twin.loads, partner.loads, small)
 }
 
