@@ -107,9 +107,10 @@ and options. rules.stet states them exactly. None relies on a check of the answe
 - A chunk is only left undersized if, for each merge that would help, some entry has no room for the
   charge.
 
-It's also proved that each merge joins an undersized chunk to the partner with the least total
-charge among those that help and are affordable, or to the largest of those that tie. That proof is
-about one step, in planner/merging.stet, and not about the finished plan.
+These are proved of each step, in planner/merging.stet, and not of the finished plan:
+- A merge makes some entry's load list shorter, and none longer.
+- It joins an undersized chunk to the partner with the least total charge among those that help and
+  are affordable, or to the largest of those that tie.
 
 The proofs don't cover running out of memory, or how long planning takes. They rely on what Stet's
 own libraries claim, some of which is assumed.
@@ -117,6 +118,8 @@ own libraries claim, some of which is assumed.
 The rest is **only tested**:
 - That nodes which the same entries need stay together, and that nodes which different entries load
   are only joined for the sake of an undersized chunk.
+- That the finished plan saves a request for each merge, and has no load list that's longer than with
+  merging off.
 - The order of the turns, and the other ties.
 - The order of the lists in a plan, and that the order of the input doesn't affect it.
 - Which `Problem` a bad input gets, and its message.

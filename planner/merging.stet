@@ -311,6 +311,10 @@ fn Merger.merge(edit self, from: Int, into: Int) {
     at == from or at == into or identical(@groups[at], old @groups[at])
   }
 
+  // Rule 9. No load list gets longer, and some gets shorter.
+  claim every entry: Int { load_count(@groups, entry) <= load_count(old @groups, entry) }
+  claim any entry: Int { load_count(@groups, entry) < load_count(old @groups, entry) }
+
   spec before = self
   small = @groups[from].take() else panic("a group merges once")
   partner = @groups[into].take() else panic("a partner isn't a gap")
@@ -338,8 +342,15 @@ fn Merger.merge(edit self, from: Int, into: Int) {
     not (small.would_pay(entry, partner) and partner.would_pay(entry, small))
   }
 
+  spec host = partner
   merged = partner.joined(small, @survey)
   proof merged_group_has_no_large_twin(before, from, into, merged)
+  proof helpful_join_saves_a_load(merged, host, small, @survey.routes)
+  prove every entry: Int {
+    load_count(before.groups, entry)
+      == load_count(rest, entry) + times_loaded(small, entry) + times_loaded(host, entry)
+  }
+
   charge(edit @room, merged.loads)
   @groups[into] = merged
 }

@@ -18,6 +18,15 @@ spec fn slot_occurrences(slots: [Group?], node: Int) -> Int {
   slots.sum(slot => if slot is some(group) { occurrences(group.nodes, node) } else { 0 })
 }
 
+spec fn times_loaded(group: Group, entry: Int) -> Int {
+  if group.is_loaded_by(entry) { 1 } else { 0 }
+}
+
+// The length of an entry's load list.
+spec fn load_count(slots: [Group?], entry: Int) -> Int {
+  slots.sum(slot => if slot is some(group) { times_loaded(group, entry) } else { 0 })
+}
+
 // This is `are_groups`, for a list with gaps.
 spec fn are_slots(slots: [Group?], survey: Survey) -> Bool {
   (every slot in slots {
@@ -103,4 +112,27 @@ proof fn helpers_share_an_entry(a: Group, b: Group, survey: Survey) {
 
   prove every load in a.loads { a.is_loaded_by(load.entry) and not a.lacking.has(load.entry) }
   prove every load in b.loads { b.is_loaded_by(load.entry) and not b.lacking.has(load.entry) }
+}
+
+proof fn helpful_join_saves_a_load(joined: Group, a: Group, b: Group, routes: Routes) {
+  require a.is_routed(routes), b.is_routed(routes), joined.is_join_of(a, b, routes), helps(a, b)
+  claim every entry: Int {
+    times_loaded(joined, entry) <= times_loaded(a, entry) + times_loaded(b, entry)
+  }
+
+  claim any entry: Int {
+    times_loaded(joined, entry) < times_loaded(a, entry) + times_loaded(b, entry)
+  }
+
+  prove every load in a.loads {
+    if not b.lacking.has(load.entry) {
+      times_loaded(joined, load.entry) < times_loaded(a, load.entry) + times_loaded(b, load.entry)
+    }
+  }
+
+  prove every load in b.loads {
+    if not a.lacking.has(load.entry) {
+      times_loaded(joined, load.entry) < times_loaded(a, load.entry) + times_loaded(b, load.entry)
+    }
+  }
 }
