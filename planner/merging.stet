@@ -133,6 +133,7 @@ fn Merger.run_round(edit self) {
       every done in 0..turn { @is_stuck(turns[done]) }
     }
 
+    // A merge may give its partner more entries, so that one's owner is found again.
     invariant are_sole_owners(owners, @groups, @room.size)
     invariant every later in turn..turns.size { @groups[turns[later]] is not none }
 

@@ -120,22 +120,16 @@ proof fn closed_set_needs_what_is_used(survey: Survey, set: BitSet, node: Int, s
       }
     } by {
       closed_set_needs_what_is_used(survey, set, from, steps - 1)
-      network.reached_after(graph.links(), graph.starts, from, network.Steps { count: steps - 1 })
       if network.has_link(graph.deferred, from, node) {
         prove rules.is_entry(graph, node)
-        prove entries.is_listed(survey.entries, node)
         if survey.entries.find_where(entry => entry.node == node) is some(at) {
           prove survey.routes.is_next(set, at)
-          prove survey.needs(at, node)
         }
       }
     }
   } else {
-    prove rules.is_entry(graph, node)
-    prove entries.is_listed(survey.entries, node)
     if survey.entries.find_where(entry => entry.node == node) is some(at) {
       prove survey.routes.is_next(set, at)
-      prove survey.needs(at, node)
     }
   }
 }

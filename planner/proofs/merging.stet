@@ -79,7 +79,6 @@ proof fn slots_have_loaders(slots: [Group?], survey: Survey) {
   } by {
     if slot is some(group) {
       prove occurrences(group.nodes, group.nodes[0]) > 0
-      prove slot_occurrences(slots, group.nodes[0]) > 0
       grouping.used_group_has_a_loader(group, survey)
     }
   }
@@ -109,9 +108,6 @@ proof fn helpers_share_an_entry(a: Group, b: Group, survey: Survey) {
   claim any entry in 0..survey.entries.size {
     not a.lacking.has(entry) and not b.lacking.has(entry)
   }
-
-  prove every load in a.loads { a.is_loaded_by(load.entry) and not a.lacking.has(load.entry) }
-  prove every load in b.loads { b.is_loaded_by(load.entry) and not b.lacking.has(load.entry) }
 }
 
 proof fn helpful_join_saves_a_load(joined: Group, a: Group, b: Group, routes: Routes) {
@@ -122,17 +118,5 @@ proof fn helpful_join_saves_a_load(joined: Group, a: Group, b: Group, routes: Ro
 
   claim any entry: Int {
     times_loaded(joined, entry) < times_loaded(a, entry) + times_loaded(b, entry)
-  }
-
-  prove every load in a.loads {
-    if not b.lacking.has(load.entry) {
-      times_loaded(joined, load.entry) < times_loaded(a, load.entry) + times_loaded(b, load.entry)
-    }
-  }
-
-  prove every load in b.loads {
-    if not a.lacking.has(load.entry) {
-      times_loaded(joined, load.entry) < times_loaded(a, load.entry) + times_loaded(b, load.entry)
-    }
   }
 }

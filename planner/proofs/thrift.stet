@@ -146,8 +146,6 @@ proof fn merging_is_finished(
     loaders_are_listed(layout, groups, survey)
     prove every at, entry in survey.entries {
       if guest.lacking.has(at) { rules.may_lack(survey.graph, layout, entry.node, b) }
-    } by {
-      loaders_and_lackers_may_lack(layout, groups, survey, b, at)
     }
   }
 }

@@ -319,8 +319,6 @@ proof fn merging_is_finished(run: Run) {
       if numbered.may_lack(run.graph, run.layout, row.key, guest) {
         rules.may_lack(run.nodes, run.entry_points, run.plan, run.plan.entries[at].name, guest)
       }
-    } by {
-      lack_agrees(run, row.key, guest)
     }
   }
 }
