@@ -88,8 +88,10 @@ Graphs of 100,000 nodes and 2,000 entries take up to about 5 seconds (test/large
   20,000 levels, or 20,000 pages that share a menu, takes about 3 seconds and 230 MB. With a few
   links from each screen, time and memory grow with the square of the number of screens.
 - **Merging** weighs every partner for every undersized chunk, and takes longer the more entries
-  load them. 20,000 tiny pages took 15 to 55 seconds. So did 4,000 pages that each need the
-  libraries of all the pages before them, and there the time grows with the cube of their number.
+  load them. 20,000 tiny pages took 1 to 5 seconds if they were unrelated or shared one menu, and
+  up to 40 if they opened each other or shared many libraries. 4,000 pages that each need the
+  libraries of all the pages before them took up to 50 seconds, and there the time grows with the
+  cube of their number.
 
 ## What's proved and tested
 These are **proved** of the `Plan` that `plan` returns, for every input, in terms of your own names
@@ -127,4 +129,4 @@ The rest is **only tested**:
 Besides examples, the tests compare whole plans with a plain planner's, for up to about 300 entries
 (tests/plain.tests), and play out every visit to thousands of small applications
 (tests/model.tests). test/large.stet runs the largest graphs, and test/growth.stet limits how long
-grouping may take for 12,000 entries.
+grouping may take for 12,000 entries, and merging for 12,000 pages that share a menu.
