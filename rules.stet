@@ -234,7 +234,7 @@ pub spec fn is_fully_merged(
   }
 }
 
-// Whether merging two chunks would make some entry's load list shorter.
+// Whether a merge helps. Being certain of the joined chunk, but of neither part, isn't enough.
 pub spec fn helps(nodes: [Node], entry_points: [Text], plan: Plan, a: Int, b: Int) -> Bool {
   is_had_with(nodes, entry_points, plan, a, b) or is_had_with(nodes, entry_points, plan, b, a)
 }

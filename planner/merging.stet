@@ -30,7 +30,7 @@ pub spec fn is_overdrawn(groups: [Group], allowances: [Weight], host: Group, gue
   }
 }
 
-// Whether merging two groups would make some entry's load list shorter.
+// Whether some entry loads one group and has the other, so that a merge shortens its load list.
 pub spec fn helps(a: Group, b: Group) -> Bool { a.has_loader_with(b) or b.has_loader_with(a) }
 
 // Whether no undersized group has an affordable merge that helps.
