@@ -11,15 +11,24 @@ None.
 5. No entry loads a chunk that's certain to be loaded already when it opens, or that it needs
    none of.
 6. Nodes that the same entries load are in the same chunk.
-7. No chunk is left undersized while it has a merge that helps and whose charge every entry can
-   afford.
+7. No chunk is left undersized while it has a merge that helps, that isn't barred, and whose charge
+   every entry can afford.
 8. Every valid input gets a plan. Planning never panics, and always ends.
 9. Every merge makes some entry's load list shorter, and none longer.
+10. On no route is an eager node loaded before an entry that needs it opens.
+11. On every route, the run lists run just the nodes that the opened entries need. Each is loaded by
+    then, and runs after its immediate links, except those that lead back to it.
 
 ## Other rules
 - A merge helps if some entry loads one of the two chunks, and either loads the other too or is
   certain to have it already. Only such merges are made, even where another would cost nothing.
   That's judged on the chunks as they stand at that turn, after the merges so far.
+- A chunk is eager if any of its nodes is. A merge is barred if some entry would be charged for an
+  eager chunk, whatever its allowance, and even if that chunk's size is 0. The mark doesn't spread
+  along links, and changes neither the grouping before merging nor any run list.
+- A run list is in the order of a walk from the entry's node, which lists each node after following
+  its immediate links as they're given. It leaves out a node if, on every route to the entry, some
+  earlier entry needs it. Merging doesn't change it.
 - A merge is judged by its charge, and not by its exact cost. So an affordable merge may be passed
   over, or a more wasteful one chosen.
 - Every partner is weighed for an undersized chunk, however large the graph is.
@@ -31,6 +40,7 @@ None.
 - A node that's loaded only as extra weight doesn't run. So its immediate links aren't loaded for
   its sake, and its deferred links add no routes. It does count as loaded for the entries that come
   later.
-- A repeated link or entry point counts once. A broken link is refused even if nothing reaches it.
+- A repeated link or entry point counts once. In a run list's walk, it's the first that counts.
+- A broken link is refused even if nothing reaches it.
 - Names are compared and ordered by their bytes.
 - An allowance for the target of a deferred link that nothing reaches does nothing.
