@@ -20,7 +20,8 @@ pub data Node {
   name: Text,
   size: Weight,
   immediate: List<Text> = [],  // The nodes that have to be loaded whenever this one is needed.
-  deferred: List<Text> = [],   // The nodes that this one may open later. Each is a deferred entry.
+  deferred: List<Text> = [],  // The nodes that this one may open later. Each is a deferred entry.
+  is_eager: Bool = false,  // True if it takes effect just by being loaded, as a style sheet does.
 }
 
 pub data Options {
@@ -41,6 +42,7 @@ pub data Plan {
 pub data Chunk {
   nodes: List<Text>,  // In order of name, which needn't be an order to run them in.
   size: Weight,
+  is_eager: Bool = false,  // True if any of its nodes is. Only the others are safe to load early.
 }
 
 pub data EntryPlan {

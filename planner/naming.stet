@@ -44,8 +44,12 @@ pub fn name_layout(layout: Layout, graph: Network, allowances: [Weight], names: 
     names.size == allowances.size == graph.sizes.size
   claim is_named(result, layout, graph, allowances, names)
 
-  chunks =
-    layout.chunks.map(nodes => Chunk { nodes: name_each(nodes, names), size: graph.weigh(nodes) })
+  chunks = layout.chunks.map(nodes => Chunk {
+    nodes: name_each(nodes, names),
+    size: graph.weigh(nodes),
+    is_eager: graph.is_any_eager(nodes),
+  })
+
   prove are_named_chunks(chunks, layout, graph, names)
 
   prove every _, list in layout.load_lists {

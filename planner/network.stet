@@ -10,9 +10,10 @@ pub type Network {
   pub readonly sizes: List<Weight>,
   pub readonly immediate: List<List<Size>>,
   pub readonly deferred: List<List<Size>>,
+  pub readonly eager: List<Bool>,
   pub readonly starts: List<Size>,  // The entry points, which can be opened with nothing loaded.
 }
-  claim @immediate.size == @deferred.size == @sizes.size
+  claim @immediate.size == @deferred.size == @eager.size == @sizes.size
   claim are_in_range(@immediate, @sizes.size) and are_in_range(@deferred, @sizes.size)
   claim every start in @starts { start < @sizes.size }
   claim @sizes.sum() <= Int.max_value()
@@ -33,14 +34,15 @@ pub fn Network.new(
   take sizes: List<Weight>,
   take immediate: List<List<Size>>,
   take deferred: List<List<Size>>,
+  take eager: List<Bool>,
   take starts: List<Size>,
 ) -> Network {
-  proved require immediate.size == deferred.size == sizes.size
+  proved require immediate.size == deferred.size == eager.size == sizes.size
   proved require are_in_range(immediate, sizes.size), are_in_range(deferred, sizes.size)
   proved require every start in starts { start < sizes.size }
   proved require sizes.sum() <= Int.max_value()
 
-  Network { sizes, immediate, deferred, starts }
+  Network { sizes, immediate, deferred, eager, starts }
 }
 
 pub spec fn Network.size_of(self, node: Int) -> Int {
@@ -63,6 +65,19 @@ pub fn Network.weigh(self, nodes: [Size]) -> Weight {
   for node in nodes { total += @sizes[node] }
 
   total
+}
+
+pub spec fn Network.is_eager(self, node: Int) -> Bool { 0 <= node < @eager.size and @eager[node] }
+
+pub spec fn Network.has_eager(self, nodes: [Size]) -> Bool {
+  any node in nodes { @is_eager(node) }
+}
+
+pub fn Network.is_any_eager(self, nodes: [Size]) -> Bool {
+  proved require every node in nodes { node < @sizes.size }
+  claim result == @has_eager(nodes)
+
+  nodes.any(node => @eager[node])
 }
 
 // Whether some number of links lead from one of `starts` to `node`. That number may be 0.

@@ -130,6 +130,7 @@ fn number_nodes(
 
   var sizes = List.filled(nodes.size, Weight(0))
   var immediate = List.filled(nodes.size, List<Size>()), deferred = copy immediate
+  var eager = List.filled(nodes.size, false)
 
   // Once the total fits, so does every sum of sizes that the planner works out.
   var total = 0
@@ -145,9 +146,10 @@ fn number_nodes(
     sizes[number] = node.size
     immediate[number] = number_links(node.name, node.immediate, numbers)
     deferred[number] = number_links(node.name, node.deferred, numbers)
+    eager[number] = node.is_eager
   }
 
-  Network(sizes, immediate, deferred, number_starts(entry_points, numbers))
+  Network(sizes, immediate, deferred, eager, number_starts(entry_points, numbers))
 }
 
 spec fn are_looked_up(found: [Size], names: [Text], numbers: Map<Text, Size>) -> Bool {
