@@ -15,6 +15,7 @@ import ./survey { Survey }
 pub data Group {
   nodes: List<Size>,
   size: Int,
+  is_eager: Bool,
   loads: List<Load>,  // In order of entry.
   lacking: BitSet,    // The entries that can be open without it.
 }
@@ -139,7 +140,8 @@ fn new_group(share: Share, survey: Survey) -> Group {
   prove every load in loads { survey.unneeded_weight(load.entry, share.nodes) == 0 }
 
   size = survey.graph.weigh(share.nodes)
-  Group { nodes: share.nodes, size, loads, lacking: coverage.lacking }
+  is_eager = survey.graph.is_any_eager(share.nodes)
+  Group { nodes: share.nodes, size, is_eager, loads, lacking: coverage.lacking }
 }
 
 // Takes in the nodes of a group that the same entries load.
@@ -156,6 +158,7 @@ fn Group.absorb(edit self, other: Group, survey: Survey) {
   proof same_loaders_mean_same_lacking(self, other, survey.routes)
   @nodes.extend(other.nodes)
   @size += other.size
+  @is_eager = @is_eager or other.is_eager
 }
 
 // Whether an entry would have to take on all of `guest`, were that joined to this group.
@@ -198,7 +201,14 @@ pub fn Group.joined(take self, other: Group, survey: Survey) -> Group {
 
   loads = joined_loads(coverage.loaders, self, other, survey)
   @nodes.extend(other.nodes)
-  joined = Group { nodes: take @nodes, size: @size + other.size, loads, lacking: coverage.lacking }
+  joined = Group {
+    nodes: take @nodes,
+    size: @size + other.size,
+    is_eager: @is_eager or other.is_eager,
+    loads,
+    lacking: coverage.lacking,
+  }
+
   prove joined.is_routed(survey.routes)
   prove joined.meets_needs(survey)
   proof joining_charges_fairly(joined, first, other, survey)

@@ -1,4 +1,5 @@
 // Merges undersized groups into others, where that shortens a load list and the allowances let it.
+// No entry can afford to pay for an eager group, which is how such a merge is barred.
 
 part proofs/merging, proofs/twins
 
@@ -297,6 +298,7 @@ inline fn waste(host: Group, guest: Group, room: [Int], limit: i128) -> i128? {
   var total = i128(0)
   for load in host.loads {
     if not guest.lacking.has(load.entry) { continue }
+    if guest.is_eager { return none }
     total += guest.size
     if total > limit or room[load.entry] < guest.size { return none }
   }

@@ -3,6 +3,7 @@
 import chunkplan { Node, Options, plan }
 import random
 import ./plain { plain_plan }
+import ./sketch { with_some_eager }
 
 // The first `screen_count` nodes are screens. Most are opened by an earlier one, so that routes are
 // long, and some links lead back. The other nodes are shared, and the first of those are popular.
@@ -36,7 +37,8 @@ fn random_nodes(edit rng: random.Rng, screen_count: Size) -> List<Node> {
   nodes
 }
 
-// Compares the plans with merging and without, and returns how many entries there were.
+// Compares the plans with merging and without, and then with eager nodes. Returns how many entries
+// there were.
 fn expect_same_plans(edit rng: random.Rng, screen_count: Size) -> Size {
   nodes = random_nodes(edit rng, screen_count)
   var entry_points = List.filled_by(rng.below(screen_count), _ => "n{rng.below(screen_count)}")
@@ -51,6 +53,9 @@ fn expect_same_plans(edit rng: random.Rng, screen_count: Size) -> Size {
   planned = plan(nodes, entry_points, options)
   expect planned == plain_plan(nodes, entry_points, options)
   expect plan(nodes, entry_points) == plain_plan(nodes, entry_points, Options {})
+
+  marked = with_some_eager(edit rng, nodes)
+  expect plan(marked, entry_points, options) == plain_plan(marked, entry_points, options)
   planned.entries.size
 }
 
@@ -85,6 +90,9 @@ test "plans with nested libraries are the plain planner's" {
 
   options = Options { min_chunk_size: 20, allowance: each(0, 10, 100) }
   expect plan(nodes, pages, options) == plain_plan(nodes, pages, options)
+
+  marked = with_some_eager(edit rng, nodes)
+  expect plan(marked, pages, options) == plain_plan(marked, pages, options)
 }
 
 // Routes are kept in one way for a few links, in another for many, and in a third if those are

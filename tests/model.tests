@@ -67,12 +67,13 @@ fn saves_a_request(plan: Plan, openings: [Opening], host: Int, guest: Int) -> Bo
   })
 }
 
-// Whether each entry that loads `host` could take `guest` too.
+// Whether each entry that loads `host` could take `guest` too. None can take on an eager one.
 fn can_carry(plan: Plan, openings: [Opening], host: Int, guest: Int) -> Bool {
   plan.entries.filter(entry => entry.loads.has(host)).all(entry => {
     entry.loads.has(guest)
       or is_certain(plan, openings, entry.name, guest)
-      or entry.extra + plan.chunks[guest].size <= entry.allowance
+      or (not plan.chunks[guest].is_eager
+        and entry.extra + plan.chunks[guest].size <= entry.allowance)
   })
 }
 
@@ -88,10 +89,17 @@ pub fn expect_rules_hold(nodes: [Node], entry_points: [Text], options: Options, 
     == nodes.map(node => node.name).filter(name => not needed.has(name)).sorted()
   expect plan.chunks.all(chunk => chunk.nodes.size > 0 and chunk.size == weigh(nodes, chunk.nodes))
 
-  // No visit finds anything missing.
+  eager = nodes.filter(node => node.is_eager).map(node => node.name)
+  expect plan.chunks.all(chunk => chunk.is_eager == chunk.nodes.any(name => eager.has(name)))
+
+  // No visit finds anything missing, or has loaded an eager node that it hasn't needed yet.
   for opening in openings {
-    loaded = loaded_by(plan, opening.earlier + [opening.entry])
+    opened = opening.earlier + [opening.entry]
+    loaded = loaded_by(plan, opened)
     expect needs_of(nodes, opening.entry).filter(name => not loaded.has(name)) == []
+    for name in eager {
+      expect not loaded.has(name) or opened.any(entry => needs_of(nodes, entry).has(name))
+    }
   }
 
   for entry in plan.entries {
@@ -115,7 +123,7 @@ pub fn expect_rules_hold(nodes: [Node], entry_points: [Text], options: Options, 
   loaders = List.filled_by(plan.chunks.size, chunk => loaders_of(plan, chunk))
   expect Set.of(loaders).size == loaders.size
 
-  // No chunk is left undersized while there's a merge that helps, and that everyone can afford.
+  // No chunk is left undersized while a merge helps, is affordable and isn't barred.
   for small, chunk in plan.chunks {
     if chunk.size >= options.min_chunk_size { continue }
     for other in 0..plan.chunks.size {

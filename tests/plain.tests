@@ -5,10 +5,16 @@ import chunkplan { Chunk, EntryPlan, Node, Options, Plan }
 import ./model { needs_of }
 
 data Entry { needs: Set<Text>, opens: Set<Text>, allowance: Int }
-data App { sizes: Map<Text, Int>, entry_points: List<Text>, entries: Map<Text, Entry> }
+
+data App {
+  sizes: Map<Text, Int>,
+  eager: Set<Text>,
+  entry_points: List<Text>,
+  entries: Map<Text, Entry>,
+}
 
 // A chunk, the entries that load it, and those that can be open without it.
-data Piece { nodes: List<Text>, size: Int, loaders: List<Text>, lacking: Set<Text> }
+data Piece { nodes: List<Text>, size: Int, is_eager: Bool, loaders: List<Text>, lacking: Set<Text> }
 
 fn read_app(nodes: [Node], entry_points: [Text], options: Options) -> App {
   var entries = Map<Text, Entry>(), waiting = copy entry_points
@@ -21,7 +27,8 @@ fn read_app(nodes: [Node], entry_points: [Text], options: Options) -> App {
     waiting.extend(opens)
   }
 
-  App { sizes: Map.of(nodes, node => (node.name, Int(node.size))), entry_points, entries }
+  eager = Set.of(nodes.filter(node => node.is_eager).map(node => node.name))
+  App { sizes: Map.of(nodes, node => (node.name, Int(node.size))), eager, entry_points, entries }
 }
 
 fn App.entry(self, name: Str) -> read Entry { @entries.get(name) else panic("{name} is no entry") }
@@ -41,7 +48,8 @@ fn App.piece(self, nodes: [Text]) -> Piece {
     }
   }
 
-  Piece { nodes: nodes.sorted(), size: @weigh(nodes), loaders: loaders.sorted(), lacking }
+  is_eager = nodes.any(node => @eager.has(node))
+  Piece { nodes: nodes.sorted(), size: @weigh(nodes), is_eager, loaders: loaders.sorted(), lacking }
 }
 
 // Each entry's extra weight.
@@ -63,6 +71,12 @@ fn charges(a: Piece, b: Piece) -> List<(Text, Int)> {
     + b.loaders.filter(name => a.lacking.has(name)).map(name => (name, a.size))
 }
 
+// Whether an entry loads one piece, and might not have the other, which is eager.
+fn is_barred(a: Piece, b: Piece) -> Bool {
+  (b.is_eager and a.loaders.any(name => b.lacking.has(name)))
+    or (a.is_eager and b.loaders.any(name => a.lacking.has(name)))
+}
+
 // Whether an entry loads one piece, and either loads the other too or is certain to have it.
 fn helps(a: Piece, b: Piece) -> Bool {
   a.loaders.any(name => b.loaders.has(name) or b.is_certain_for(name))
@@ -80,7 +94,7 @@ fn App.partner(self, pieces: [Piece], small: Piece) -> Int? {
       .all(((name, charge)) => { (extras.get(name) else 0) + charge <= @entry(name).allowance })
   })
 
-  helpful = affordable.filter(at => helps(small, pieces[at]))
+  helpful = affordable.filter(at => helps(small, pieces[at]) and not is_barred(small, pieces[at]))
   helpful.min_by(at => (charges(small, pieces[at]).sum(charge => charge.1), -pieces[at].size))
 }
 
@@ -122,7 +136,11 @@ pub fn plain_plan(nodes: [Node], entry_points: [Text], options: Options) -> Plan
   })
 
   Plan {
-    chunks: pieces.map(piece => Chunk { nodes: piece.nodes, size: piece.size }),
+    chunks: pieces.map(piece => Chunk {
+      nodes: piece.nodes,
+      size: piece.size,
+      is_eager: piece.is_eager,
+    }),
     entries,
     unreached: names.filter(name => not needed.has(name)),
   }

@@ -1,6 +1,7 @@
 // Short ways to write graphs and plans in tests.
 
 import chunkplan { Node, Plan }
+import random
 
 // Reads a node from each line. "main 10 util ~page" has the size 10, an immediate link to util and
 // a deferred link to page. "css 4 !" is eager.
@@ -16,6 +17,12 @@ pub fn sketch(lines: [Str]) -> List<Node> {
       is_eager: words.has("!"),
     }
   })
+}
+
+// Returns the same nodes, with anything from a few to about half of them marked as eager.
+pub fn with_some_eager(edit rng: random.Rng, nodes: [Node]) -> List<Node> {
+  rarity = 2 + rng.below(8)
+  nodes.map(node => Node { ..node, is_eager: rng.below(rarity) == 0 })
 }
 
 // Writes each entry's load list, as in "page: [chart page] [util] +5", where 5 is the extra weight.

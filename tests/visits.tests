@@ -3,6 +3,7 @@
 import chunkplan { Node, Options, Plan, plan }
 import random
 import ./model { expect_rules_hold, needs_of }
+import ./sketch { with_some_eager }
 
 data App { nodes: List<Node>, entry_points: List<Text> }
 
@@ -93,6 +94,25 @@ test "merging keeps the rules, and only joins chunks for the sake of an undersiz
       expect parts.flat_map(part => part.nodes).sorted() == chunk.nodes
       expect parts.count(part => part.size >= options.min_chunk_size) <= 1
     }
+  }
+}
+
+test "with eager nodes, merging keeps the rules, and the grouping before it is the same" {
+  set_time_limit(120s)
+  var rng = random.new(2)
+  for _ in 0..5000 {
+    app = random_app(edit rng)
+    options = random_options(edit rng, app)
+    marked = with_some_eager(edit rng, app.nodes)
+    planned = plan(marked, app.entry_points, options)
+    expect_rules_hold(marked, app.entry_points, options, planned)
+
+    unmerged = plan(marked, app.entry_points)
+    expect_shorter_load_lists(planned, unmerged)
+
+    unmarked = plan(app.nodes, app.entry_points)
+    expect unmerged.entries == unmarked.entries
+    expect unmerged.chunks.map(chunk => chunk.nodes) == unmarked.chunks.map(chunk => chunk.nodes)
   }
 }
 
