@@ -6,11 +6,13 @@ must not panic
 must terminate
 must be proved
 
-import ./planner/naming { name_layout }
-import ./planner/network
-import ./planner/numbering { check_allowances, number_graph }
-import ./planner/planner { plan_layout }
+import ./planner/layout { Layout }
+import ./planner/naming { name_each, name_layout }
+import ./planner/network { Network }
+import ./planner/numbering { check_allowances, number_graph, number_names }
+import ./planner/planner { plan_layout, unmerged_layout }
 import ./planner/proofs/transfer { Run, rules_carry_over }
+import ./planner/running { run_list }
 import ./rules
 
 // A size in any unit that you like, such as bytes.
@@ -115,4 +117,21 @@ pub fn plan(nodes: [Node], entry_points: [Text], options: Options = Options {}) 
   })
 
   named
+}
+
+// What each entry runs when it opens. A list is only made when it's asked for, since all of them
+// together can be far larger than the graph.
+pub type RunLists { graph: Network, names: List<Text>, numbers: Map<Text, Size>, unmerged: Layout }
+
+// Prepares the run lists for a graph. They suit every plan of it, whatever its options.
+pub fn run_lists(nodes: [Node], entry_points: [Text]) -> RunLists fails Problem {
+  (graph, names) = number_graph(nodes, entry_points)
+  RunLists { unmerged: unmerged_layout(graph), numbers: number_names(names), graph, names }
+}
+
+// Returns the names of the nodes to run when this entry opens, in order, or none if there's no such
+// entry. Skip any that have run already.
+pub fn RunLists.get(self, entry: Str) -> List<Text>? {
+  listed = try run_list(@graph, @unmerged, try @numbers.get(entry))
+  name_each(listed, @names)
 }

@@ -84,7 +84,7 @@ fn total_size(loads: [Size], chunks: [Chunk]) -> Weight {
   total
 }
 
-fn name_each(nodes: [Size], names: [Text]) -> List<Text> {
+pub fn name_each(nodes: [Size], names: [Text]) -> List<Text> {
   proved require every node in nodes { node < names.size }
   claim stands_for(nodes, result, names)
 

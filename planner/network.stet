@@ -150,7 +150,7 @@ pub fn Network.deferred_targets(self, sources: BitSet) -> BitSet {
   targets
 }
 
-fn add_each(edit set: BitSet, nodes: [Size]) {
+pub fn add_each(edit set: BitSet, nodes: [Size]) {
   claim every node: Int {
     set.has(node) == ((old set).has(node) or any added in nodes { added == node })
   }

@@ -101,7 +101,7 @@ fn sorted_names(nodes: [Node]) -> List<Text> {
   names
 }
 
-fn number_names(names: [Text]) -> Map<Text, Size> fails Problem {
+pub fn number_names(names: [Text]) -> Map<Text, Size> fails Problem {
   claim succeeds == names.all_distinct(name => name)
   claim if succeeds { are_numbers(result, names) }
 

@@ -43,3 +43,12 @@ pub fn plan_layout(graph: Network, min_chunk_size: Weight, allowances: [Weight])
   proof merging_is_finished(layout, groups, survey, min_chunk_size, allowances, room)
   layout
 }
+
+// The same stages without merging, for run lists. Its chunks are in no particular order.
+pub fn unmerged_layout(graph: Network) -> Layout {
+  needed = graph.needed()
+  found = find_entries(graph, needed)
+  shares = find_shares(found, graph)
+  survey = Survey(graph, found, shares)
+  lay_out(group_nodes(shares, survey), survey, needed.complement(graph.sizes.size).list())
+}
