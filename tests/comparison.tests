@@ -1,8 +1,9 @@
-// Compares whole plans with the plain planner's, for applications with few entries and with many.
+// Compares whole plans and run lists with the plain planner's, for applications with few entries
+// and with many.
 
-import chunkplan { Node, Options, plan }
+import chunkplan { Node, Options, plan, run_lists }
 import random
-import ./plain { plain_plan }
+import ./plain { plain_plan, plain_run_lists }
 import ./sketch { with_some_eager }
 
 // The first `screen_count` nodes are screens. Most are opened by an earlier one, so that routes are
@@ -112,5 +113,24 @@ test "plans with menus of every size are the plain planner's" {
 
     options = Options { min_chunk_size: rng.below(30), allowance: rng.below(30) }
     expect plan(nodes, ["n0", "n1"], options) == plain_plan(nodes, ["n0", "n1"], options)
+  }
+}
+
+test "run lists are the plain planner's" {
+  set_time_limit(120s)
+  screen_count = each(1, 2, 3, 5, 8, 12, 30, 70, 150)
+  var rng = random.new(u64(screen_count))
+  for _ in 0..300 / screen_count {
+    var nodes = with_some_eager(edit rng, random_nodes(edit rng, screen_count))
+
+    // These links make more cycles, and more entries that need each other.
+    for _ in 0..rng.below(nodes.size) {
+      nodes[rng.below(nodes.size)].immediate.push("n{rng.below(nodes.size)}")
+    }
+
+    entry_points: List<Text> = ["n0", "n{rng.below(screen_count)}"]
+    lists = run_lists(nodes, entry_points)
+    plain = plain_run_lists(nodes, entry_points)
+    for node in nodes { expect lists.get(node.name) == plain.get(node.name) }
   }
 }

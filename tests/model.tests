@@ -1,7 +1,7 @@
 // A slow and plain reading of the spec, which shares no code with the planner. It plays out every
 // visit that a user could make to a small application.
 
-import chunkplan { Node, Options, Plan }
+import chunkplan { Node, Options, Plan, RunLists }
 
 // An entry being opened, and the entries that were opened earlier in the same visit.
 data Opening { entry: Text, earlier: List<Text> }
@@ -132,6 +132,37 @@ pub fn expect_rules_hold(nodes: [Node], entry_points: [Text], options: Options, 
       expect other == small
         or not helps
         or not (can_carry(plan, openings, small, other) and can_carry(plan, openings, other, small))
+    }
+  }
+}
+
+fn list_of(lists: RunLists, entry: Str) -> List<Text> {
+  lists.get(entry) else panic("{entry} has no run list")
+}
+
+pub fn expect_runs_hold(nodes: [Node], entry_points: [Text], plan: Plan, lists: RunLists) {
+  openings = every_opening(nodes, entry_points)
+  for opening in openings {
+    opened = opening.earlier + [opening.entry]
+    loaded = loaded_by(plan, opened)
+    var ran = Set.of(opening.earlier.flat_map(entry => list_of(lists, entry)))
+    for name in list_of(lists, opening.entry) {
+      if ran.has(name) { continue }
+      expect loaded.has(name)
+      expect node_named(nodes, name).immediate
+        .all(to => ran.has(to) or needs_of(nodes, to).has(name))
+      ran.add(name)
+    }
+
+    expect ran == Set.of(opened.flat_map(entry => needs_of(nodes, entry)))
+  }
+
+  // Only an entry has a run list, and each node in it is one that some visit hasn't needed before.
+  for node in nodes {
+    arrivals = openings.filter(opening => opening.entry == node.name)
+    expect (lists.get(node.name) is none) == arrivals.is_empty()
+    for name in lists.get(node.name) else [] {
+      expect arrivals.any(opening => opening.earlier.all(e => not needs_of(nodes, e).has(name)))
     }
   }
 }

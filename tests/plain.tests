@@ -145,3 +145,26 @@ pub fn plain_plan(nodes: [Node], entry_points: [Text], options: Options) -> Plan
     unreached: names.filter(name => not needed.has(name)),
   }
 }
+
+fn walk(links: Map<Text, List<Text>>, name: Text, edit seen: Set<Text>, edit listed: List<Text>) {
+  if not seen.add(name) { return }
+  for target in links.get(name) else panic("{name} is no node") {
+    walk(links, target, edit seen, edit listed)
+  }
+
+  listed.push(name)
+}
+
+// Each entry's run list. This walks all that the entry needs, and only then leaves nodes out.
+pub fn plain_run_lists(nodes: [Node], entry_points: [Text]) -> Map<Text, List<Text>> {
+  app = read_app(nodes, entry_points, Options {})
+  links = Map.of(nodes, node => (node.name, node.immediate))
+
+  // For each node, the entries that are the first on some route to need it.
+  first_users = Map.of(nodes, node => (node.name, app.piece([node.name]).loaders))
+  Map.of(app.entries.keys(), entry => {
+    var seen = Set<Text>(), listed = List<Text>()
+    walk(links, entry, edit seen, edit listed)
+    (entry, listed.filter(name => first_users.get(name) is some(users) and users.has(entry)))
+  })
+}

@@ -1,8 +1,8 @@
 // Compares plans for many small graphs with the model.
 
-import chunkplan { Node, Options, Plan, plan }
+import chunkplan { Node, Options, Plan, plan, run_lists }
 import random
-import ./model { expect_rules_hold, needs_of }
+import ./model { expect_rules_hold, expect_runs_hold, needs_of }
 import ./sketch { with_some_eager }
 
 data App { nodes: List<Node>, entry_points: List<Text> }
@@ -130,4 +130,28 @@ test "the order of the nodes, links and entry points doesn't change the plan" (s
   }
 
   expect plan(app.nodes, app.entry_points, options) == planned
+}
+
+test "every visit runs just what it needs, once that's loaded and its links have run" {
+  set_time_limit(120s)
+  var rng = random.new(3)
+  for _ in 0..3000 {
+    app = random_app(edit rng)
+    nodes = with_some_eager(edit rng, app.nodes)
+    planned = plan(nodes, app.entry_points, random_options(edit rng, app))
+    expect_runs_hold(nodes, app.entry_points, planned, run_lists(nodes, app.entry_points))
+  }
+}
+
+test "only the order of the immediate links changes a run list" (seed: u64) {
+  var rng = random.new(seed)
+  var app = random_app(edit rng)
+  lists = run_lists(app.nodes, app.entry_points)
+
+  rng.shuffle(edit app.nodes)
+  rng.shuffle(edit app.entry_points)
+  for edit node in app.nodes { rng.shuffle(edit node.deferred) }
+
+  shuffled = run_lists(app.nodes, app.entry_points)
+  for node in app.nodes { expect shuffled.get(node.name) == lists.get(node.name) }
 }
