@@ -1,6 +1,6 @@
-// Plans large applications of several shapes, and prints how long each takes.
+// Plans large applications of several shapes, gets their run lists, and prints how long each takes.
 
-import chunkplan { Node, Options, Plan, plan }
+import chunkplan { Node, Options, Plan, plan, run_lists }
 import random
 
 const screen_count = 2_000
@@ -43,11 +43,48 @@ fn timed(shape: Str, nodes: [Node], entry_points: [Text], allowance: Size) -> Pl
   planned
 }
 
+// Gets the run list of every screen, and returns how many names they have together.
+fn timed_runs(shape: Str, nodes: [Node], entry_points: [Text]) -> Int {
+  started = Clock.monotonic()
+  lists = run_lists(nodes, entry_points)
+  prepared = Clock.monotonic()
+
+  var total = 0
+  for n in 0..screen_count {
+    list = lists.get("screen{n}") else panic("a screen has no run list")
+    if list.last() != "screen{n}" { panic("a screen doesn't run last") }
+    total += list.size
+  }
+
+  Log.line(
+    "{shape}: {prepared - started} to prepare, {Clock.monotonic() - prepared} to list {total} names"
+  )
+  total
+}
+
+// Every screen needs the same 50,000 nodes, so the run lists are far larger than the graph.
+fn one_large_library(screens: [Text]) {
+  count = 50_000
+  var nodes = List.filled_by(count, n => Node { name: "lib{n}", size: 1 })
+  for n in 1..count { nodes[n - 1].immediate.push("lib{n}") }
+  nodes.append(screens.map(name => Node { name, size: 1, immediate: ["lib0"] }))
+
+  _ = timed("one large library", nodes, screens, 0)
+  if timed_runs("one large library", nodes, screens) != screen_count * (count + 1) {
+    panic("a node isn't run")
+  }
+}
+
 fn main() {
   nodes = application()
   screens = List.filled_by(screen_count, n => "screen{n}")
   _ = timed("separate pages", nodes, screens, 50_000)
   _ = timed("separate pages, no allowance", nodes, screens, 0)
+  _ = timed_runs("separate pages", nodes, screens)
+
+  var styled = copy nodes
+  for n in 0..styled.size by 10 { styled[n].is_eager = true }
+  _ = timed("separate pages, with eager nodes", styled, screens, 50_000)
 
   var tree = copy nodes
   for n in 1..screen_count { tree[(n - 1) / 8].deferred.push(screens[n]) }
@@ -56,8 +93,11 @@ fn main() {
   var chain = copy nodes
   for n in 1..screen_count { chain[n - 1].deferred.push(screens[n]) }
   _ = timed("a chain of levels", chain, screens[..1], 50_000)
+  _ = timed_runs("a chain of levels", chain, screens[..1])
 
   var menu = nodes + [Node { name: "menu", size: 100, deferred: screens }]
   for n in 0..screen_count { menu[n].immediate.push("menu") }
   _ = timed("a menu on every screen", menu, screens[..1], 50_000)
+
+  one_large_library(screens)
 }
