@@ -98,6 +98,8 @@ pub fn plan(nodes: [Node], entry_points: [Text], options: Options = Options {}) 
   claim if succeeds { rules.loads_nothing_in_vain(nodes, entry_points, result) }
   claim if succeeds { rules.has_no_twins(result) }
   claim if succeeds { rules.is_fully_merged(nodes, entry_points, options, result) }
+  claim if succeeds { rules.tells_eager_chunks(nodes, result) }
+  claim if succeeds { rules.loads_nothing_eager_early(nodes, result) }
 
   (graph, names) = number_graph(nodes, entry_points)
   check_allowances(nodes, entry_points, options)

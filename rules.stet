@@ -39,6 +39,10 @@ pub spec fn size_of(nodes: [Node], name: Text) -> Int {
   if nodes.first_where(node => node.name == name) is some(node) { node.size } else { 0 }
 }
 
+pub spec fn is_eager(nodes: [Node], name: Text) -> Bool {
+  any node in nodes { node.name == name and node.is_eager }
+}
+
 pub type Links = immediate | both_kinds
 
 pub spec fn has_link(node: Node, links: Links, to: Text) -> Bool {
@@ -215,7 +219,8 @@ pub spec fn has_no_twins(plan: Plan) -> Bool {
   }
 }
 
-// Rule 7. A chunk is only left undersized if each merge that would help is blocked.
+// Rule 7. A chunk is only left undersized if each merge that would help is blocked, by an
+// allowance or by being barred.
 pub spec fn is_fully_merged(
   nodes: [Node],
   entry_points: [Text],
@@ -254,7 +259,8 @@ pub spec fn is_had_with(
   }
 }
 
-// Whether some entry that loads `host`, and might not have `guest`, has no room for all of `guest`.
+// Whether some entry that loads `host`, and might not have `guest`, has no room for all of `guest`,
+// or would be charged for an eager chunk.
 pub spec fn is_blocked(
   nodes: [Node],
   entry_points: [Text],
@@ -266,6 +272,22 @@ pub spec fn is_blocked(
     loads(plan, entry.name, host)
       and not loads(plan, entry.name, guest)
       and may_lack(nodes, entry_points, plan, entry.name, guest)
-      and entry.extra + plan.chunks[guest].size > entry.allowance
+      and (plan.chunks[guest].is_eager or entry.extra + plan.chunks[guest].size > entry.allowance)
+  }
+}
+
+// A chunk is eager if any of its nodes is, and not otherwise.
+pub spec fn tells_eager_chunks(nodes: [Node], plan: Plan) -> Bool {
+  every chunk in plan.chunks {
+    chunk.is_eager == any name in chunk.nodes { is_eager(nodes, name) }
+  }
+}
+
+// Rule 10. Whichever entries have been opened, one of them needs each eager node that's loaded.
+pub spec fn loads_nothing_eager_early(nodes: [Node], plan: Plan) -> Bool {
+  every opened: List<Text>, name: Text {
+    if is_eager(nodes, name) and has_loaded(plan, opened, name) {
+      any entry in opened { needs(nodes, entry, name) }
+    }
   }
 }

@@ -71,8 +71,17 @@ pub spec fn Group.is_weighed(self, survey: Survey) -> Bool {
     }
 }
 
+// The group is eager if any of its nodes is, and each entry that loads it needs all of those.
+pub spec fn Group.is_marked(self, survey: Survey) -> Bool {
+  @is_eager == survey.graph.has_eager(@nodes) and every node in @nodes {
+    every entry: Int {
+      if survey.graph.is_eager(node) and @is_loaded_by(entry) { survey.needs(entry, node) }
+    }
+  }
+}
+
 pub spec fn Group.is_sound(self, survey: Survey) -> Bool {
-  @is_routed(survey.routes) and @meets_needs(survey) and @is_weighed(survey)
+  @is_routed(survey.routes) and @meets_needs(survey) and @is_weighed(survey) and @is_marked(survey)
 }
 
 // Whether these groups are sound, and hold each needed node once.
@@ -166,6 +175,11 @@ pub spec fn Group.would_pay(self, entry: Int, guest: Group) -> Bool {
   @is_loaded_by(entry) and guest.lacking.has(entry)
 }
 
+// Whether some entry would have to take on an eager `guest`, were that joined to this group.
+pub spec fn Group.is_barred_from(self, guest: Group) -> Bool {
+  guest.is_eager and any load in @loads { guest.lacking.has(load.entry) }
+}
+
 // Whether some entry that loads this group also loads `other`, or is certain to have it already.
 pub spec fn Group.has_loader_with(self, other: Group) -> Bool {
   any load in @loads { not other.lacking.has(load.entry) }
@@ -184,6 +198,7 @@ pub spec fn Group.is_join_of(self, a: Group, b: Group, routes: Routes) -> Bool {
 // result, if every route to it now does.
 pub fn Group.joined(take self, other: Group, survey: Survey) -> Group {
   proved require @is_sound(survey), other.is_sound(survey), @size + other.size <= Int.max_value()
+  proved require not @is_barred_from(other), not other.is_barred_from(self)
   claim result.nodes == old @nodes + other.nodes and result.size == old @size + other.size
   claim result.is_sound(survey) and result.is_join_of(old self, other, survey.routes)
   claim every entry: Int {
@@ -211,6 +226,7 @@ pub fn Group.joined(take self, other: Group, survey: Survey) -> Group {
 
   prove joined.is_routed(survey.routes)
   prove joined.meets_needs(survey)
+  prove joined.is_marked(survey)
   proof joining_charges_fairly(joined, first, other, survey)
   joined
 }

@@ -24,10 +24,12 @@ pub spec fn total_extra(groups: [Group], entry: Int) -> Int {
   groups.sum(group => extra_in(group.loads, entry))
 }
 
-// Whether some entry that loads `host` would go over its allowance, if it had to pay for `guest`.
+// Whether some entry that loads `host` would have to pay for `guest`, and can't, since that's eager
+// or would take it over its allowance.
 pub spec fn is_overdrawn(groups: [Group], allowances: [Weight], host: Group, guest: Group) -> Bool {
   any entry, allowance in allowances {
-    host.would_pay(entry, guest) and total_extra(groups, entry) + guest.size > allowance
+    host.would_pay(entry, guest)
+      and (guest.is_eager or total_extra(groups, entry) + guest.size > allowance)
   }
 }
 
@@ -186,8 +188,9 @@ fn Merger.group(self, at: Int) -> read Group {
 }
 
 // Whether each entry that loads `host`, and might not have `guest`, has room for all of `guest`.
+// There mustn't be any such entry if `guest` is eager.
 spec fn can_carry(host: Group, guest: Group, room: [Int]) -> Bool {
-  every load in host.loads {
+  not host.is_barred_from(guest) and every load in host.loads {
     if guest.lacking.has(load.entry) { load.entry < room.size and guest.size <= room[load.entry] }
   }
 }

@@ -35,7 +35,9 @@ pub spec fn are_named_chunks(
   names: [Text],
 ) -> Bool {
   chunks.size == layout.chunks.size and every at, nodes in layout.chunks {
-    stands_for(nodes, chunks[at].nodes, names) and chunks[at].size == graph.weight(nodes)
+    stands_for(nodes, chunks[at].nodes, names)
+      and chunks[at].size == graph.weight(nodes)
+      and chunks[at].is_eager == graph.has_eager(nodes)
   }
 }
 

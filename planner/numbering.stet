@@ -32,7 +32,7 @@ spec fn is_numbered(graph: Network, nodes: [Node], entry_points: [Text], names: 
   are_names(names, nodes)
     and graph.sizes.size == names.size
     and stands_for(graph.starts, entry_points, names)
-    and are_copied(nodes, names, graph.sizes, graph.immediate, graph.deferred)
+    and are_copied(nodes, names, graph.sizes, graph.immediate, graph.deferred, graph.eager)
 }
 
 spec fn are_copied(
@@ -41,16 +41,19 @@ spec fn are_copied(
   sizes: [Weight],
   immediate: [List<Size>],
   deferred: [List<Size>],
+  eager: [Bool],
 ) -> Bool {
-  sizes.size == immediate.size == deferred.size == names.size and every node in nodes {
-    every number, name in names {
-      if name == node.name {
-        sizes[number] == node.size
-          and stands_for(immediate[number], node.immediate, names)
-          and stands_for(deferred[number], node.deferred, names)
+  sizes.size == immediate.size == deferred.size == eager.size == names.size
+    and every node in nodes {
+      every number, name in names {
+        if name == node.name {
+          sizes[number] == node.size
+            and eager[number] == node.is_eager
+            and stands_for(immediate[number], node.immediate, names)
+            and stands_for(deferred[number], node.deferred, names)
+        }
       }
     }
-  }
 }
 
 // Whether the numbered graph gives the same answers as the named one.
@@ -67,6 +70,7 @@ pub spec fn is_equivalent(
     })
     and every number, name in names {
       graph.size_of(number) == rules.size_of(nodes, name)
+        and graph.is_eager(number) == rules.is_eager(nodes, name)
         and graph.starts.has(number) == entry_points.has(name)
         and numbered.is_used(graph, number) == rules.is_used(nodes, entry_points, name)
         and numbered.is_entry(graph, number) == rules.is_entry(nodes, entry_points, name)
@@ -136,7 +140,7 @@ fn number_nodes(
   var total = 0
   for at, node in nodes {
     invariant sizes.sum() <= total and total == nodes[..at].sum(done => done.size)
-    invariant are_copied(nodes[..at], names, sizes, immediate, deferred)
+    invariant are_copied(nodes[..at], names, sizes, immediate, deferred, eager)
     invariant every done in nodes[..at] {
       are_nodes(nodes, done.immediate) and are_nodes(nodes, done.deferred)
     }

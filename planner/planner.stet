@@ -23,6 +23,7 @@ pub fn plan_layout(graph: Network, min_chunk_size: Weight, allowances: [Weight])
   claim rules.loads_nothing_in_vain(graph, result)
   claim rules.has_no_twins(result)
   claim rules.is_fully_merged(graph, min_chunk_size, allowances, result)
+  claim rules.loads_nothing_eager_early(graph, result)
 
   needed = graph.needed()
   found = find_entries(graph, needed)
@@ -41,6 +42,7 @@ pub fn plan_layout(graph: Network, min_chunk_size: Weight, allowances: [Weight])
   proof nothing_is_loaded_in_vain(layout, groups, survey)
   proof chunks_have_own_loaders(layout, groups, survey)
   proof merging_is_finished(layout, groups, survey, min_chunk_size, allowances, room)
+  proof eager_nodes_are_needed(layout, groups, survey)
   layout
 }
 

@@ -147,7 +147,8 @@ pub spec fn has_no_twins(layout: Layout) -> Bool {
   }
 }
 
-// Whether some entry that loads `host`, and might not have `guest`, has no room for all of `guest`.
+// Whether some entry that loads `host`, and might not have `guest`, has no room for all of `guest`,
+// or would be charged for an eager chunk.
 pub spec fn is_blocked(
   graph: Network,
   allowances: [Weight],
@@ -160,7 +161,8 @@ pub spec fn is_blocked(
       and loads_chunk(layout, entry, host)
       and not loads_chunk(layout, entry, guest)
       and may_lack(graph, layout, entry, guest)
-      and list.extra + graph.weight(layout.chunks[guest]) > allowances[entry]
+      and (graph.has_eager(layout.chunks[guest])
+        or list.extra + graph.weight(layout.chunks[guest]) > allowances[entry])
   }
 }
 
@@ -189,6 +191,17 @@ pub spec fn is_fully_merged(
         is_blocked(graph, allowances, layout, small, other)
           or is_blocked(graph, allowances, layout, other, small)
       }
+    }
+  }
+}
+
+// An entry needs each eager node that it loads.
+pub spec fn loads_nothing_eager_early(graph: Network, layout: Layout) -> Bool {
+  every entry: Size, chunk: Int, node: Int {
+    if loads_chunk(layout, entry, chunk)
+        and is_in_chunk(layout.chunks, chunk, node)
+        and graph.is_eager(node) {
+      needs(graph, entry, node)
     }
   }
 }

@@ -21,6 +21,7 @@ spec fn is_extended(
 spec fn is_reordering(group: Group, before: Group) -> Bool {
   is_permutation(group.nodes, before.nodes)
     and group.size == before.size
+    and group.is_eager == before.is_eager
     and identical(group.loads, before.loads)
     and identical(group.lacking, before.lacking)
 }

@@ -127,7 +127,8 @@ proof fn merging_is_finished(
   prove every a, host in groups {
     every b, guest in groups {
       every at, allowance in room {
-        if host.would_pay(at, guest) and total_extra(groups, at) + guest.size > allowance {
+        if host.would_pay(at, guest)
+            and (guest.is_eager or total_extra(groups, at) + guest.size > allowance) {
           rules.is_blocked(survey.graph, allowances, layout, a, b)
         }
       }
@@ -148,4 +149,11 @@ proof fn merging_is_finished(
       if guest.lacking.has(at) { rules.may_lack(survey.graph, layout, entry.node, b) }
     }
   }
+}
+
+proof fn eager_nodes_are_needed(layout: Layout, groups: [Group], survey: Survey) {
+  require is_built(layout, groups, survey)
+  claim rules.loads_nothing_eager_early(survey.graph, layout)
+
+  loaders_are_listed(layout, groups, survey)
 }

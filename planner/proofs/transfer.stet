@@ -40,6 +40,7 @@ pub proof fn rules_carry_over(run: Run) {
   require numbered.is_fully_merged(
     run.graph, run.options.min_chunk_size, run.allowances, run.layout,
   )
+  require numbered.loads_nothing_eager_early(run.graph, run.layout)
   claim rules.places_each_node(run.nodes, run.entry_points, run.plan)
   claim rules.lists_each_entry(run.nodes, run.entry_points, run.plan)
   claim rules.tells_sizes(run.nodes, run.plan)
@@ -48,6 +49,8 @@ pub proof fn rules_carry_over(run: Run) {
   claim rules.loads_nothing_in_vain(run.nodes, run.entry_points, run.plan)
   claim rules.has_no_twins(run.plan)
   claim rules.is_fully_merged(run.nodes, run.entry_points, run.options, run.plan)
+  claim rules.tells_eager_chunks(run.nodes, run.plan)
+  claim rules.loads_nothing_eager_early(run.nodes, run.plan)
 
   nodes_are_placed(run)
   entries_are_listed(run)
@@ -57,6 +60,8 @@ pub proof fn rules_carry_over(run: Run) {
   nothing_is_loaded_in_vain(run)
   chunks_have_own_loaders(run)
   merging_is_finished(run)
+  eager_chunks_are_told(run)
+  eager_nodes_are_needed(run)
 }
 
 proof fn counts_agree(numbers: [Size], listed: [Text], names: [Text], node: Int) {
@@ -320,5 +325,38 @@ proof fn merging_is_finished(run: Run) {
         rules.may_lack(run.nodes, run.entry_points, run.plan, run.plan.entries[at].name, guest)
       }
     }
+  }
+}
+
+proof fn eager_chunks_are_told(run: Run) {
+  require run.is_faithful()
+  claim rules.tells_eager_chunks(run.nodes, run.plan)
+
+  prove every chunk, nodes in run.layout.chunks {
+    every at, node in nodes {
+      rules.is_eager(run.nodes, run.plan.chunks[chunk].nodes[at]) == run.graph.is_eager(node)
+    }
+  }
+}
+
+proof fn eager_nodes_are_needed(run: Run) {
+  require run.is_faithful(), numbered.loads_nothing_eager_early(run.graph, run.layout)
+  claim rules.loads_nothing_eager_early(run.nodes, run.plan)
+
+  loads_agree(run)
+  prove every chunk, listed in run.plan.chunks {
+    every at, name in listed.nodes {
+      every entry: Text {
+        if rules.is_eager(run.nodes, name) and rules.loads(run.plan, entry, chunk) {
+          rules.needs(run.nodes, entry, name)
+        }
+      }
+    }
+  } by {
+    number = number_of(run.names, entry)
+    node = run.layout.chunks[chunk][at]
+    prove number < run.names.size and run.names[number] == entry
+    prove numbered.is_in_chunk(run.layout.chunks, chunk, node)
+    prove numbered.needs(run.graph, number, node)
   }
 }
