@@ -1,26 +1,59 @@
 // Puts nodes in the order to run them in.
 
+part proofs/walking
+
 import bitset { BitSet }
-import ./network { are_in_range }
+import ./network { are_in_range, fewer_are_missing, has_link, is_reached, missing, reach_is_closed }
 
 // A node that the walk is in the middle of, and how many of its links have been followed.
 data Visit { node: Size, followed: Size }
+
+// Whether each node comes after those that it links to, except those that lead back to it.
+pub spec fn are_in_link_order(links: [List<Size>], nodes: [Size]) -> Bool {
+  every later, to in nodes {
+    every at in 0..later {
+      if has_link(links, nodes[at], to) { is_reached(links, [to], nodes[at]) }
+    }
+  }
+}
 
 // Walks from `start`, and lists each node after following its links in order. It passes over a node
 // that it has come to before, or that isn't wanted. It doesn't recurse, since a chain may be long.
 pub fn walk(links: [List<Size>], start: Size, wanted: BitSet) -> List<Size> {
   proved require are_in_range(links, links.size), start < links.size
+  claim result.all_distinct(node => node) and are_in_link_order(links, result)
+  claim every node in result { node < links.size and wanted.has(node) }
+  claim if wanted.has(start) { result.has(start) }
+  claim every from in result {
+    every to in links[from] {
+      if wanted.has(to) { result.has(to) }
+    }
+  }
 
   if not wanted.has(start) { return [] }
 
   var listed = List<Size>(), seen = BitSet.of([start])
   var path: List<Visit> = [Visit { node: start, followed: 0 }]
-  while path.pop() is some(visit) {
+  while path.last() is some(visit) {
+    decreases (missing(seen, links.size), path.size, links_left(links, path))
+    invariant seen.has(start) and is_seen_once(seen, path, listed)
+    invariant every node: Int {
+      if seen.has(node) { 0 <= node < links.size and wanted.has(node) }
+    }
+
+    invariant are_followed(links, wanted, seen, path, listed)
+    invariant leads_on(links, path) and leads_back(links, path, listed)
+    invariant are_in_link_order(links, listed)
+
     if links[visit.node].get(visit.followed) is some(target) {
-      path.push(Visit { ..visit, followed: visit.followed + 1 })
+      proof path_leads_to_target(links, path, target)
+      path[path.size - 1].followed += 1
+      spec before = seen
       if wanted.has(target) and seen.add(target) { path.push(Visit { node: target, followed: 0 }) }
+      proof fewer_are_missing(before, seen, links.size)
     } else {
       listed.push(visit.node)
+      path.truncate(path.size - 1)
     }
   }
 
