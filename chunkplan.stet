@@ -12,6 +12,7 @@ import ./planner/network { Network }
 import ./planner/numbering { check_allowances, number_graph, number_names }
 import ./planner/planner { plan_layout, unmerged_layout }
 import ./planner/proofs/transfer { Run, rules_carry_over }
+import ./planner/rules as numbered
 import ./planner/running { run_list }
 import ./rules
 
@@ -124,6 +125,9 @@ pub fn plan(nodes: [Node], entry_points: [Text], options: Options = Options {}) 
 // What each entry runs when it opens. A list is only made when it's asked for, since all of them
 // together can be far larger than the graph.
 pub type RunLists { graph: Network, names: List<Text>, numbers: Map<Text, Size>, unmerged: Layout }
+  claim numbered.is_well_formed(@graph, @unmerged)
+  claim numbered.loads_just_what_is_due(@graph, @unmerged)
+  claim @names.size == @graph.sizes.size
 
 // Prepares the run lists for a graph. They suit every plan of it, whatever its options.
 pub fn run_lists(nodes: [Node], entry_points: [Text]) -> RunLists fails Problem {

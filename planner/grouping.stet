@@ -104,11 +104,20 @@ pub spec fn Group.wastes_nothing(self) -> Bool {
   every load in @loads { load.extra == 0 }
 }
 
+// This says more than `wastes_nothing` does, since a node's size may be 0.
+pub spec fn Group.is_all_needed(self, survey: Survey) -> Bool {
+  every node in @nodes {
+    every entry: Int {
+      if @is_loaded_by(entry) { survey.needs(entry, node) }
+    }
+  }
+}
+
 // Returns groups that hold each needed node once, and give no entry any extra weight.
 pub fn group_nodes(shares: [Share], survey: Survey) -> List<Group> {
   proved require are_shares(shares, survey.entries, survey.graph)
   claim are_groups(result, survey) and have_own_loaders(result)
-  claim every group in result { group.wastes_nothing() }
+  claim every group in result { group.wastes_nothing() and group.is_all_needed(survey) }
 
   // Nodes that different entries need can still have the same loaders.
   var groups = Map<List<Size>, Group>()
@@ -117,6 +126,7 @@ pub fn group_nodes(shares: [Share], survey: Survey) -> List<Group> {
       group.is_sound(survey) and group.wastes_nothing() and identical(loaders, group.loaders())
     }
 
+    invariant every _, group in groups { group.is_all_needed(survey) }
     invariant groups.values().sum(group => group.size)
       == shares[..at].sum(done => survey.graph.weight(done.nodes))
     invariant every node in 0..survey.graph.sizes.size {
@@ -142,6 +152,7 @@ fn new_group(share: Share, survey: Survey) -> Group {
   proved require share.is_sound(survey.entries, survey.graph)
   proved require survey.graph.weight(share.nodes) <= Int.max_value()
   claim result.nodes == share.nodes and result.is_sound(survey) and result.wastes_nothing()
+  claim result.is_all_needed(survey)
 
   coverage = survey.routes.cover(share.users)
   loaders = coverage.loaders.list()
@@ -159,6 +170,9 @@ fn Group.absorb(edit self, other: Group, survey: Survey) {
   proved require @wastes_nothing(), other.wastes_nothing(), @size + other.size <= Int.max_value()
   claim @nodes == old @nodes + other.nodes and @size == old @size + other.size
   claim identical(@loads, old @loads) and @is_sound(survey)
+  claim if (old self).is_all_needed(survey) and other.is_all_needed(survey) {
+    @is_all_needed(survey)
+  }
 
   prove every at, load in @loads {
     load.entry == @loaders()[at] and other.loads[at].entry == load.entry

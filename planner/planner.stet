@@ -1,6 +1,6 @@
 // The planner's stages, in order.
 
-part proofs/planner, proofs/thrift
+part proofs/planner, proofs/thrift, proofs/unmerged
 
 import ./entries { find_entries, is_listed, is_needed }
 import ./grouping { Group, are_groups, extra_in, group_nodes }
@@ -48,9 +48,16 @@ pub fn plan_layout(graph: Network, min_chunk_size: Weight, allowances: [Weight])
 
 // The same stages without merging, for run lists. Its chunks are in no particular order.
 pub fn unmerged_layout(graph: Network) -> Layout {
+  claim rules.is_well_formed(graph, result) and rules.loads_just_what_is_due(graph, result)
+
   needed = graph.needed()
   found = find_entries(graph, needed)
   shares = find_shares(found, graph)
   survey = Survey(graph, found, shares)
-  lay_out(group_nodes(shares, survey), survey, needed.complement(graph.sizes.size).list())
+  groups = group_nodes(shares, survey)
+  layout = lay_out(groups, survey, needed.complement(graph.sizes.size).list())
+
+  proof layout_is_well_formed(layout, groups, survey)
+  proof loads_are_what_is_due(layout, groups, survey)
+  layout
 }

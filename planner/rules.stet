@@ -230,3 +230,32 @@ pub spec fn is_well_formed(graph: Network, layout: Layout) -> Bool {
         and every chunk in list.chunks { chunk < layout.chunks.size }
     }
 }
+
+// Whether a route ends at `entry`, and no entry before that needs the node.
+pub spec fn arrives_unneeded(graph: Network, route: [Size], entry: Size, node: Int) -> Bool {
+  is_route(graph, route)
+    and route.last() == entry
+    and every at in 0..route.size - 1 { not needs(graph, route[at], node) }
+}
+
+pub spec fn may_not_have_run(graph: Network, entry: Size, node: Int) -> Bool {
+  opaque
+  any route: Route { arrives_unneeded(graph, route.entries, entry, node) }
+}
+
+// Whether an entry needs a node that isn't certain to have run.
+pub spec fn is_due(graph: Network, entry: Size, node: Int) -> Bool {
+  needs(graph, entry, node) and may_not_have_run(graph, entry, node)
+}
+
+pub spec fn loads_node(layout: Layout, entry: Size, node: Int) -> Bool {
+  any chunk: Int {
+    loads_chunk(layout, entry, chunk) and is_in_chunk(layout.chunks, chunk, node)
+  }
+}
+
+pub spec fn loads_just_what_is_due(graph: Network, layout: Layout) -> Bool {
+  every entry: Size, node: Int {
+    loads_node(layout, entry, node) == is_due(graph, entry, node)
+  }
+}

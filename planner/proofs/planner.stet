@@ -39,8 +39,8 @@ proof fn loaders_are_listed(layout: Layout, groups: [Group], survey: Survey) {
   }
 }
 
-proof fn route_has_entries(graph: Network, route: [Size], at: Size, survey: Survey) {
-  require identical(graph, survey.graph), rules.is_route(graph, route), at < route.size
+proof fn route_has_entries(graph: Network, route: [Size], at: Int, survey: Survey) {
+  require identical(graph, survey.graph), rules.is_route(graph, route), 0 <= at < route.size
   decreases at
   claim is_listed(survey.entries, route[at])
 
@@ -57,11 +57,13 @@ proof fn route_loads_or_lacks(
   groups: [Group],
   survey: Survey,
   route: [Size],
-  at: Size,
+  at: Int,
   position: Int,
   chunk: Int,
 ) {
-  require is_built(layout, groups, survey), rules.is_route(survey.graph, route), at < route.size
+  require is_built(layout, groups, survey),
+    rules.is_route(survey.graph, route),
+    0 <= at < route.size
   require 0 <= position < survey.entries.size, survey.entries[position].node == route[at]
   require 0 <= chunk < groups.size
   require every loader in 0..=at { not rules.loads_chunk(layout, route[loader], chunk) }
@@ -91,8 +93,10 @@ proof fn used_node_has_a_group(groups: [Group], survey: Survey, node: Int) {
   prove any group in groups { occurrences(group.nodes, node) != 0 }
 }
 
-proof fn entry_is_served(layout: Layout, groups: [Group], survey: Survey, route: [Size], at: Size) {
-  require is_built(layout, groups, survey), rules.is_route(survey.graph, route), at < route.size
+proof fn entry_is_served(layout: Layout, groups: [Group], survey: Survey, route: [Size], at: Int) {
+  require is_built(layout, groups, survey),
+    rules.is_route(survey.graph, route),
+    0 <= at < route.size
   claim rules.is_served(survey.graph, layout, route, at)
 
   route_has_entries(survey.graph, route, at, survey)
