@@ -9,8 +9,9 @@ must be proved
 import ./planner/layout { Layout }
 import ./planner/naming { name_each, name_layout }
 import ./planner/network { Network }
-import ./planner/numbering { check_allowances, number_graph, number_names }
+import ./planner/numbering { are_numbers, check_allowances, number_graph, number_names }
 import ./planner/planner { plan_layout, unmerged_layout }
+import ./planner/proofs/source { Source, run_list_carries_over }
 import ./planner/proofs/transfer { Run, rules_carry_over }
 import ./planner/rules as numbered
 import ./planner/running { run_list }
@@ -124,20 +125,49 @@ pub fn plan(nodes: [Node], entry_points: [Text], options: Options = Options {}) 
 
 // What each entry runs when it opens. A list is only made when it's asked for, since all of them
 // together can be far larger than the graph.
-pub type RunLists { graph: Network, names: List<Text>, numbers: Map<Text, Size>, unmerged: Layout }
+pub type RunLists {
+  pub readonly nodes: ProofOnly<List<Node>>,
+  pub readonly entry_points: ProofOnly<List<Text>>,
+  graph: Network,
+  names: List<Text>,
+  numbers: Map<Text, Size>,
+  unmerged: Layout,
+}
+  claim @source().is_faithful() and are_numbers(@numbers, @names)
   claim numbered.is_well_formed(@graph, @unmerged)
   claim numbered.loads_just_what_is_due(@graph, @unmerged)
-  claim @names.size == @graph.sizes.size
+
+spec fn RunLists.source(self) -> Source {
+  Source { nodes: @nodes, entry_points: @entry_points, names: @names, graph: @graph }
+}
 
 // Prepares the run lists for a graph. They suit every plan of it, whatever its options.
 pub fn run_lists(nodes: [Node], entry_points: [Text]) -> RunLists fails Problem {
+  claim succeeds == (rules.has_unique_names(nodes) and rules.is_valid_graph(nodes, entry_points))
+  claim if succeeds {
+    identical(result.nodes, nodes) and result.entry_points == entry_points
+  }
+
   (graph, names) = number_graph(nodes, entry_points)
-  RunLists { unmerged: unmerged_layout(graph), numbers: number_names(names), graph, names }
+  RunLists {
+    nodes: proof_only(nodes),
+    entry_points: proof_only(entry_points),
+    unmerged: unmerged_layout(graph),
+    numbers: number_names(names),
+    graph,
+    names,
+  }
 }
 
 // Returns the names of the nodes to run when this entry opens, in order, or none if there's no such
 // entry. Skip any that have run already.
 pub fn RunLists.get(self, entry: Str) -> List<Text>? {
-  listed = try run_list(@graph, @unmerged, try @numbers.get(entry))
-  name_each(listed, @names)
+  claim (result is not none) == rules.is_entry(@nodes, @entry_points, entry)
+  claim if result is some(list) { rules.is_run_list(@nodes, @entry_points, entry, list) }
+
+  number = try @numbers.get(entry)
+  listed = try run_list(@graph, @unmerged, number)
+  named = name_each(listed, @names)
+  proof run_list_carries_over(@source(), number, listed, named)
+  named
 }

@@ -291,3 +291,42 @@ pub spec fn loads_nothing_eager_early(nodes: [Node], plan: Plan) -> Bool {
     }
   }
 }
+
+// Whether some route comes to an entry before any other on it has needed the node.
+pub spec fn may_not_have_run(nodes: [Node], entry_points: [Text], entry: Text, name: Text) -> Bool {
+  opaque
+  any route: Route {
+    arrives_unneeded(nodes, entry_points, route.entries, entry, name)
+  }
+}
+
+pub spec fn arrives_unneeded(
+  nodes: [Node],
+  entry_points: [Text],
+  route: [Text],
+  entry: Text,
+  name: Text,
+) -> Bool {
+  is_route(nodes, entry_points, route)
+    and route.last() == entry
+    and every at in 0..route.size - 1 { not needs(nodes, route[at], name) }
+}
+
+pub spec fn has_immediate_link(nodes: [Node], from: Text, to: Text) -> Bool {
+  any node in nodes { node.name == from and node.immediate.has(to) }
+}
+
+// A run list has each node that the entry needs and that isn't certain to have run, once. A node
+// only comes before one that it links to if that one leads back to it.
+pub spec fn is_run_list(nodes: [Node], entry_points: [Text], entry: Text, list: [Text]) -> Bool {
+  list.all_distinct(name => name)
+    and (every name: Text {
+      list.has(name)
+        == (needs(nodes, entry, name) and may_not_have_run(nodes, entry_points, entry, name))
+    })
+    and every later, to in list {
+      every at in 0..later {
+        if has_immediate_link(nodes, list[at], to) { needs(nodes, to, list[at]) }
+      }
+    }
+}

@@ -16,7 +16,7 @@ pub spec fn are_names(names: [Text], nodes: [Node]) -> Bool {
     and every node in nodes { names.has(node.name) }
 }
 
-spec fn are_numbers(numbers: Map<Text, Size>, names: [Text]) -> Bool {
+pub spec fn are_numbers(numbers: Map<Text, Size>, names: [Text]) -> Bool {
   (every number, name in names { numbers.get(name) is some(found) and found == number })
     and every name, number in numbers { number < names.size and names[number] == name }
 }
@@ -65,6 +65,7 @@ pub spec fn is_equivalent(
 ) -> Bool {
   graph.sizes.size == names.size <= 1 << 48
     and are_names(names, nodes)
+    and (every name in entry_points { names.has(name) })
     and (every name: Text {
       if rules.is_entry(nodes, entry_points, name) { names.has(name) }
     })
@@ -88,11 +89,13 @@ pub spec fn is_equivalent(
 pub fn number_graph(nodes: [Node], entry_points: [Text]) -> (Network, List<Text>) fails Problem {
   claim succeeds == (rules.has_unique_names(nodes) and rules.is_valid_graph(nodes, entry_points))
   claim if succeeds { is_equivalent(result.0, nodes, entry_points, result.1) }
+  claim if succeeds { are_links(result.0.immediate, :immediate, nodes, result.1) }
 
   // Numbering the nodes by name keeps the order of the input from affecting the plan.
   names = sorted_names(nodes)
   graph = number_nodes(nodes, entry_points, names, number_names(names))
   proof numbering_is_equivalent(graph, nodes, entry_points, names)
+  proof links_are_copied(graph, nodes, entry_points, names)
   (graph, names)
 }
 

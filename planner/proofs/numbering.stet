@@ -3,7 +3,7 @@
 part of numbering
 
 // Whether `lists` has the nodes' links of this kind.
-spec fn are_links(lists: [List<Size>], links: Links, nodes: [Node], names: [Text]) -> Bool {
+pub spec fn are_links(lists: [List<Size>], links: Links, nodes: [Node], names: [Text]) -> Bool {
   are_names(names, nodes) and lists.size == names.size and every node in nodes {
     (every to: Text {
       if rules.has_link(node, links, to) { names.has(to) }

@@ -7,6 +7,7 @@ import ../naming { is_named }
 import ../network { Network, Weight }
 import ../numbering { is_equivalent, stands_for }
 import ../rules as numbered
+import ./source { Source, number_of, route_is_numbered }
 
 // All that one call of `plan` is given, and works out.
 pub spec data Run {
@@ -18,6 +19,10 @@ pub spec data Run {
   allowances: List<Weight>,
   layout: Layout,
   plan: Plan,
+}
+
+spec fn Run.source(self) -> Source {
+  Source { nodes: @nodes, entry_points: @entry_points, names: @names, graph: @graph }
 }
 
 spec fn Run.is_faithful(self) -> Bool {
@@ -166,40 +171,17 @@ proof fn loads_agree(run: Run) {
   }
 }
 
-proof fn routes_agree(run: Run, numbers: [Size], route: [Text]) {
-  require run.is_faithful(), stands_for(numbers, route, run.names)
-  claim numbered.is_route(run.graph, numbers) == rules.is_route(run.nodes, run.entry_points, route)
-}
-
-spec fn number_of(names: [Text], name: Text) -> Size {
-  Size.of(names.find_where(each => each == name) else 0) else 0
-}
-
-proof fn route_has_names(run: Run, route: [Text], at: Int) {
-  require run.is_faithful(),
-    rules.is_route(run.nodes, run.entry_points, route),
-    0 <= at < route.size
-  decreases at
-  claim run.names.has(route[at])
-
-  prove every earlier in 0..at { run.names.has(route[earlier]) } by {
-    route_has_names(run, route, earlier)
-  }
-}
-
 proof fn route_is_served(run: Run, route: List<Text>, at: Int, name: Text) {
   require run.is_faithful(), numbered.is_every_route_served(run.graph, run.layout)
   require rules.is_route(run.nodes, run.entry_points, route), 0 <= at < route.size <= 1 << 48
   require rules.needs(run.nodes, route[at], name)
   claim rules.has_loaded(run.plan, route[..at + 1], name)
 
-  prove every i, entry in route { run.names.has(entry) } by { route_has_names(run, route, i) }
-
   numbers = route.map(entry => number_of(run.names, entry))
-  prove stands_for(numbers, route, run.names)
-  routes_agree(run, numbers, route)
+  route_is_numbered(run.source(), rules.Route { entries: route }, numbers)
   prove numbered.is_served(run.graph, run.layout, numbers, at)
 
+  prove run.names.has(name) by { prove run.names[numbers[at]] == route[at] }
   node = number_of(run.names, name)
   prove node < run.names.size
     and run.names[node] == name
