@@ -3,7 +3,8 @@
 A Stet package that splits a dependency graph into chunks, so that each screen, level or report of
 an application loads only what it uses. It groups the nodes that the same entries need, leaves out
 what's certain to be loaded already when a deferred entry opens, and merges undersized chunks where
-that saves a request and little is wasted.
+that saves a request and little is wasted. It also says which nodes each entry runs, and in what
+order.
 
 Add it to your project with `stet add PATH/TO/THIS/FOLDER local/chunkplan`, and then:
 
@@ -13,25 +14,31 @@ import local/chunkplan { Node, Options }
 fn main() {
   nodes = [
     Node { name: "home", size: 30, immediate: ["widgets"], deferred: ["editor", "help"] },
-    Node { name: "editor", size: 90, immediate: ["widgets"] },
+    Node { name: "editor", size: 90, immediate: ["widgets", "editor.css"] },
+    Node { name: "editor.css", size: 2, is_eager: true },
     Node { name: "help", size: 3, immediate: ["widgets"] },
     Node { name: "widgets", size: 80 },
     Node { name: "old_banner", size: 15 },
   ]
 
   plan = chunkplan.plan(nodes, ["home"], Options { min_chunk_size: 10, allowance: 5 })
+  run_lists = chunkplan.run_lists(nodes, ["home"])
   for entry in plan.entries {
     chunks = entry.loads.map(chunk => plan.chunks[chunk].nodes.join("+"))
     Console.print("{entry.name} loads [{chunks.join(", ")}], with {entry.extra} extra")
+    if run_lists.get(entry.name) is some(names) { Console.print("  and runs {names.join(", ")}") }
   }
 
   Console.print("left out: {plan.unreached.join(", ")}")
 }
 ```
 ```text
-editor loads [editor], with 0 extra
+editor loads [editor+editor.css], with 0 extra
+  and runs editor.css, editor
 help loads [], with 0 extra
+  and runs help
 home loads [help+home+widgets], with 3 extra
+  and runs widgets, home
 left out: old_banner
 ```
 demo/main.stet is a longer example. Build it with `stet build demo/main.stet -o tmp/demo`.
@@ -42,6 +49,8 @@ demo/main.stet is a longer example. Build it with `stet build demo/main.stet -o 
 - An entry **needs** its own node, and all that **immediate** links lead to from there.
 - A **deferred** link from a needed node makes its target a **deferred entry**, which may be opened
   later. What has been loaded is taken to stay loaded.
+- A node is **eager** if you set `is_eager`. That's for one that takes effect just by being loaded,
+  such as a style sheet or a polyfill. The mark doesn't spread along links.
 
 | Option | What it sets | Default |
 |-|-|-|
@@ -58,13 +67,33 @@ more than an Int holds.
 
 ## What comes out
 - `plan.chunks` has each chunk's nodes and size. The nodes are in order of name, and not in an
-  order to run them in.
+  order to run them in. A chunk `is_eager` if any of its nodes is, and only the other chunks are
+  safe to load early.
 - `plan.entries`, or `plan.entry(name)`, has the chunks that each entry `loads`, their `size`, and
   the `extra` weight in them, which is the nodes that this entry doesn't need.
 - `plan.unreached` lists the nodes that no entry reaches.
 
-When an entry opens, load whichever of its chunks you don't have yet. Run only the nodes that it
-needs, since an extra node's own dependencies may be missing.
+When an entry opens, load whichever of its chunks you don't have yet. Then run the nodes in its run
+list, skipping any that have run already. Run no others, since an extra node's own dependencies may
+be missing.
+
+An eager node is never loaded before an entry that needs it opens. But **the plan doesn't set the
+order in which eager nodes take effect**, within a chunk or between chunks.
+
+## Run lists
+`chunkplan.run_lists(nodes, entry_points)` prepares the run lists, and fails for the same graphs as
+`plan`. Its `get(name)` returns the names of the nodes that an entry runs, in order, or none for a
+name that's no entry.
+- The order is that of a walk from the entry's own node. At each node, the walk follows the
+  immediate links in the order given, passing over any node that it has come to before, and then
+  lists the node.
+- A node is left out if it's certain to have run: on every route to this entry, some earlier entry
+  needs it. So a list may be empty, and an entry point's leaves nothing out.
+- Being loaded as extra weight isn't having run. So the lists suit every plan of the graph, whatever
+  is merged, and an entry that loads nothing may have nodes to run.
+
+The order of a node's immediate links matters to run lists. Nothing else depends on the order of the
+input.
 
 ## Which chunks are merged
 Merging is there to save requests. A merge **helps** if some entry loads one of the two chunks, and
@@ -77,10 +106,13 @@ For both, an entry is only certain of a chunk that's on every route to it. If on
 its routes and the other on the rest, it would be certain to have the joined chunk. But that doesn't
 make the merge help, and it doesn't spare the entry its charge.
 
-Undersized chunks take turns, smallest first. Of the merges that help and that every allowance has
-room for, a chunk makes the one with the least total charge, or stays as it is if there's none. This
-is a greedy search, so another choice of merges may be better. The order of the input doesn't affect
-the plan.
+A merge is **barred** if some entry would be charged for an eager chunk, whatever its allowance, and
+even if that chunk's size is 0. Any other merge with an eager chunk is judged as usual, and the
+joined chunk is eager.
+
+Undersized chunks take turns, smallest first. Of the merges that help, that aren't barred and that
+every allowance has room for, a chunk makes the one with the least total charge, or stays as it is
+if there's none. This is a greedy search, so another choice of merges may be better.
 
 ## How long it takes
 Graphs of 100,000 nodes and 2,000 entries take up to about 5 seconds (test/large.stet).
@@ -92,6 +124,10 @@ Graphs of 100,000 nodes and 2,000 entries take up to about 5 seconds (test/large
   up to 40 if they opened each other or shared many libraries. 4,000 pages that each need the
   libraries of all the pages before them took up to 50 seconds, and there the time grows with the
   cube of their number.
+- **Run lists** cost `plan` nothing. `run_lists` does the grouping again, so call it once and keep
+  the result. Each `get` then walks only the nodes that it returns. For 2,000 entry points that all
+  need the same 50,000 nodes, `plan` and `run_lists` each take about 2 seconds and 45 MB, and
+  getting all 100 million names takes 3 seconds more.
 
 ## What's proved and tested
 These are **proved** of the `Plan` that `plan` returns, for every input, in terms of your own names
@@ -106,13 +142,22 @@ and options. rules.stet states them exactly. None relies on a check of the answe
 - The sizes of chunks and of load lists are those of the nodes in them.
 - An entry only loads a chunk if it needs some of it, and some route comes to the entry without it.
 - No two chunks are loaded by just the same entries.
-- A chunk is only left undersized if, for each merge that would help, some entry has no room for the
-  charge.
+- A chunk is only left undersized if each merge that would help is barred, or has a charge that some
+  entry has no room for.
+- The chunks that are marked eager are just those with an eager node.
+- On no route is an eager node loaded before an entry that needs it opens.
+
+These are proved of the run lists, in the same terms. proved.stet states the last one.
+- `run_lists` and `get` always end, and never panic. `run_lists` fails for just the graphs that
+  `plan` refuses with no options. Each entry has a run list, and nothing else has one.
+- A run list has just the nodes that its entry needs and that aren't certain to have run, once each.
+- On every route, the run lists run just the nodes that the opened entries need. Each is loaded by
+  then, and runs after its immediate links, except those that lead back to it.
 
 These are proved of each step, in planner/merging.stet, and not of the finished plan:
 - A merge makes some entry's load list shorter, and none longer.
-- It joins an undersized chunk to the partner with the least total charge among those that help and
-  are affordable, or to the largest of those that tie.
+- It joins an undersized chunk to the partner with the least total charge among those that help,
+  are affordable and aren't barred, or to the largest of those that tie.
 
 The proofs don't cover running out of memory, or how long planning takes. They rely on what Stet's
 own libraries claim, some of which is assumed.
@@ -120,13 +165,16 @@ own libraries claim, some of which is assumed.
 The rest is **only tested**:
 - That nodes which the same entries need stay together, and that nodes which different entries load
   are only joined for the sake of an undersized chunk.
-- That the finished plan saves a request for each merge, and has no load list that's longer than with
-  merging off.
+- That the finished plan saves a request for each merge, and has no load list that's longer than
+  with merging off.
+- That the eager mark doesn't change the grouping before merging.
+- That a run list's order is just the walk's, among those that put a node after its links.
 - The order of the turns, and the other ties.
-- The order of the lists in a plan, and that the order of the input doesn't affect it.
+- The order of the lists in a plan, and that the order of the input affects nothing but run lists.
 - Which `Problem` a bad input gets, and its message.
 
-Besides examples, the tests compare whole plans with a plain planner's, for up to about 300 entries
-(tests/plain.tests), and play out every visit to thousands of small applications
-(tests/model.tests). test/large.stet runs the largest graphs, and test/growth.stet limits how long
-grouping may take for 12,000 entries, and merging for 12,000 pages that share a menu.
+Besides examples, the tests compare whole plans and run lists with a plain planner's
+(tests/plain.tests), for up to about 300 and 150 entries, and play out every visit to thousands of
+small applications (tests/model.tests). test/large.stet runs the largest graphs, and
+test/growth.stet limits how long grouping may take for 12,000 entries, and merging for 12,000 pages
+that share a menu.
