@@ -87,7 +87,6 @@ proof fn first_user_runs_it(
   } else {
     route = Route { entries: visit.route[..at + 1] }
     prove rules.arrives_unneeded(nodes, entry_points, route.entries, visit.route[at], name)
-    prove rules.may_not_have_run(nodes, entry_points, visit.route[at], name)
   }
 }
 

@@ -240,7 +240,6 @@ pub fn Group.joined(take self, other: Group, survey: Survey) -> Group {
 
   prove joined.is_routed(survey.routes)
   prove joined.meets_needs(survey)
-  prove joined.is_marked(survey)
   proof joining_charges_fairly(joined, first, other, survey)
   joined
 }

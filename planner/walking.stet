@@ -43,6 +43,8 @@ pub fn walk(links: [List<Size>], start: Size, wanted: BitSet) -> List<Size> {
 
     invariant are_followed(links, wanted, seen, path, listed)
     invariant leads_on(links, path) and leads_back(links, path, listed)
+
+    // A link to a node that's listed later was a link back into the path.
     invariant are_in_link_order(links, listed)
 
     if links[visit.node].get(visit.followed) is some(target) {

@@ -127,9 +127,5 @@ proof fn closed_set_needs_what_is_used(survey: Survey, set: BitSet, node: Int, s
         }
       }
     }
-  } else {
-    if survey.entries.find_where(entry => entry.node == node) is some(at) {
-      prove survey.routes.is_next(set, at)
-    }
   }
 }

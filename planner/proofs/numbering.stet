@@ -186,11 +186,6 @@ proof fn entries_agree(graph: Network, nodes: [Node], entry_points: [Text], name
   reach_agrees(graph.links(), :both_kinds, nodes, names, graph.starts, entry_points)
 }
 
-proof fn marks_are_copied(graph: Network, nodes: [Node], entry_points: [Text], names: [Text]) {
-  require is_numbered(graph, nodes, entry_points, names)
-  claim every number, name in names { graph.is_eager(number) == rules.is_eager(nodes, name) }
-}
-
 proof fn numbering_is_equivalent(
   graph: Network,
   nodes: [Node],
@@ -201,7 +196,6 @@ proof fn numbering_is_equivalent(
   claim is_equivalent(graph, nodes, entry_points, names)
 
   links_are_copied(graph, nodes, entry_points, names)
-  marks_are_copied(graph, nodes, entry_points, names)
   entries_agree(graph, nodes, entry_points, names)
   prove every number, name in names {
     (every other: Text {

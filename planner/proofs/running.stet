@@ -35,7 +35,6 @@ proof fn walk_finds_in(graph: Network, entry: Size, nodes: [Size], node: Size, s
   decreases steps
   claim nodes.has(node)
 
-  network.reached_after(graph.immediate, [entry], node, Steps { count: steps })
   if steps > 0 {
     prove every from in 0..graph.sizes.size {
       if has_link(graph.immediate, from, node)

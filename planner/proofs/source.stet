@@ -45,8 +45,6 @@ pub proof fn route_is_numbered(source: Source, route: rules.Route, numbers: [Siz
   prove every at, entry in route.entries { source.names.has(entry) } by {
     route_has_names(source, route, at)
   }
-
-  prove stands_for(numbers, route.entries, source.names)
 }
 
 proof fn route_shows_name(source: Source, route: rules.Route, entry: Text, name: Text) {
@@ -97,14 +95,12 @@ pub proof fn run_list_carries_over(source: Source, entry: Size, numbers: [Size],
 
   Source { nodes, entry_points, names, graph } = source
   numbering.members_agree(numbers, list, names)
-  prove list.all_distinct(name => name)
   prove every node, name in names {
     list.has(name)
       == (rules.needs(nodes, names[entry], name)
         and rules.may_not_have_run(nodes, entry_points, names[entry], name))
   } by {
     certainty_agrees(source, entry, node)
-    prove numbers.has(node) == numbered.is_due(graph, entry, node)
   }
 
   prove every later, to in list {
@@ -113,6 +109,5 @@ pub proof fn run_list_carries_over(source: Source, entry: Size, numbers: [Size],
     }
   } by {
     prove network.has_link(graph.immediate, numbers[at], numbers[later])
-    prove numbered.needs(graph, numbers[later], numbers[at])
   }
 }

@@ -313,12 +313,6 @@ proof fn merging_is_finished(run: Run) {
 proof fn eager_chunks_are_told(run: Run) {
   require run.is_faithful()
   claim rules.tells_eager_chunks(run.nodes, run.plan)
-
-  prove every chunk, nodes in run.layout.chunks {
-    every at, node in nodes {
-      rules.is_eager(run.nodes, run.plan.chunks[chunk].nodes[at]) == run.graph.is_eager(node)
-    }
-  }
 }
 
 proof fn eager_nodes_are_needed(run: Run) {
@@ -338,7 +332,6 @@ proof fn eager_nodes_are_needed(run: Run) {
     number = number_of(run.names, entry)
     node = run.layout.chunks[chunk][at]
     prove number < run.names.size and run.names[number] == entry
-    prove numbered.is_in_chunk(run.layout.chunks, chunk, node)
     prove numbered.needs(run.graph, number, node)
   }
 }

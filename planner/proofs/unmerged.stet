@@ -37,8 +37,6 @@ proof fn route_without_chunk_needs_none_of_it(
       route_loads_or_lacks(layout, groups, survey, route.entries, at, position, chunk)
     }
   }
-
-  prove rules.arrives_unneeded(survey.graph, route.entries, entry, node)
 }
 
 proof fn loads_are_what_is_due(layout: Layout, groups: [Group], survey: Survey) {
