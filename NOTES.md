@@ -1,23 +1,30 @@
 # Notes
 
 ## Open questions
-None.
+- Should an ahead list ever have an eager chunk? The ticket for ahead lists doesn't mention them,
+  and read by itself would list them. But an ahead list is loaded just as any chunk is, so a page's
+  style sheet would take effect on the screen before it, against rule 10. So they're left out, and
+  a click still waits for them. Listing them would take a way to fetch a chunk without loading it.
 
 ## What must always hold
 1. Every node that an entry needs is in exactly one chunk.
 2. An entry has all that it needs, by whichever route it's opened.
 3. No entry loads more extra weight than its allowance, and the plan says truly how much it loads.
 4. The nodes that no entry reaches are all listed, and none of them is in a chunk.
-5. No entry loads a chunk that's certain to be loaded already when it opens, or that it needs
-   none of.
+5. No entry's load list has a chunk that's certain to be loaded already when it opens, or that it
+   needs none of.
 6. Nodes that the same entries load are in the same chunk.
 7. No chunk is left undersized while it has a merge that helps, that isn't barred, and whose charge
    every entry can afford.
 8. Every valid input gets a plan. Planning never panics, and always ends.
 9. Every merge makes some entry's load list shorter, and none longer.
-10. On no route is an eager node loaded before an entry that needs it opens.
+10. On no route is an eager node loaded before an entry that needs it opens, whether by a load list
+    or by an ahead list.
 11. On every route, the run lists run just the nodes that the opened entries need. Each is loaded by
     then, and runs after its immediate links, except those that lead back to it.
+12. The sizes in an ahead list add up to no more than its budget.
+13. An ahead list has no chunk twice, none that its entry loads or is certain to have, and only
+    chunks that an entry which it opens loads.
 
 ## Other rules
 - A merge helps if some entry loads one of the two chunks, and either loads the other too or is
@@ -29,6 +36,11 @@ None.
 - A run list is in the order of a walk from the entry's node, which lists each node after following
   its immediate links as they're given. It leaves out a node if, on every route to the entry, some
   earlier entry needs it. Merging doesn't change it.
+- An ahead list's candidates are the chunks that rules 10 and 13 allow, so an eager chunk uses none
+  of the budget. First come those that the most opened entries load, then the smaller, and then the
+  earlier in the plan. In that order, each is listed if it fits in what's left of the budget.
+- An ahead list is no part of a load list. It isn't extra weight, and uses no allowance. No load
+  list or other ahead list counts on it, so only load lists make a chunk certain.
 - A merge is judged by its charge, and not by its exact cost. So an affordable merge may be passed
   over, or a more wasteful one chosen.
 - Every partner is weighed for an undersized chunk, however large the graph is.
