@@ -6,6 +6,7 @@ must not panic
 must terminate
 must be proved
 
+import ./planner/ahead { Outlook }
 import ./planner/layout { Layout }
 import ./planner/naming { name_each, name_layout }
 import ./planner/network { Network }
@@ -170,4 +171,23 @@ pub fn RunLists.get(self, entry: Str) -> List<Text>? {
   named = name_each(listed, @names)
   proof run_list_carries_over(@source(), number, listed, named)
   named
+}
+
+// What each entry could load while it sits idle. A list is only made when it's asked for.
+pub type AheadLists {
+  pub readonly plan: Plan,  // The lists are positions in its `chunks`.
+  outlook: Outlook,
+}
+
+// Makes the same plan as `plan` does, and prepares its ahead lists.
+pub fn ahead_lists(nodes: [Node], entry_points: [Text], options: Options = Options {}) -> AheadLists
+    fails Problem {
+  planned = plan(nodes, entry_points, options)
+  AheadLists { outlook: Outlook(nodes, entry_points, planned), plan: planned }
+}
+
+// Returns the chunks to load once this entry has opened, in order, or none if there's no such
+// entry. Their sizes add up to no more than `budget`, and none of them is eager.
+pub fn AheadLists.get(self, entry: Str, budget: Weight) -> List<Size>? {
+  @outlook.ahead_list(entry, budget)
 }

@@ -184,6 +184,16 @@ fn look_up(nodes: [Size], positions: Map<Size, Size>, entries: [Entry]) -> BitSe
   BitSet.of(nodes.map(node => positions.get(node) else panic("what an entry opens is an entry")))
 }
 
+// Returns the entries that `from` opens.
+pub fn Routes.opened_by(self, from: Size) -> BitSet {
+  proved require from < @count()
+  claim every to: Int { result.has(to) == @can_open(from, to) }
+
+  var opened = BitSet.of(@links[from]), followed = BitSet.new()
+  @follow_menus(from, edit followed, edit opened)
+  opened
+}
+
 // Says who has to load something that `users` need. That's each user that some route reaches
 // without passing another, so this follows every route as far as its first user.
 pub fn Routes.cover(self, users: BitSet) -> Coverage {
