@@ -13,8 +13,30 @@ import ./sharing { find_shares }
 data Prospect {
   chunk: Size,
   size: Weight,
-  loaders: BitSet,
+  loaders: Loaders,
   lacking: BitSet,  // The entries that can be open without it.
+}
+
+// Each ahead list looks at every prospect's loaders, and most have few. Those are quicker to go
+// over as a list than as a whole set of bits.
+type Loaders = few(List<Size>) | many(BitSet)
+
+fn Loaders.of(set: BitSet, entry_count: Size) -> Loaders {
+  if set.count() <= entry_count / 64 { :few(set.list()) } else { :many(set) }
+}
+
+fn Loaders.has_any(self, entries: BitSet) -> Bool {
+  match self {
+    :few(list) => list.any(entry => entries.has(entry))
+    :many(set) => set.has_any(entries)
+  }
+}
+
+fn Loaders.count_shared(self, entries: BitSet) -> Size {
+  match self {
+    :few(list) => list.count(entry => entries.has(entry))
+    :many(set) => set.count_shared(entries)
+  }
 }
 
 // A prospect that one entry might list, and how many of the entries that it opens load it.
@@ -32,15 +54,19 @@ pub fn Outlook.new(nodes: [Node], entry_points: [Text], plan: Plan) -> Outlook f
   routes = Routes(graph, found, find_shares(found, graph))
   positions = number_names(found.map(entry => names[entry.node]))
 
-  var prospects = List<Prospect>()
-  for chunk, loaders in loaders_of_each_chunk(plan, positions) {
-    // An eager chunk would take effect before an entry that needs it opens.
-    if plan.chunks[chunk].is_eager { continue }
-    lacking = routes.cover(loaders).lacking
-    prospects.push(Prospect { chunk, size: plan.chunks[chunk].size, loaders, lacking })
-  }
+  // An eager chunk would take effect before an entry that needs it opens.
+  var safe = List.filled_by(plan.chunks.size, chunk => Size(chunk))
+  safe.retain(chunk => not plan.chunks[chunk].is_eager)
+  safe.sort_by(chunk => plan.chunks[chunk].size)
 
-  prospects.sort_by(prospect => prospect.size)
+  loaders = loaders_of_each_chunk(plan, positions)
+  prospects = safe.map(chunk => Prospect {
+    chunk,
+    size: plan.chunks[chunk].size,
+    loaders: Loaders.of(loaders[chunk], found.size),
+    lacking: routes.cover(loaders[chunk]).lacking,
+  })
+
   Outlook { positions, routes, prospects }
 }
 
@@ -67,7 +93,7 @@ fn Outlook.candidates(self, entry: Size) -> List<Candidate> {
   opened = @routes.opened_by(entry)
   var candidates = List<Candidate>()
   for prospect in @prospects {
-    if prospect.lacking.has(entry) and prospect.loaders.has_any(opened) {
+    if prospect.loaders.has_any(opened) and prospect.lacking.has(entry) {
       demand = prospect.loaders.count_shared(opened)
       candidates.push(Candidate { chunk: prospect.chunk, size: prospect.size, demand })
     }
