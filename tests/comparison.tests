@@ -1,9 +1,9 @@
-// Compares whole plans and run lists with the plain planner's, for applications with few entries
-// and with many.
+// Compares whole plans, run lists and ahead lists with the plain planner's, for applications with
+// few entries and with many.
 
-import chunkplan { Node, Options, plan, run_lists }
+import chunkplan { Node, Options, Weight, ahead_lists, plan, run_lists }
 import random
-import ./plain { plain_plan, plain_run_lists }
+import ./plain { plain_ahead_lists, plain_plan, plain_run_lists }
 import ./sketch { with_some_eager }
 
 // The first `screen_count` nodes are screens. Most are opened by an earlier one, so that routes are
@@ -96,6 +96,15 @@ test "plans with nested libraries are the plain planner's" {
   expect plan(marked, pages, options) == plain_plan(marked, pages, options)
 }
 
+fn add_menus(edit rng: random.Rng, edit nodes: List<Node>, screen_count: Size) {
+  for menu in 0..4 {
+    name = "menu{menu}"
+    deferred = List.filled_by(rng.below(screen_count), _ => "n{rng.below(screen_count)}")
+    nodes.push(Node { name, size: rng.below(12), deferred })
+    for _ in 0..1 + rng.below(12) { nodes[rng.below(screen_count)].immediate.push(name) }
+  }
+}
+
 // Routes are kept in one way for a few links, in another for many, and in a third if those are
 // shared.
 test "plans with menus of every size are the plain planner's" {
@@ -104,12 +113,7 @@ test "plans with menus of every size are the plain planner's" {
   var rng = random.new(u64(screen_count))
   for _ in 0..300 / screen_count {
     var nodes = random_nodes(edit rng, screen_count)
-    for menu in 0..4 {
-      name = "menu{menu}"
-      deferred = List.filled_by(rng.below(screen_count), _ => "n{rng.below(screen_count)}")
-      nodes.push(Node { name, size: rng.below(12), deferred })
-      for _ in 0..1 + rng.below(12) { nodes[rng.below(screen_count)].immediate.push(name) }
-    }
+    add_menus(edit rng, edit nodes, screen_count)
 
     options = Options { min_chunk_size: rng.below(30), allowance: rng.below(30) }
     expect plan(nodes, ["n0", "n1"], options) == plain_plan(nodes, ["n0", "n1"], options)
@@ -132,5 +136,25 @@ test "run lists are the plain planner's" {
     lists = run_lists(nodes, entry_points)
     plain = plain_run_lists(nodes, entry_points)
     for node in nodes { expect lists.get(node.name) == plain.get(node.name) }
+  }
+}
+
+// With 64 entries or more, a chunk's loaders are kept in one way if they're few, and else another.
+test "ahead lists are the plain planner's" {
+  set_time_limit(120s)
+  screen_count = each(1, 2, 3, 5, 8, 12, 30, 70, 150, 280)
+  var rng = random.new(u64(screen_count))
+  for round in 0..max(600 / screen_count, 4) {
+    var nodes = random_nodes(edit rng, screen_count)
+    if round % 2 == 1 { add_menus(edit rng, edit nodes, screen_count) }
+    if round % 4 > 1 { nodes = with_some_eager(edit rng, nodes) }
+
+    entry_points: List<Text> = ["n0", "n{rng.below(screen_count)}"]
+    options = Options { min_chunk_size: rng.below(2) * rng.below(30), allowance: rng.below(30) }
+    budgets = Map.of(nodes, node => (node.name, Weight(rng.below(1 << rng.below(13)))))
+    lists = ahead_lists(nodes, entry_points, options)
+    plain = plain_ahead_lists(nodes, entry_points, options, budgets)
+    expect lists.plan == plan(nodes, entry_points, options)
+    for name, budget in budgets { expect lists.get(name, budget) == plain.get(name) }
   }
 }

@@ -1,7 +1,7 @@
 // A slow and plain reading of the spec, which shares no code with the planner. It plays out every
 // visit that a user could make to a small application.
 
-import chunkplan { Node, Options, Plan, RunLists }
+import chunkplan { AheadLists, Node, Options, Plan, RunLists, Weight }
 
 // An entry being opened, and the entries that were opened earlier in the same visit.
 data Opening { entry: Text, earlier: List<Text> }
@@ -163,6 +163,40 @@ pub fn expect_runs_hold(nodes: [Node], entry_points: [Text], plan: Plan, lists: 
     expect (lists.get(node.name) is none) == arrivals.is_empty()
     for name in lists.get(node.name) else [] {
       expect arrivals.any(opening => opening.earlier.all(e => not needs_of(nodes, e).has(name)))
+    }
+  }
+}
+
+pub fn expect_ahead_lists_hold(
+  nodes: [Node],
+  entry_points: [Text],
+  lists: AheadLists,
+  budget: Weight,
+) {
+  plan = lists.plan
+  openings = every_opening(nodes, entry_points)
+  for node in nodes {
+    list = lists.get(node.name, budget)
+    expect (list is none) == openings.all(opening => opening.entry != node.name)
+
+    chunks = list else continue
+    opened = needs_of(nodes, node.name).flat_map(name => node_named(nodes, name).deferred)
+    expect weigh(nodes, chunks.flat_map(chunk => plan.chunks[chunk].nodes)) <= budget
+    expect Set.of(chunks).size == chunks.size
+    for chunk in chunks {
+      expect not loaders_of(plan, chunk).has(node.name)
+      expect not is_certain(plan, openings, node.name, chunk)
+      expect loaders_of(plan, chunk).any(entry => opened.has(entry))
+    }
+  }
+
+  // A visit that loads every ahead list still has no eager node that it hasn't needed yet.
+  for opening in openings {
+    opened = opening.earlier + [opening.entry]
+    ahead = opened.flat_map(entry => lists.get(entry, budget) else panic("{entry} has no list"))
+    for name in ahead.flat_map(chunk => plan.chunks[chunk].nodes) {
+      expect not node_named(nodes, name).is_eager
+        or opened.any(entry => needs_of(nodes, entry).has(name))
     }
   }
 }

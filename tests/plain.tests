@@ -1,7 +1,7 @@
 // A plain planner, written from README.md and NOTES.md, which shares no code with the real one. It
 // works everything out afresh from a chunk's nodes, and is quick enough for a few hundred entries.
 
-import chunkplan { Chunk, EntryPlan, Node, Options, Plan }
+import chunkplan { Chunk, EntryPlan, Node, Options, Plan, Weight }
 import ./model { needs_of }
 
 data Entry { needs: Set<Text>, opens: Set<Text>, allowance: Int }
@@ -166,5 +166,35 @@ pub fn plain_run_lists(nodes: [Node], entry_points: [Text]) -> Map<Text, List<Te
     var seen = Set<Text>(), listed = List<Text>()
     walk(links, entry, edit seen, edit listed)
     (entry, listed.filter(name => first_users.get(name) is some(users) and users.has(entry)))
+  })
+}
+
+// Each entry's ahead list in the plain plan, for its own budget.
+pub fn plain_ahead_lists(
+  nodes: [Node],
+  entry_points: [Text],
+  options: Options,
+  budgets: Map<Text, Weight>,
+) -> Map<Text, List<Size>> {
+  app = read_app(nodes, entry_points, options)
+  plan = plain_plan(nodes, entry_points, options)
+  pieces = plan.chunks.map(chunk => app.piece(chunk.nodes))
+  Map.of(plan.entries, entry => {
+    var demand = Map<Size, Int>()
+    for next in plan.entries.filter(next => app.entry(entry.name).opens.has(next.name)) {
+      for chunk in next.loads { demand.increment(chunk) }
+    }
+
+    demand.retain((chunk, _) => not entry.loads.has(chunk))
+    demand.retain((chunk, _) => not pieces[chunk].is_certain_for(entry.name))
+    demand.retain((chunk, _) => not pieces[chunk].is_eager)
+
+    var listed = List<Size>()
+    budget = budgets.get(entry.name) else panic("{entry.name} has no budget")
+    for row in demand.entry_list().sorted_by(row => (-row.value, pieces[row.key].size, row.key)) {
+      if (listed + [row.key]).sum(chunk => pieces[chunk].size) <= budget { listed.push(row.key) }
+    }
+
+    (entry.name, listed)
   })
 }

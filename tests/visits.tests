@@ -1,8 +1,8 @@
 // Compares plans for many small graphs with the model.
 
-import chunkplan { Node, Options, Plan, plan, run_lists }
+import chunkplan { Node, Options, Plan, ahead_lists, plan, run_lists }
 import random
-import ./model { expect_rules_hold, expect_runs_hold, needs_of }
+import ./model { expect_ahead_lists_hold, expect_rules_hold, expect_runs_hold, needs_of }
 import ./sketch { with_some_eager }
 
 data App { nodes: List<Node>, entry_points: List<Text> }
@@ -154,4 +154,34 @@ test "only the order of the immediate links changes a run list" (seed: u64) {
 
   shuffled = run_lists(app.nodes, app.entry_points)
   for node in app.nodes { expect shuffled.get(node.name) == lists.get(node.name) }
+}
+
+test "every visit's ahead lists keep their budget, and load nothing in vain or eager" {
+  set_time_limit(120s)
+  var rng = random.new(4)
+  for _ in 0..3000 {
+    app = random_app(edit rng)
+    nodes = with_some_eager(edit rng, app.nodes)
+    lists = ahead_lists(nodes, app.entry_points, random_options(edit rng, app))
+    expect_ahead_lists_hold(nodes, app.entry_points, lists, rng.below(40))
+  }
+}
+
+test "the order of the nodes, links and entry points doesn't change an ahead list" (seed: u64) {
+  var rng = random.new(seed)
+  var app = random_app(edit rng)
+  lists = ahead_lists(app.nodes, app.entry_points)
+
+  rng.shuffle(edit app.nodes)
+  rng.shuffle(edit app.entry_points)
+  for edit node in app.nodes {
+    rng.shuffle(edit node.immediate)
+    rng.shuffle(edit node.deferred)
+  }
+
+  shuffled = ahead_lists(app.nodes, app.entry_points)
+  budget = rng.below(40)
+  for node in app.nodes {
+    expect shuffled.get(node.name, budget) == lists.get(node.name, budget)
+  }
 }
