@@ -175,19 +175,39 @@ pub fn RunLists.get(self, entry: Str) -> List<Text>? {
 
 // What each entry could load while it sits idle. A list is only made when it's asked for.
 pub type AheadLists {
+  pub readonly nodes: ProofOnly<List<Node>>,
+  pub readonly entry_points: ProofOnly<List<Text>>,
   pub readonly plan: Plan,  // The lists are positions in its `chunks`.
   outlook: Outlook,
 }
+  claim @outlook.is_of(@nodes, @entry_points, @plan)
 
 // Makes the same plan as `plan` does, and prepares its ahead lists.
 pub fn ahead_lists(nodes: [Node], entry_points: [Text], options: Options = Options {}) -> AheadLists
     fails Problem {
+  claim succeeds == rules.is_valid_input(nodes, entry_points, options)
+  claim if succeeds {
+    identical(result.nodes, nodes) and result.entry_points == entry_points
+  }
+
+  claim if succeeds { result.plan == plan(nodes, entry_points, options) }
+
   planned = plan(nodes, entry_points, options)
-  AheadLists { outlook: Outlook(nodes, entry_points, planned), plan: planned }
+  AheadLists {
+    nodes: proof_only(nodes),
+    entry_points: proof_only(entry_points),
+    outlook: Outlook(nodes, entry_points, planned),
+    plan: planned,
+  }
 }
 
 // Returns the chunks to load once this entry has opened, in order, or none if there's no such
 // entry. Their sizes add up to no more than `budget`, and none of them is eager.
 pub fn AheadLists.get(self, entry: Str, budget: Weight) -> List<Size>? {
+  claim (result is not none) == rules.is_entry(@nodes, @entry_points, entry)
+  claim if result is some(list) {
+    rules.is_ahead_list(@nodes, @entry_points, @plan, entry, budget, list)
+  }
+
   @outlook.ahead_list(entry, budget)
 }

@@ -1,5 +1,5 @@
-// Rule 11, which is about a plan and several run lists together. Each lemma requires only what
-// `plan` and `RunLists.get` claim of their results.
+// The rules that are about several results together: rule 11, and rule 10 for ahead lists. Each
+// lemma requires only what `plan` and the two `get`s claim of their results.
 
 import ./chunkplan { Node, Plan }
 import ./planner/network { Steps }
@@ -106,5 +106,21 @@ proof fn link_is_needed(nodes: [Node], entry: Text, from: Text, to: Text) {
     }
   } by {
     needed_after(nodes, entry, to, Steps { count: max(steps.count, 0) + 1 })
+  }
+}
+
+// Loading an ahead list brings in no eager node, so rule 10 holds however many are loaded.
+pub proof fn loads_nothing_eager_ahead(
+  nodes: [Node],
+  entry_points: [Text],
+  plan: Plan,
+  entry: Text,
+  budget: Int,
+  list: [Size],
+) {
+  require rules.tells_eager_chunks(nodes, plan)
+  require rules.is_ahead_list(nodes, entry_points, plan, entry, budget, list)
+  claim every chunk in list {
+    every name in rules.members(plan, chunk) { not rules.is_eager(nodes, name) }
   }
 }

@@ -1,5 +1,5 @@
-// The rules that `plan` is proved to keep, in terms of what a caller passes and gets back. Only
-// claims use these.
+// The rules that plans, run lists and ahead lists are proved to keep, in terms of what a caller
+// passes and gets back. Only claims use these.
 
 import ./chunkplan { Node, Options, Plan }
 import ./planner/network { Steps }
@@ -327,6 +327,57 @@ pub spec fn is_run_list(nodes: [Node], entry_points: [Text], entry: Text, list: 
     and every later, to in list {
       every at in 0..later {
         if has_immediate_link(nodes, list[at], to) { needs(nodes, to, list[at]) }
+      }
+    }
+}
+
+// Whether an entry can be open without a chunk.
+pub spec fn may_be_without(
+  nodes: [Node],
+  entry_points: [Text],
+  plan: Plan,
+  entry: Text,
+  chunk: Int,
+) -> Bool {
+  not loads(plan, entry, chunk) and may_lack(nodes, entry_points, plan, entry, chunk)
+}
+
+// Whether a chunk may be in an entry's ahead list.
+pub spec fn is_candidate(
+  nodes: [Node],
+  entry_points: [Text],
+  plan: Plan,
+  entry: Text,
+  chunk: Int,
+) -> Bool {
+  0 <= chunk < plan.chunks.size
+    and not plan.chunks[chunk].is_eager
+    and may_be_without(nodes, entry_points, plan, entry, chunk)
+    and any next in plan.entries {
+      opens(nodes, entry, next.name) and loads(plan, next.name, chunk)
+    }
+}
+
+pub spec fn total_size(plan: Plan, chunks: [Size]) -> Int {
+  chunks.sum(chunk => if chunk < plan.chunks.size { plan.chunks[chunk].size } else { 0 })
+}
+
+// Rules 12 and 13. An ahead list has only candidates, once each, and is within its budget. There's
+// no room for any other candidate.
+pub spec fn is_ahead_list(
+  nodes: [Node],
+  entry_points: [Text],
+  plan: Plan,
+  entry: Text,
+  budget: Int,
+  list: [Size],
+) -> Bool {
+  list.all_distinct(chunk => chunk)
+    and (every chunk in list { is_candidate(nodes, entry_points, plan, entry, chunk) })
+    and total_size(plan, list) <= budget
+    and every chunk, other in plan.chunks {
+      if is_candidate(nodes, entry_points, plan, entry, chunk) {
+        list.has(chunk) or total_size(plan, list) + other.size > budget
       }
     }
 }
