@@ -4,7 +4,7 @@ A Stet package that splits a dependency graph into chunks, so that each screen, 
 an application loads only what it uses. It groups the nodes that the same entries need, leaves out
 what's certain to be loaded already when a deferred entry opens, and merges undersized chunks where
 that saves a request and little is wasted. It also says which nodes each entry runs, and in what
-order.
+order, and what it could load ahead while it sits idle.
 
 Add it to your project with `stet add PATH/TO/THIS/FOLDER local/chunkplan`, and then:
 
@@ -95,6 +95,34 @@ name that's no entry.
 The order of a node's immediate links matters to run lists. Nothing else depends on the order of the
 input.
 
+## Ahead lists
+An entry's **ahead list** says what to load while it sits idle, so that the next click waits for
+less. `chunkplan.ahead_lists(nodes, entry_points, options)` makes the plan and prepares its ahead
+lists, so call it in place of `plan`. It fails for the same inputs. With the nodes above:
+
+```stet
+ahead = chunkplan.ahead_lists(nodes, ["home"])
+for chunk in ahead.get("home", 100) else [] {
+  Console.print(ahead.plan.chunks[chunk].nodes.join("+"))  // Only help, since editor's is eager.
+}
+```
+`get(name, budget)` returns positions in `plan.chunks`, or none for a name that's no entry. The
+**budget** is a size of 0 or more. Once the entry has opened, load the chunks in order, just as you
+load any chunk.
+- The **candidates** are the chunks in the load lists of the entries that this one opens, by the
+  deferred links of the nodes that it needs. It looks only that one step ahead.
+- A chunk is no candidate if this entry loads it, or is certain to have it already from the load
+  lists on every route to it.
+- **An eager chunk is no candidate either**, since it would take effect too soon. So a click still
+  waits for a page whose own chunk has a style sheet in it.
+- First come the chunks that the most of those entries load, counting each entry once. A tie goes to
+  the smaller chunk, and then to the earlier one in the plan.
+- In that order, each candidate is listed if it fits in what's left of the budget, and is passed
+  over if not. An exact fit counts, and size 0 always fits. The list may be empty.
+
+An ahead list is no part of a load list, so it isn't extra weight, and uses no allowance. The user
+may click before it has loaded, so no other list counts on it. Skip any chunk that you have already.
+
 ## Which chunks are merged
 Merging is there to save requests. A merge **helps** if some entry loads one of the two chunks, and
 either loads the other too or is certain to have it already. That entry's load list gets shorter.
@@ -128,6 +156,11 @@ Graphs of 100,000 nodes and 2,000 entries take up to about 5 seconds (test/large
   the result. Each `get` then walks only the nodes that it returns. For 2,000 entry points that all
   need the same 50,000 nodes, `plan` and `run_lists` each take about 2 seconds and 45 MB, and
   getting all 100 million names takes 3 seconds more.
+- **Ahead lists** cost `plan` nothing. `ahead_lists` plans, and then searches the routes again for
+  each chunk, so call it once and keep the result. Each `get` looks at every chunk, and sorts the
+  candidates. With 4,000 entries and 17,000 chunks, getting every list takes 1 to 4 seconds
+  (test/ahead.stet). With 100,000 chunks it took 2 seconds for a tree of pages, and 25 if each page
+  opened all the others, which gives 400 million candidates.
 
 ## What's proved and tested
 These are **proved** of the `Plan` that `plan` returns, for every input, in terms of your own names
@@ -154,6 +187,16 @@ These are proved of the run lists, in the same terms. proved.stet states the las
 - On every route, the run lists run just the nodes that the opened entries need. Each is loaded by
   then, and runs after its immediate links, except those that lead back to it.
 
+These are proved of the ahead lists, in the same terms.
+- `ahead_lists` and `get` always end, and never panic. `ahead_lists` fails for just the inputs that
+  `plan` refuses, and otherwise has the same plan. Each entry has an ahead list, and nothing else
+  has one.
+- The sizes in an ahead list add up to no more than its budget.
+- An ahead list has no chunk twice, none that its entry loads or is certain to have, and only chunks
+  that an entry which it opens loads.
+- No chunk in an ahead list has an eager node (proved.stet).
+- A candidate is only left out if it's larger than what the list leaves of the budget.
+
 These are proved of each step, in planner/merging.stet, and not of the finished plan:
 - A merge makes some entry's load list shorter, and none longer.
 - It joins an undersized chunk to the partner with the least total charge among those that help,
@@ -169,12 +212,13 @@ The rest is **only tested**:
   with merging off.
 - That the eager mark doesn't change the grouping before merging.
 - That a run list's order is just the walk's, among those that put a node after its links.
+- The order of an ahead list, and so which candidates it has when there isn't room for all.
 - The order of the turns, and the other ties.
 - The order of the lists in a plan, and that the order of the input affects nothing but run lists.
 - Which `Problem` a bad input gets, and its message.
 
-Besides examples, the tests compare whole plans and run lists with a plain planner's
-(tests/plain.tests), for up to about 300 and 150 entries, and play out every visit to thousands of
-small applications (tests/model.tests). test/large.stet runs the largest graphs, and
-test/growth.stet limits how long grouping may take for 12,000 entries, and merging for 12,000 pages
-that share a menu.
+Besides examples, the tests compare whole plans, run lists and ahead lists with a plain planner's
+(tests/plain.tests), for up to about 300, 150 and 280 entries, and play out every visit to thousands
+of small applications (tests/model.tests). test/large.stet runs the largest graphs. test/growth.stet
+limits how long grouping may take for 12,000 entries, and merging for 12,000 pages that share a
+menu. test/ahead.stet limits how long every ahead list may take for 4,000 entries.
