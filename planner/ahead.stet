@@ -123,18 +123,13 @@ fn safe_chunks(plan: Plan) -> List<Size> {
 
   var safe = List<Size>()
   for at, chunk in plan.chunks {
-    invariant safe.all_distinct(listed => listed)
     invariant every listed in safe { listed < at and not plan.chunks[listed].is_eager }
-    invariant every done in 0..at {
-      plan.chunks[done].is_eager or any listed in safe { listed == done }
-    }
 
     if not chunk.is_eager { safe.push(at) }
   }
 
   spec unsorted = safe
   safe.sort_by(chunk => plan.chunks[chunk].size)
-  proof permutation_has_same_items(safe, unsorted)
   proof permutation_distinct(safe, unsorted, chunk => chunk)
   safe
 }
@@ -151,7 +146,6 @@ fn loaders_of_each_chunk(plan: Plan, positions: Map<Text, Size>) -> List<BitSet>
 
   var loaders = List.filled(plan.chunks.size, BitSet.new())
   for done, entry in plan.entries {
-    invariant loaders.size == plan.chunks.size
     invariant every chunk, set in loaders {
       every at: Int {
         set.has(at) == is_loader(plan.entries[..done], positions, at, chunk)
@@ -226,10 +220,6 @@ fn fit(candidates: [Candidate], budget: Weight) -> List<Size> {
   var listed = List<Size>(), left = budget
   for at, candidate in candidates {
     invariant listed.all_distinct(chunk => chunk) and is_filled(listed, candidates[..at], left)
-    invariant every chunk in listed {
-      any done in 0..at { candidates[done].chunk == chunk }
-    }
-
     invariant every plan: Plan {
       if have_sizes_of(candidates, plan) { left == budget - rules.total_size(plan, listed) }
     }

@@ -110,8 +110,6 @@ proof fn routes_carry_over(site: Site, graph: Network, names: [Text], entries: [
     every next, name in names {
       if numbered.opens(graph, entry.node, next) { site.names.has(name) }
     }
-  } by {
-    prove numbered.is_entry(graph, next)
   }
 }
 
@@ -181,19 +179,11 @@ proof fn route_has_lackers(site: Site, chunk: Int, lacking: BitSet, route: rules
   claim site.is_among(lacking, route.entries[at])
 
   entry = route.entries[at]
-  if site.entry_points.has(entry) {
-    entry_point_lacks(site, chunk, lacking, entry)
-  } else if route.entries[..at].find_where(opener => rules.opens(site.nodes, opener, entry))
-      is some(earlier) {
+  before = route.entries[..at]
+  if before.find_where(opener => rules.opens(site.nodes, opener, entry)) is some(earlier) {
     route_has_lackers(site, chunk, lacking, route, earlier)
     lacker_opens_lacker(site, chunk, lacking, route.entries[earlier], entry)
   }
-}
-
-proof fn entry_point_lacks(site: Site, chunk: Int, lacking: BitSet, entry: Text) {
-  require site.is_sound(), site.is_covered(chunk, lacking)
-  require site.entry_points.has(entry), not rules.loads(site.plan, entry, chunk)
-  claim site.is_among(lacking, entry)
 }
 
 proof fn lacker_opens_lacker(site: Site, chunk: Int, lacking: BitSet, opener: Text, entry: Text) {
@@ -225,8 +215,6 @@ proof fn lacking_is_exact(site: Site, chunk: Int, lacking: BitSet) {
       }
     }
   } by {
-    prove route.entries.size > 0 and route.entries[route.entries.size - 1] == name
-    prove every entry in route.entries { not rules.loads(site.plan, entry, chunk) }
     route_has_lackers(site, chunk, lacking, route, route.entries.size - 1)
   }
 }
@@ -236,12 +224,6 @@ proof fn prospect_tells_candidate(prospect: Prospect, site: Site, entry: Int, op
   require every to: Int { opened.has(to) == site.routes.can_open(entry, to) }
   claim site.is_candidate(site.names[entry], prospect.chunk)
     == (prospect.lacking.has(entry) and any to: Int { prospect.loaders.has(to) and opened.has(to) })
-
-  prove every to, next in site.names {
-    (prospect.loaders.has(to) and opened.has(to))
-      == (rules.opens(site.nodes, site.names[entry], next)
-        and rules.loads(site.plan, next, prospect.chunk))
-  }
 }
 
 proof fn order_of_candidates_is_free(
@@ -252,7 +234,4 @@ proof fn order_of_candidates_is_free(
 ) {
   require are_candidates(before, site, entry), is_permutation(candidates, before)
   claim are_candidates(candidates, site, entry)
-
-  permutation_has_same_items(candidates, before)
-  permutation_distinct(candidates, before, candidate => candidate.chunk)
 }
