@@ -163,10 +163,13 @@ Graphs of 100,000 nodes and 2,000 entries take up to about 5 seconds (test/large
   opened all the others, which gives 400 million candidates.
 
 ## What's proved and tested
-These are **proved** of the `Plan` that `plan` returns, for every input, in terms of your own names
-and options. rules.stet states them exactly. None relies on a check of the answer at run time.
-- `plan` always ends, and never panics. It fails for just the inputs that are listed above, and
-  returns a plan for all others.
+A **route** is an order in which entries can be opened: each is an entry point, or is opened by an
+earlier one. So the rules don't cover opening a deferred entry directly, as by a bookmark.
+
+These are **proved** of the `Plan` that `plan` returns, for every input. rules.stet states them
+exactly. None relies on a check of the answer at run time.
+- `plan` always ends, and never panics. It fails for just the inputs that are listed under "What
+  goes in", and returns a plan for all others.
 - Every node that's reached is in exactly one chunk. The others are listed, and are in none.
 - Each entry has one load list, and nothing else has one.
 - On every route, of any length, each entry's needs are in its own load list or an earlier one.
@@ -180,14 +183,15 @@ and options. rules.stet states them exactly. None relies on a check of the answe
 - The chunks that are marked eager are just those with an eager node.
 - On no route is an eager node loaded before an entry that needs it opens.
 
-These are proved of the run lists, in the same terms. proved.stet states the last one.
+These are proved of the run lists. proved.stet states the last one.
 - `run_lists` and `get` always end, and never panic. `run_lists` fails for just the graphs that
   `plan` refuses with no options. Each entry has a run list, and nothing else has one.
 - A run list has just the nodes that its entry needs and that aren't certain to have run, once each.
-- On every route, the run lists run just the nodes that the opened entries need. Each is loaded by
-  then, and runs after its immediate links, except those that lead back to it.
+- On every route, the run lists run just the nodes that the opened entries need. Each node is loaded
+  before it runs, and runs after its immediate links, except those that lead back to it. But an
+  eager node takes effect when it's loaded, which may be before its links have loaded or run.
 
-These are proved of the ahead lists, in the same terms.
+These are proved of the ahead lists.
 - `ahead_lists` and `get` always end, and never panic. `ahead_lists` fails for just the inputs that
   `plan` refuses, and otherwise has the same plan. Each entry has an ahead list, and nothing else
   has one.
@@ -195,15 +199,16 @@ These are proved of the ahead lists, in the same terms.
 - An ahead list has no chunk twice, none that its entry loads or is certain to have, and only chunks
   that an entry which it opens loads.
 - No chunk in an ahead list has an eager node (proved.stet).
-- A candidate is only left out if it's larger than what the list leaves of the budget.
+- No candidate that's left out would fit in the rest of the budget. An eager chunk is no candidate.
 
-These are proved of each step, in planner/merging.stet, and not of the finished plan:
+These are proved of each single merge, in planner/merging.stet, and not of the finished plan:
 - A merge makes some entry's load list shorter, and none longer.
-- It joins an undersized chunk to the partner with the least total charge among those that help,
-  are affordable and aren't barred, or to the largest of those that tie.
+- Of an undersized chunk's merges that help, are affordable and aren't barred, the one that's made
+  has the least total charge. A tie goes to the larger partner.
 
-The proofs don't cover running out of memory, or how long planning takes. They rely on what Stet's
-own libraries claim, some of which is assumed.
+The proofs don't cover running out of memory, or how long planning takes. They take each size,
+allowance and budget to be 0 or more: passing a negative one panics in your own code, and isn't a
+`Problem`. They rely on what Stet's own libraries claim, some of which is assumed.
 
 The rest is **only tested**:
 - That nodes which the same entries need stay together, and that nodes which different entries load
@@ -211,7 +216,7 @@ The rest is **only tested**:
 - That the finished plan saves a request for each merge, and has no load list that's longer than
   with merging off.
 - That the eager mark doesn't change the grouping before merging.
-- That a run list's order is just the walk's, among those that put a node after its links.
+- That a run list is in the walk's order. What's proved is only that nodes come after their links.
 - The order of an ahead list, and so which candidates it has when there isn't room for all.
 - The order of the turns, and the other ties.
 - The order of the lists in a plan, and that the order of the input affects nothing but run lists.
