@@ -60,3 +60,78 @@ README.md or NOTES.md names each of these gaps. Each was tried, and could hurt a
 4. **Two that an earlier ticket settled.** Extra weight adds up along a route: three screens with an
    allowance of 5 loaded 15. And a deferred entry that's opened by a bookmark lacks what its opener
    would have loaded, unless it's also listed as an entry point.
+
+## 2027-01-07, a second review, of 3be80a7
+No wrong plan, run list or ahead list was found. But a program that uses the package can't be
+released. The bugs are numbered on from those above, which are still open, and are worst first.
+
+**Tried,** from separate projects that add the package, with stet 20270105-b000e3838:
+- README.md's two examples and the demo, which print what they should. Then proving and releasing a
+  caller.
+- What's only tested, at sizes that the first review didn't compare: 41 drawn graphs of 1,023 to
+  8,000 entries, with up to 59,277 candidates for one ahead list. Run lists, ahead lists, grouping
+  and the order of each list matched a new model, and merging saved a request each time. Shuffling
+  the nodes, entry points and deferred links changed nothing. The choice of merges wasn't modeled.
+- Both `get`s from 500 tasks at once, after the caller had cleared its nodes. All were right.
+- Time and memory for about 30 large graphs: a large shared core, chains of levels, lazy icons, and
+  pages that open each other. The times below are from `stet build`, one run at a time.
+
+### Bug 3: a program that calls `plan` fails `stet release`
+- **Input:** make a project with `stet new DIR tool`, and remove its sample rules, tests and script.
+  Add the package as README.md says, with `stet add PATH local/chunkplan`. Put this in
+  src/main.stet, and run `stet check --fix` and `stet release`.
+  ```stet
+  import local/chunkplan { Node }
+
+  fn main() {
+    plan = chunkplan.plan([Node { name: "home", size: 1 }], ["home"])
+    Console.print("{plan.chunks.size}")
+  }
+  ```
+- **Right:** a release. SPEC.md asks for "a package that other programs import", and a release is
+  how such a program ships. This one has no claim or `must` line of its own.
+- **Seen:** "The release wasn't built", and "release: FAILED: 5 claims aren't proved". All are in
+  the package, under planner/: entries.stet:43, naming.stet:79 and 90, proofs/grouping.stet:47 and
+  proofs/routes.stet:18. One message is "It couldn't prove that `group.lacking.has(entry)` fits its
+  new type". The caller's `stet prove` fails too. README.md's first example fails with 4 claims, and
+  with the ahead lists example added, with 3.
+- **What passes:** the caller's `stet build` and `stet prove deps`, though its release still fails
+  after that. So do `stet prove` and `stet release` in the package's own folder, and the release of
+  such a project without the package. I didn't find out whether the package or Stet is at fault.
+
+### Bug 4: pages that share a large, well-linked core take minutes, with merging off
+- **Input:** a core of nodes m0, m1 and so on. Each but m0 needs the one before it, and other
+  earlier ones drawn uniformly, for the number of links below. Each page is an entry point, and
+  needs just the last node of the core. There are no deferred links, and the options are the
+  defaults. So the plan is one chunk for the core and one for each page.
+- **Right:** seconds. README.md gives "up to about 5 seconds" for 100,000 nodes and 2,000 entries,
+  and doesn't say that immediate links matter. TICKET.md says that every ahead list for 4,000
+  entries "should take seconds". Bugs 1 and 2 need merging or deferred links, and this has neither.
+- **Seen:**
+
+  | Pages | Core nodes | Links each | Call | Time |
+  |-|-|-|-|-|
+  | 1 | 98,000 | 30 | `plan` | 0.2 s |
+  | 2,000 | 98,000 | 1 | `plan` | 3 s |
+  | 2,000 | 98,000 | 10 | `plan` | 28 s |
+  | 2,000 | 98,000 | 30 | `plan` | 48 s |
+  | 4,000 | 96,000 | 10 | `ahead_lists` | 58 s |
+  | 4,000 | 96,000 | 30 | `ahead_lists` | stopped after 5 minutes |
+
+### Bug 5, a small one: the order of the nodes decides which `Problem` is given
+- **Input:** a needs x, b needs y, and neither x nor y is a node. Plan [a, b], and then [b, a].
+- **Right:** the same `Problem`. README.md says that, apart from run lists, "Nothing else depends on
+  the order of the input".
+- **Seen:** the first names the link from a to x, and the second the link from b to y. Both are
+  true, so it may be the sentence that should change.
+
+### Another input for bug 1
+There are 98,000 library nodes with sizes from 1 to 4,000, and each but the first needs 5 earlier
+ones. 2,000 entry points of size 500 each need 10 of them. All draws are uniform. With bug 1's
+options, `plan` took 170 s. With merging off it took 3.6 s and 830 MB, for 50,264 chunks.
+
+### For the owner to decide
+README.md says that grouping grows with the square of the number of screens, but gives figures only
+up to 20,000. One home page that opens 100,000 pages, with no other links and merging off, took 47 s
+and 4.7 GB. Calling `plan.entry(name)` once for each of them took 20 s more, which README.md doesn't
+mention. With 50,000 pages, planning took 1.2 GB.
