@@ -25,6 +25,7 @@
 12. The sizes in an ahead list add up to no more than its budget.
 13. An ahead list has no chunk twice, none that its entry loads or is certain to have, and only
     chunks that an entry which it opens loads.
+14. A program that only calls the package can be released.
 
 ## Other rules
 - A merge helps if some entry loads one of the two chunks, and either loads the other too or is

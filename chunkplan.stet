@@ -7,15 +7,8 @@ must terminate
 must be proved
 
 import ./planner/ahead { Outlook }
-import ./planner/layout { Layout }
-import ./planner/naming { name_each, name_layout }
-import ./planner/network { Network }
-import ./planner/numbering { are_numbers, check_allowances, number_graph, number_names }
-import ./planner/planner { plan_layout, unmerged_layout }
-import ./planner/proofs/source { Source, run_list_carries_over }
-import ./planner/proofs/transfer { Run, rules_carry_over }
-import ./planner/rules as numbered
-import ./planner/running { run_list }
+import ./planner/answers { Runner, make_plan, plan_ahead }
+import ./planner/network
 import ./rules
 
 // A size in any unit that you like, such as bytes.
@@ -104,24 +97,7 @@ pub fn plan(nodes: [Node], entry_points: [Text], options: Options = Options {}) 
   claim if succeeds { rules.tells_eager_chunks(nodes, result) }
   claim if succeeds { rules.loads_nothing_eager_early(nodes, result) }
 
-  (graph, names) = number_graph(nodes, entry_points)
-  check_allowances(nodes, entry_points, options)
-
-  allowances = names.map(name => options.allowances.get(name) else options.allowance)
-  layout = plan_layout(graph, options.min_chunk_size, allowances)
-  named = name_layout(layout, graph, allowances, names)
-  proof rules_carry_over(Run {
-    nodes,
-    entry_points,
-    options,
-    names,
-    graph,
-    allowances,
-    layout,
-    plan: named,
-  })
-
-  named
+  make_plan(nodes, entry_points, options)
 }
 
 // What each entry runs when it opens. A list is only made when it's asked for, since all of them
@@ -129,18 +105,9 @@ pub fn plan(nodes: [Node], entry_points: [Text], options: Options = Options {}) 
 pub type RunLists {
   pub readonly nodes: ProofOnly<List<Node>>,
   pub readonly entry_points: ProofOnly<List<Text>>,
-  graph: Network,
-  names: List<Text>,
-  numbers: Map<Text, Size>,
-  unmerged: Layout,
+  runner: Runner,
 }
-  claim @source().is_faithful() and are_numbers(@numbers, @names)
-  claim numbered.is_well_formed(@graph, @unmerged)
-  claim numbered.loads_just_what_is_due(@graph, @unmerged)
-
-spec fn RunLists.source(self) -> Source {
-  Source { nodes: @nodes, entry_points: @entry_points, names: @names, graph: @graph }
-}
+  claim @runner.is_of(@nodes, @entry_points)
 
 // Prepares the run lists for a graph. They suit every plan of it, whatever its options.
 pub fn run_lists(nodes: [Node], entry_points: [Text]) -> RunLists fails Problem {
@@ -149,14 +116,10 @@ pub fn run_lists(nodes: [Node], entry_points: [Text]) -> RunLists fails Problem 
     identical(result.nodes, nodes) and result.entry_points == entry_points
   }
 
-  (graph, names) = number_graph(nodes, entry_points)
   RunLists {
     nodes: proof_only(nodes),
     entry_points: proof_only(entry_points),
-    unmerged: unmerged_layout(graph),
-    numbers: number_names(names),
-    graph,
-    names,
+    runner: Runner(nodes, entry_points),
   }
 }
 
@@ -166,11 +129,7 @@ pub fn RunLists.get(self, entry: Str) -> List<Text>? {
   claim (result is not none) == rules.is_entry(@nodes, @entry_points, entry)
   claim if result is some(list) { rules.is_run_list(@nodes, @entry_points, entry, list) }
 
-  number = try @numbers.get(entry)
-  listed = try run_list(@graph, @unmerged, number)
-  named = name_each(listed, @names)
-  proof run_list_carries_over(@source(), number, listed, named)
-  named
+  @runner.run_list(entry)
 }
 
 // What each entry could load while it sits idle. A list is only made when it's asked for.
@@ -192,12 +151,12 @@ pub fn ahead_lists(nodes: [Node], entry_points: [Text], options: Options = Optio
 
   claim if succeeds { result.plan == plan(nodes, entry_points, options) }
 
-  planned = plan(nodes, entry_points, options)
+  (planned, outlook) = plan_ahead(nodes, entry_points, options)
   AheadLists {
     nodes: proof_only(nodes),
     entry_points: proof_only(entry_points),
-    outlook: Outlook(nodes, entry_points, planned),
     plan: planned,
+    outlook,
   }
 }
 

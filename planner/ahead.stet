@@ -73,7 +73,7 @@ pub spec fn Outlook.is_of(self, nodes: [Node], entry_points: [Text], plan: Plan)
   identical(@nodes, nodes) and @entry_points == entry_points and identical(@plan, plan)
 }
 
-pub fn Outlook.new(nodes: [Node], entry_points: [Text], plan: Plan) -> Outlook fails Problem {
+internal fn Outlook.new(nodes: [Node], entry_points: [Text], plan: Plan) -> Outlook fails Problem {
   proved require rules.lists_each_entry(nodes, entry_points, plan)
   claim succeeds == (rules.has_unique_names(nodes) and rules.is_valid_graph(nodes, entry_points))
   claim if succeeds { result.is_of(nodes, entry_points, plan) }

@@ -39,7 +39,7 @@ pub spec fn is_needed(entries: [Entry], node: Int) -> Bool {
 }
 
 // Returns the entry points and the targets of the needed nodes' deferred links, in order of node.
-pub fn find_entries(graph: Network, needed: BitSet) -> List<Entry> {
+internal fn find_entries(graph: Network, needed: BitSet) -> List<Entry> {
   proved require every node: Int { needed.has(node) == rules.is_used(graph, node) }
   claim are_entries(result, graph)
   claim every node: Int { is_needed(result, node) == rules.is_used(graph, node) }

@@ -114,7 +114,7 @@ pub spec fn Group.is_all_needed(self, survey: Survey) -> Bool {
 }
 
 // Returns groups that hold each needed node once, and give no entry any extra weight.
-pub fn group_nodes(shares: [Share], survey: Survey) -> List<Group> {
+internal fn group_nodes(shares: [Share], survey: Survey) -> List<Group> {
   proved require are_shares(shares, survey.entries, survey.graph)
   claim are_groups(result, survey) and have_own_loaders(result)
   claim every group in result { group.wastes_nothing() and group.is_all_needed(survey) }
@@ -210,7 +210,7 @@ pub spec fn Group.is_join_of(self, a: Group, b: Group, routes: Routes) -> Bool {
 
 // Returns one group with the nodes of both. An entry that loaded one of them needn't load the
 // result, if every route to it now does.
-pub fn Group.joined(take self, other: Group, survey: Survey) -> Group {
+internal fn Group.joined(take self, other: Group, survey: Survey) -> Group {
   proved require @is_sound(survey), other.is_sound(survey), @size + other.size <= Int.max_value()
   proved require not @is_barred_from(other), not other.is_barred_from(self)
   claim result.nodes == old @nodes + other.nodes and result.size == old @size + other.size

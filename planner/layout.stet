@@ -17,7 +17,7 @@ pub data Layout {
 pub data LoadList { chunks: List<Size>, extra: Weight }
 
 // Puts each group's nodes in order, and then the groups, by their first.
-pub fn put_in_order(edit groups: List<Group>, survey: Survey) {
+internal fn put_in_order(edit groups: List<Group>, survey: Survey) {
   proved require are_groups(groups, survey)
   claim are_groups(groups, survey)
   claim every min_size: Int, allowances: List<Weight> {
@@ -56,7 +56,7 @@ pub spec fn Layout.is_made_of(self, groups: [Group], survey: Survey) -> Bool {
 }
 
 // Makes a chunk of each group.
-pub fn lay_out(groups: [Group], survey: Survey, take unreached: List<Size>) -> Layout {
+internal fn lay_out(groups: [Group], survey: Survey, take unreached: List<Size>) -> Layout {
   proved require are_groups(groups, survey)
   claim result.is_made_of(groups, survey) and result.unreached == old unreached
 

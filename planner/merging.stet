@@ -56,7 +56,7 @@ pub spec fn are_merged(groups: [Group], min_size: Int, allowances: [Weight]) -> 
 
 // The groups that come in have no extra weight. Those that come out may still be undersized, if no
 // merge that helps is affordable.
-pub fn merge_undersized(
+internal fn merge_undersized(
   take groups: List<Group>,
   survey: Survey,
   min_size: Int,

@@ -41,7 +41,12 @@ pub spec fn are_named_chunks(
   }
 }
 
-pub fn name_layout(layout: Layout, graph: Network, allowances: [Weight], names: [Text]) -> Plan {
+internal fn name_layout(
+  layout: Layout,
+  graph: Network,
+  allowances: [Weight],
+  names: [Text],
+) -> Plan {
   proved require rules.is_well_formed(graph, layout),
     names.size == allowances.size == graph.sizes.size
   claim is_named(result, layout, graph, allowances, names)
@@ -86,7 +91,7 @@ fn total_size(loads: [Size], chunks: [Chunk]) -> Weight {
   total
 }
 
-pub fn name_each(nodes: [Size], names: [Text]) -> List<Text> {
+internal fn name_each(nodes: [Size], names: [Text]) -> List<Text> {
   proved require every node in nodes { node < names.size }
   claim stands_for(nodes, result, names)
 

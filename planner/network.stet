@@ -30,7 +30,7 @@ pub spec fn is_below(set: BitSet, count: Int) -> Bool {
   }
 }
 
-pub fn Network.new(
+internal fn Network.new(
   take sizes: List<Weight>,
   take immediate: List<List<Size>>,
   take deferred: List<List<Size>>,
@@ -57,7 +57,7 @@ pub spec fn Network.weight(self, nodes: [Size]) -> Int {
   nodes.sum(node => @size_of(node))
 }
 
-pub fn Network.weigh(self, nodes: [Size]) -> Weight {
+internal fn Network.weigh(self, nodes: [Size]) -> Weight {
   proved require @weight(nodes) <= Int.max_value(), every node in nodes { node < @sizes.size }
   claim result == @weight(nodes)
 
@@ -73,7 +73,7 @@ pub spec fn Network.has_eager(self, nodes: [Size]) -> Bool {
   any node in nodes { @is_eager(node) }
 }
 
-pub fn Network.is_any_eager(self, nodes: [Size]) -> Bool {
+internal fn Network.is_any_eager(self, nodes: [Size]) -> Bool {
   proved require every node in nodes { node < @sizes.size }
   claim result == @has_eager(nodes)
 
@@ -123,7 +123,7 @@ pub fn Network.needed(self) -> BitSet {
 }
 
 // Returns the nodes that any of `sources` has a deferred link to.
-pub fn Network.deferred_targets(self, sources: BitSet) -> BitSet {
+internal fn Network.deferred_targets(self, sources: BitSet) -> BitSet {
   proved require is_below(sources, @sizes.size)
   claim every from: Int, to: Int {
     if sources.has(from) and has_link(@deferred, from, to) { result.has(to) }
@@ -159,7 +159,7 @@ pub fn add_each(edit set: BitSet, nodes: [Size]) {
 }
 
 // Returns `starts` and all that they lead to.
-pub fn reached(links: [List<Size>], starts: [Size]) -> BitSet {
+internal fn reached(links: [List<Size>], starts: [Size]) -> BitSet {
   proved require are_in_range(links, links.size), every start in starts { start < links.size }
   claim every node: Int { result.has(node) == is_reached(links, starts, node) }
 

@@ -13,7 +13,7 @@ import ./sharing { find_shares }
 import ./survey { Survey }
 
 // `allowances` has an item for each node, and those of the entries are used.
-pub fn plan_layout(graph: Network, min_chunk_size: Weight, allowances: [Weight]) -> Layout {
+internal fn plan_layout(graph: Network, min_chunk_size: Weight, allowances: [Weight]) -> Layout {
   proved require allowances.size == graph.sizes.size
   claim rules.is_well_formed(graph, result)
   claim rules.is_partition(graph, result)

@@ -73,7 +73,7 @@ pub data Coverage {
   lacking: BitSet,  // The entries that can be open without it.
 }
 
-pub fn Routes.new(graph: Network, entries: [Entry], shares: [Share]) -> Routes {
+internal fn Routes.new(graph: Network, entries: [Entry], shares: [Share]) -> Routes {
   proved require are_entries(entries, graph), are_shares(shares, entries, graph)
   proved require every node: Int { is_needed(entries, node) == rules.is_used(graph, node) }
   claim result.are_among(entries, graph)
@@ -185,7 +185,7 @@ fn look_up(nodes: [Size], positions: Map<Size, Size>, entries: [Entry]) -> BitSe
 }
 
 // Returns the entries that `from` opens.
-pub fn Routes.opened_by(self, from: Size) -> BitSet {
+internal fn Routes.opened_by(self, from: Size) -> BitSet {
   proved require from < @count()
   claim every to: Int { result.has(to) == @can_open(from, to) }
 

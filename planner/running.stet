@@ -17,7 +17,7 @@ pub spec fn is_run_list(graph: Network, entry: Size, nodes: [Size]) -> Bool {
 }
 
 // Returns none for a node that isn't an entry.
-pub fn run_list(graph: Network, unmerged: Layout, entry: Size) -> List<Size>? {
+internal fn run_list(graph: Network, unmerged: Layout, entry: Size) -> List<Size>? {
   proved require rules.is_well_formed(graph, unmerged)
   proved require rules.loads_just_what_is_due(graph, unmerged)
   claim (result is not none) == rules.is_entry(graph, entry)

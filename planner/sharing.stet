@@ -31,7 +31,7 @@ pub spec fn are_shares(shares: [Share], entries: [Entry], graph: Network) -> Boo
     }
 }
 
-pub fn find_shares(entries: [Entry], graph: Network) -> List<Share> {
+internal fn find_shares(entries: [Entry], graph: Network) -> List<Share> {
   proved require are_entries(entries, graph)
   proved require every node: Int { is_needed(entries, node) == rules.is_used(graph, node) }
   claim are_shares(result, entries, graph)
@@ -83,7 +83,7 @@ fn users_of_each_node(entries: [Entry], graph: Network) -> List<BitSet> {
   users
 }
 
-pub fn add_to_each(edit sets: [BitSet], places: BitSet, number: Size) {
+internal fn add_to_each(edit sets: [BitSet], places: BitSet, number: Size) {
   proved require is_below(places, sets.size)
   claim every at, set in sets {
     every n: Int {

@@ -14,7 +14,7 @@ pub type Survey {
   claim are_entries(@entries, @graph) and @routes.are_among(@entries, @graph)
   claim every node: Int { is_needed(@entries, node) == rules.is_used(@graph, node) }
 
-pub fn Survey.new(graph: Network, take entries: List<Entry>, shares: [Share]) -> Survey {
+internal fn Survey.new(graph: Network, take entries: List<Entry>, shares: [Share]) -> Survey {
   proved require are_entries(entries, graph), are_shares(shares, entries, graph)
   proved require every node: Int { is_needed(entries, node) == rules.is_used(graph, node) }
   claim identical(result.graph, graph) and identical(result.entries, old entries)

@@ -19,7 +19,7 @@ pub spec fn are_in_link_order(links: [List<Size>], nodes: [Size]) -> Bool {
 
 // Walks from `start`, and lists each node after following its links in order. It passes over a node
 // that it has come to before, or that isn't wanted. It doesn't recurse, since a chain may be long.
-pub fn walk(links: [List<Size>], start: Size, wanted: BitSet) -> List<Size> {
+internal fn walk(links: [List<Size>], start: Size, wanted: BitSet) -> List<Size> {
   proved require are_in_range(links, links.size), start < links.size
   claim result.all_distinct(node => node) and are_in_link_order(links, result)
   claim every node in result { node < links.size and wanted.has(node) }
