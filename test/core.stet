@@ -30,4 +30,43 @@ fn one_long_row() {
   _ = timed("its ahead lists", () => ahead_lists(nodes, entry_points))
 }
 
-fn main() { one_long_row() }
+// Which nodes of the core a node's links are drawn from.
+type Reach = earlier | just_before | either_side | anywhere
+
+fn Reach.draw(self, edit rng: random.Rng, from: Size) -> Int {
+  match self {
+    :earlier => rng.below(from + 1)
+    :just_before => max(from - rng.below(40), 0)
+    :either_side => (from + 20 - rng.below(41)).clamp(0, core_size - 1)
+    :anywhere => rng.below(core_size)
+  }
+}
+
+// The names are shuffled, so that their order says nothing of the links. Each page needs its own
+// few nodes, and links that lead both ways make cycles as long as the core.
+fn drawn_core(edit rng: random.Rng, reach: Reach) {
+  var core = numbered("core", core_size, 100)
+  rng.shuffle(edit core)
+  core_names = names(core)
+  link_count = 20 + rng.below(11)
+  for n, edit node in core {
+    node.immediate = List.filled_by(link_count, _ => core_names[reach.draw(edit rng, n)])
+    if n > 0 { node.immediate.push(core_names[n - 1]) }
+  }
+
+  var pages = numbered("page", 2_000 + rng.below(2_000), 100)
+  for edit page in pages {
+    page.immediate = List.filled_by(1 + rng.below(5), _ => core_names[rng.below(core_size)])
+  }
+
+  nodes = pages + core
+  shape = "{pages.size} pages, and {link_count} links {reach.name}"
+  _ = timed(shape, () => plan(nodes, names(pages)))
+}
+
+fn main() {
+  one_long_row()
+
+  var rng = random.new(1)
+  for reach in Reach.all { drawn_core(edit rng, reach) }
+}
