@@ -1,24 +1,18 @@
-// Finds the entries of a graph, and what each one needs.
+// Finds the entries of a graph.
 
 part proofs/entries
 
 import bitset { BitSet }
-import ./network { Network, has_link, is_reached, reached }
+import ./network { Network, has_link }
 import ./rules
 
 pub data Entry {
   node: Size,
   is_deferred: Bool,  // An entry point isn't, even if a deferred link leads to it too.
-  needs: BitSet,      // Its node, and all that immediate links lead to from there.
 }
 
 pub spec fn Entry.is_true_to(self, graph: Network) -> Bool {
-  @node < graph.sizes.size
-    and @is_deferred == not graph.starts.has(@node)
-    and (every node: Int { @needs.has(node) == rules.needs(graph, @node, node) })
-    and (every node: Int {
-      if @needs.has(node) { 0 <= node < graph.sizes.size }
-    })
+  @node < graph.sizes.size and @is_deferred == not graph.starts.has(@node)
 }
 
 pub spec fn is_listed(entries: [Entry], node: Int) -> Bool {
@@ -34,31 +28,24 @@ pub spec fn are_entries(entries: [Entry], graph: Network) -> Bool {
     and every node: Size { is_listed(entries, node) == rules.is_entry(graph, node) }
 }
 
-pub spec fn is_needed(entries: [Entry], node: Int) -> Bool {
-  any entry in entries { entry.needs.has(node) }
+pub spec fn is_needed(entries: [Entry], graph: Network, node: Int) -> Bool {
+  any entry in entries { rules.needs(graph, entry.node, node) }
 }
 
 // Returns the entry points and the targets of the needed nodes' deferred links, in order of node.
 internal fn find_entries(graph: Network, needed: BitSet) -> List<Entry> {
   proved require every node: Int { needed.has(node) == rules.is_used(graph, node) }
   claim are_entries(result, graph)
-  claim every node: Int { is_needed(result, node) == rules.is_used(graph, node) }
+  claim every node: Int { is_needed(result, graph, node) == rules.is_used(graph, node) }
 
   starts = BitSet.of(graph.starts)
   var nodes = graph.deferred_targets(needed)
   nodes.add_all(starts)
   listed = nodes.list()
   prove every node: Size { listed.has(node) == rules.is_entry(graph, node) }
-  entries = listed.map(node => entry_at(graph, node, not starts.has(node)))
+  entries = listed.map(node => Entry { node, is_deferred: not starts.has(node) })
   prove every at, entry in entries { entry.node == listed[at] }
   prove every node: Size { is_listed(entries, node) == listed.has(node) }
   proof entries_need_what_is_used(entries, graph)
   entries
-}
-
-fn entry_at(graph: Network, node: Size, is_deferred: Bool) -> Entry {
-  proved require node < graph.sizes.size, is_deferred == not graph.starts.has(node)
-  claim result.node == node and result.is_true_to(graph)
-
-  Entry { node, is_deferred, needs: reached(graph.immediate, [node]) }
 }

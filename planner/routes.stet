@@ -75,7 +75,10 @@ pub data Coverage {
 
 internal fn Routes.new(graph: Network, entries: [Entry], shares: [Share]) -> Routes {
   proved require are_entries(entries, graph), are_shares(shares, entries, graph)
-  proved require every node: Int { is_needed(entries, node) == rules.is_used(graph, node) }
+  proved require every node: Int {
+    is_needed(entries, graph, node) == rules.is_used(graph, node)
+  }
+
   claim result.are_among(entries, graph)
 
   var positions = Map<Size, Size>(), starts = BitSet.new()

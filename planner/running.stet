@@ -37,7 +37,7 @@ internal fn run_list(graph: Network, unmerged: Layout, entry: Size) -> List<Size
   prove every node: Int { due.has(node) == rules.loads_node(unmerged, entry, node) }
 
   // If a node is certain to have run, so is all that it leads to. So the walk can stop there.
-  listed = walk(graph.immediate, entry, due)
+  listed = walk(graph.immediate, [entry], due)
   proof walk_finds_all_that_is_due(graph, entry, listed)
   listed
 }

@@ -3,21 +3,18 @@
 
 import bitset { BitSet }
 import ./entries { Entry, are_entries, is_needed }
+import ./needing { needs, users_of_each_node }
 import ./network { Network, is_below }
 import ./rules { occurrences }
 
 // Some nodes, and the entries that need each of them.
 pub data Share { users: BitSet, nodes: List<Size> }
 
-spec fn needs(entries: [Entry], entry: Int, node: Int) -> Bool {
-  0 <= entry < entries.size and entries[entry].needs.has(node)
-}
-
 pub spec fn Share.is_sound(self, entries: [Entry], graph: Network) -> Bool {
   @nodes.size > 0 and every node in @nodes {
     node < graph.sizes.size
       and rules.is_used(graph, node)
-      and every entry: Int { @users.has(entry) == needs(entries, entry, node) }
+      and every entry: Int { @users.has(entry) == needs(entries, graph, entry, node) }
   }
 }
 
@@ -33,7 +30,10 @@ pub spec fn are_shares(shares: [Share], entries: [Entry], graph: Network) -> Boo
 
 internal fn find_shares(entries: [Entry], graph: Network) -> List<Share> {
   proved require are_entries(entries, graph)
-  proved require every node: Int { is_needed(entries, node) == rules.is_used(graph, node) }
+  proved require every node: Int {
+    is_needed(entries, graph, node) == rules.is_used(graph, node)
+  }
+
   claim are_shares(result, entries, graph)
 
   var shares = List<Share>(), places = Map<List<u64>, Size>()
@@ -63,25 +63,6 @@ internal fn find_shares(entries: [Entry], graph: Network) -> List<Share> {
 }
 
 fn are_equal(a: BitSet, b: BitSet) -> Bool { a.has_all(b) and b.has_all(a) }
-
-fn users_of_each_node(entries: [Entry], graph: Network) -> List<BitSet> {
-  proved require are_entries(entries, graph)
-  claim result.size == graph.sizes.size
-  claim every node, users in result {
-    every entry: Int { users.has(entry) == needs(entries, entry, node) }
-  }
-
-  var users = List.filled(graph.sizes.size, BitSet.new())
-  for position, entry in entries {
-    invariant every node, set in users {
-      every at: Int { set.has(at) == (at < position and needs(entries, at, node)) }
-    }
-
-    add_to_each(edit users, entry.needs, position)
-  }
-
-  users
-}
 
 internal fn add_to_each(edit sets: [BitSet], places: BitSet, number: Size) {
   proved require is_below(places, sets.size)

@@ -12,11 +12,16 @@ pub type Survey {
   pub readonly routes: Routes,
 }
   claim are_entries(@entries, @graph) and @routes.are_among(@entries, @graph)
-  claim every node: Int { is_needed(@entries, node) == rules.is_used(@graph, node) }
+  claim every node: Int {
+    is_needed(@entries, @graph, node) == rules.is_used(@graph, node)
+  }
 
 internal fn Survey.new(graph: Network, take entries: List<Entry>, shares: [Share]) -> Survey {
   proved require are_entries(entries, graph), are_shares(shares, entries, graph)
-  proved require every node: Int { is_needed(entries, node) == rules.is_used(graph, node) }
+  proved require every node: Int {
+    is_needed(entries, graph, node) == rules.is_used(graph, node)
+  }
+
   claim identical(result.graph, graph) and identical(result.entries, old entries)
 
   Survey { graph, routes: Routes(graph, entries, shares), entries }
@@ -24,7 +29,7 @@ internal fn Survey.new(graph: Network, take entries: List<Entry>, shares: [Share
 
 // Whether the entry at this position needs a node.
 pub spec fn Survey.needs(self, entry: Int, node: Int) -> Bool {
-  0 <= entry < @entries.size and @entries[entry].needs.has(node)
+  0 <= entry < @entries.size and rules.needs(@graph, @entries[entry].node, node)
 }
 
 // The total size of those of `nodes` that the entry at this position doesn't need.

@@ -99,7 +99,10 @@ spec fn is_filled(listed: [Size], candidates: [Candidate], left: Int) -> Bool {
 
 proof fn routes_carry_over(site: Site, graph: Network, names: [Text], entries: [Entry]) {
   require is_equivalent(graph, site.nodes, site.entry_points, names), are_entries(entries, graph)
-  require every node: Int { is_needed(entries, node) == numbered.is_used(graph, node) }
+  require every node: Int {
+    is_needed(entries, graph, node) == numbered.is_used(graph, node)
+  }
+
   require site.routes.are_among(entries, graph), site.names.size == entries.size
   require every at, entry in entries { site.names[at] == names[entry.node] }
   require rules.lists_each_entry(site.nodes, site.entry_points, site.plan)

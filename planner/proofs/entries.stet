@@ -4,11 +4,13 @@ part of entries
 
 proof fn entries_need_what_is_used(entries: [Entry], graph: Network) {
   require are_entries(entries, graph)
-  claim every node: Int { is_needed(entries, node) == rules.is_used(graph, node) }
+  claim every node: Int {
+    is_needed(entries, graph, node) == rules.is_used(graph, node)
+  }
 
   prove every entry in entries {
     every node: Int {
-      if entry.needs.has(node) { rules.is_used(graph, node) }
+      if rules.needs(graph, entry.node, node) { rules.is_used(graph, node) }
     }
   } by {
     needs_are_used(graph, entry.node)
@@ -16,7 +18,7 @@ proof fn entries_need_what_is_used(entries: [Entry], graph: Network) {
 
   prove every steps: network.Steps, node: Int {
     if network.is_reached_in(graph.links(), graph.starts, node, steps.count) {
-      is_needed(entries, node)
+      is_needed(entries, graph, node)
     }
   } by {
     used_is_needed(entries, graph, node, steps.count)
@@ -61,11 +63,13 @@ proof fn used_is_needed(entries: [Entry], graph: Network, node: Int, steps: Int)
   require are_entries(entries, graph)
   require network.is_reached_in(graph.links(), graph.starts, node, steps)
   decreases steps
-  claim is_needed(entries, node)
+  claim is_needed(entries, graph, node)
 
   prove every entry in entries {
-    entry.needs.has(entry.node) and every from: Int, to: Int {
-      if entry.needs.has(from) and has_link(graph.immediate, from, to) { entry.needs.has(to) }
+    rules.needs(graph, entry.node, entry.node) and every from: Int, to: Int {
+      if rules.needs(graph, entry.node, from) and has_link(graph.immediate, from, to) {
+        rules.needs(graph, entry.node, to)
+      }
     }
   } by {
     network.reach_is_closed(graph.immediate, [entry.node])
@@ -75,7 +79,7 @@ proof fn used_is_needed(entries: [Entry], graph: Network, node: Int, steps: Int)
     prove every from in 0..graph.sizes.size {
       if has_link(graph.links(), from, node)
           and network.is_reached_in(graph.links(), graph.starts, from, steps - 1) {
-        is_needed(entries, node)
+        is_needed(entries, graph, node)
       }
     } by {
       used_is_needed(entries, graph, from, steps - 1)

@@ -103,9 +103,9 @@ proof fn closed_set_needs_what_is_used(survey: Survey, set: BitSet, node: Int, s
 
   graph = survey.graph
   prove every entry in survey.entries {
-    entry.needs.has(entry.node) and every from: Int, to: Int {
-      if entry.needs.has(from) and network.has_link(graph.immediate, from, to) {
-        entry.needs.has(to)
+    rules.needs(graph, entry.node, entry.node) and every from: Int, to: Int {
+      if rules.needs(graph, entry.node, from) and network.has_link(graph.immediate, from, to) {
+        rules.needs(graph, entry.node, to)
       }
     }
   } by {

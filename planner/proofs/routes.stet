@@ -14,7 +14,10 @@ spec fn share_opens(share: Share, graph: Network, entry: Int, next: Int) -> Bool
 
 proof fn shares_open_what_entries_do(shares: [Share], entries: [Entry], graph: Network) {
   require are_entries(entries, graph), are_shares(shares, entries, graph)
-  require every node: Int { is_needed(entries, node) == rules.is_used(graph, node) }
+  require every node: Int {
+    is_needed(entries, graph, node) == rules.is_used(graph, node)
+  }
+
   claim every from, opener in entries {
     every next: Size {
       rules.opens(graph, opener.node, next)
