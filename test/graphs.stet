@@ -1,6 +1,6 @@
 // What the scripts that time large graphs share.
 
-import chunkplan { Node, Problem }
+import chunkplan { Node, Plan, Problem }
 
 // The work that's timed takes a few seconds. This leaves room for a slow or busy machine.
 const most_time = 25s
@@ -19,3 +19,26 @@ pub fn numbered(prefix: Str, count: Size, size: Size) -> List<Node> {
 }
 
 pub fn names(nodes: [Node]) -> List<Text> { nodes.map(node => node.name) }
+
+// The plain planner is too slow for these graphs. So `wanted` is the fingerprint of the plan that
+// was made when the planner still took no shortcuts, and weighed every partner.
+pub fn expect_plan(plan: Plan, chunk_count: Size, wanted: u64) {
+  var print = u64(0)
+  for chunk in plan.chunks {
+    print = mixed(print, chunk.nodes.join(" ").bytes.map(byte => Size(byte)))
+  }
+
+  for entry in plan.entries { print = mixed(print, entry.loads) }
+
+  if plan.chunks.size != chunk_count or print != wanted {
+    Log.line("{plan.chunks.size} chunks, with the fingerprint {print}")
+    panic("the plan has changed")
+  }
+}
+
+// Adds a list to a fingerprint.
+pub fn mixed(print: u64, numbers: [Size]) -> u64 {
+  var next = print
+  for number in numbers { next = (next ^ u64(number)) *% 1_099_511_628_211 }
+  next +% 1
+}
