@@ -2,7 +2,7 @@
 
 import chunkplan { Node, ahead_lists, plan, run_lists }
 import random
-import ./graphs { expect_plan, names, numbered, timed }
+import ./graphs { Opening, expect_plan, link_pages, names, numbered, timed }
 
 const shared_count = 98_000
 
@@ -47,4 +47,21 @@ fn eight_dialogs_each() {
   _ = timed("its ahead lists", () => ahead_lists(nodes, ["page0"]))
 }
 
-fn main() { eight_dialogs_each() }
+// The dialogs' names may sort before the pages' or after them.
+fn drawn_dialogs(edit rng: random.Rng, opening: Opening) {
+  page_count = 1_500 + rng.below(1_000)
+  dialogs = numbered(if rng.below(2) == 0 { "dialog" } else { "sheet" }, 100 + rng.below(900), 100)
+  opened = 1 + rng.below(60)
+  var nodes = application(edit rng, numbered("page", page_count, 100), dialogs, opened)
+  entry_points = link_pages(edit rng, edit nodes, page_count, opening)
+
+  shape = "{page_count} pages {opening.name}, and {opened} of {dialogs.size} dialogs each"
+  _ = timed(shape, () => plan(nodes, entry_points))
+}
+
+fn main() {
+  eight_dialogs_each()
+
+  var rng = random.new(1)
+  for opening in Opening.all { drawn_dialogs(edit rng, opening) }
+}

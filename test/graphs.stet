@@ -1,6 +1,7 @@
 // What the scripts that time large graphs share.
 
 import chunkplan { Node, Plan, Problem }
+import random
 
 // The work that's timed takes a few seconds. This leaves room for a slow or busy machine.
 const most_time = 25s
@@ -41,4 +42,37 @@ pub fn mixed(print: u64, numbers: [Size]) -> u64 {
   var next = print
   for number in numbers { next = (next ^ u64(number)) *% 1_099_511_628_211 }
   next +% 1
+}
+
+// How the pages of an application open each other.
+pub type Opening = separate | from_home | by_menu | as_tree | as_web
+
+// Links the pages, which are the first nodes, and returns the entry points.
+pub fn link_pages(
+  edit rng: random.Rng,
+  edit nodes: List<Node>,
+  page_count: Size,
+  opening: Opening,
+) -> List<Text> {
+  pages = names(nodes[..page_count])
+  match opening {
+    :separate => return pages
+    :from_home => nodes[0].deferred.extend(pages)
+    :by_menu => {
+      for edit page in nodes[..page_count] { page.immediate.push("menu") }
+      nodes.push(Node { name: "menu", size: 100, deferred: pages })
+    }
+    :as_tree => {
+      width = 2 + rng.below(15)
+      for n in 1..page_count { nodes[(n - 1) / width].deferred.push(pages[n]) }
+    }
+    :as_web => {
+      for n in 1..page_count {
+        nodes[rng.below(n)].deferred.push(pages[n])
+        nodes[n].deferred.push(pages[rng.below(page_count)])
+      }
+    }
+  }
+
+  [pages[0]]
 }
