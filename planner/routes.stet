@@ -10,17 +10,19 @@ import ./network { Network, Steps, are_in_range, fewer_are_missing, has_link, is
 import ./rules
 import ./sharing { Share, add_to_each, are_shares }
 
-// A search runs for every chunk, so it mustn't spend a whole set of bits on each entry. A few links
-// are kept as a list. Many are kept as a menu, which entries may share, and is followed only once.
+// A search runs for every chunk, so it mustn't spend long on each entry. A few links are kept as a
+// list. Many are kept as a menu, which entries may share. A menu is followed only once, and none is
+// once all that's on them has been seen.
 pub type Routes {
   starts: BitSet,
   links: List<List<Size>>,  // What each entry opens, apart from its menus.
   shown: List<List<Size>>,  // The menus of each entry.
   menus: List<BitSet>,      // What each menu opens.
+  on_menus: BitSet,         // What any of them does.
 }
   claim @shown.size == @links.size and is_below(@starts, @links.size)
   claim are_in_range(@links, @links.size) and are_in_range(@shown, @menus.size)
-  claim every menu in @menus { is_below(menu, @links.size) }
+  claim every menu in @menus { is_below(menu, @links.size) and is_within(menu, @on_menus) }
 
 pub spec fn Routes.count(self) -> Int { @links.size }
 
@@ -93,7 +95,7 @@ internal fn Routes.new(graph: Network, entries: [Entry], shares: [Share]) -> Rou
   }
 
   nothing = List.filled(entries.size, List<Size>())
-  var routes = Routes { starts, links: nothing, shown: nothing, menus: [] }
+  var routes = Routes { starts, links: nothing, shown: nothing, menus: [], on_menus: BitSet.new() }
   spec blank = routes
 
   // A search takes about as long over this many links as over one menu. It only affects speed.
@@ -113,8 +115,8 @@ internal fn Routes.new(graph: Network, entries: [Entry], shares: [Share]) -> Rou
     }
 
     targets = look_up(graph.deferred_targets(BitSet.of(share.nodes)).list(), positions, entries)
-    if share.users.count() > few and targets.count() > few {
-      routes.add_menu(share.users.list(), targets)
+    if targets.count() > few {
+      routes.offer(share.users, targets, few, edit own)
     } else {
       add_all_to_each(edit own, share.users, targets)
     }
@@ -122,6 +124,7 @@ internal fn Routes.new(graph: Network, entries: [Entry], shares: [Share]) -> Rou
 
   proof shares_open_what_entries_do(shares, entries, graph)
   spec shared = routes
+  popular = in_many(own, 8)
   for entry, targets in own {
     invariant routes.count() == entries.size and identical(routes.starts, blank.starts)
     invariant every later in entry..own.size { routes.links[later].size == 0 }
@@ -131,14 +134,76 @@ internal fn Routes.new(graph: Network, entries: [Entry], shares: [Share]) -> Rou
       }
     }
 
-    if targets.count() > few {
-      routes.add_menu([entry], targets)
-    } else {
-      routes.links[entry] = targets.list()
-    }
+    (listed, menu) = split_links(targets, popular, few)
+    routes.links[entry] = listed.list()
+    if not menu.is_empty() { routes.add_menu([entry], menu) }
   }
 
   routes
+}
+
+// Returns the entries that are in more than `limit` of these sets. There's a set for each entry.
+fn in_many(sets: [BitSet], limit: Int) -> BitSet {
+  proved require every set in sets { is_below(set, sets.size) }
+
+  var counts = List.filled(sets.size, 0), many = BitSet.new()
+  for set in sets {
+    for entry in set.iter() {
+      if counts[entry] < limit { counts[entry] += 1 } else { many.add(entry) }
+    }
+  }
+
+  many
+}
+
+// Splits an entry's own links into those to list and those to put on a menu. A search soon sees the
+// `popular` entries, so it can stop following menus sooner if the others are kept off them.
+fn split_links(targets: BitSet, popular: BitSet, few: Size) -> (BitSet, BitSet) {
+  claim every to: Int { targets.has(to) == (result.0.has(to) or result.1.has(to)) }
+
+  if targets.count() <= few { return (targets, BitSet.new()) }
+
+  var listed = copy targets, menu = copy targets
+  listed.remove_all(popular)
+  if listed.count() > 4 * few { listed.clear() }
+  menu.remove_all(listed)
+  (listed, menu)
+}
+
+// Gives `targets` to each of `users`, as a shared menu if enough of them have room for one more. A
+// search goes over all of an entry's menus, so once it has a few, the rest go in its `own` set.
+fn Routes.offer(edit self, users: BitSet, targets: BitSet, few: Int, edit own: [BitSet]) {
+  proved require is_below(users, @count()), is_below(targets, @count()), own.size == @count()
+  claim identical(@starts, old @starts) and identical(@links, old @links)
+  claim every from, set in own {
+    every to: Int {
+      (set.has(to) or @can_open(from, to))
+        == ((old own)[from].has(to)
+          or (old self).can_open(from, to)
+          or (users.has(from) and targets.has(to)))
+    }
+  }
+
+  var others = copy users
+  sharers = users.list().filter(user => @shown[user].size < few)
+  if sharers.size > few {
+    @add_menu(sharers, targets)
+    others.remove_all(BitSet.of(sharers))
+  }
+
+  spec given = own
+  listed = others.list()
+  for done, user in listed {
+    invariant every from, set in own {
+      every to: Int {
+        set.has(to)
+          == (given[from].has(to)
+            or (targets.has(to) and any added in listed[..done] { added == from }))
+      }
+    }
+
+    own[user].add_all(targets)
+  }
 }
 
 // Lets each of `users` open each of `targets`.
@@ -151,6 +216,7 @@ fn Routes.add_menu(edit self, users: [Size], targets: BitSet) {
   }
 
   menu = @menus.size
+  @on_menus.add_all(targets)
   @menus.push(targets)
   for user in users { @shown[user].push(menu) }
 }
@@ -215,6 +281,7 @@ pub fn Routes.cover(self, users: BitSet) -> Coverage {
   var seen = copy @starts, queue = @starts.list()
   var followed = BitSet.new()  // These are menus.
   var offered = BitSet.new()   // What those open, until it's queued.
+  var needs_menus = true
 
   // After the starts, an entry is queued at most once, so this many turns follow every route.
   turns = queue.size + @links.size + 1
@@ -232,6 +299,7 @@ pub fn Routes.cover(self, users: BitSet) -> Coverage {
     }
 
     invariant @are_followed(followed, seen, offered)
+    invariant needs_menus or is_within(@on_menus, seen)
     invariant every at in 0..done {
       every to: Int {
         if not users.has(queue[at]) and @can_open(queue[at], to) { seen.has(to) or offered.has(to) }
@@ -240,16 +308,17 @@ pub fn Routes.cover(self, users: BitSet) -> Coverage {
 
     // Queueing what's offered lets the search end as soon as it has seen every entry. That goes
     // over whole sets, so it isn't done on every turn.
-    if done == queue.size or done % 256 == 0 {
+    if done == queue.size or done % 256 == 16 {
       offered.remove_all(seen)
       enqueue(edit queue, edit seen, offered.list())
       if done == queue.size or seen.complement(@links.size).is_empty() { break }
+      needs_menus = not seen.has_all(@on_menus)
     }
 
     from = queue[done]
     if users.has(from) { continue }
     enqueue(edit queue, edit seen, @links[from])
-    @follow_menus(from, edit followed, edit offered)
+    if needs_menus { @follow_menus(from, edit followed, edit offered) }
   }
 
   prove every from: Int, to: Int {

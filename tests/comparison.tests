@@ -120,6 +120,25 @@ test "plans with menus of every size are the plain planner's" {
   }
 }
 
+// An entry only shares a few menus, and its own links are kept by how many others have them too.
+test "plans with many menus on each screen are the plain planner's" {
+  set_time_limit(120s)
+  screen_count = each(12, 20, 40, 100)
+  var rng = random.new(u64(screen_count))
+  for _ in 0..200 / screen_count {
+    var nodes = random_nodes(edit rng, screen_count)
+    for n in 0..12 { nodes.push(Node { name: "dialog{n}", size: rng.below(12) }) }
+    for menu in 0..30 {
+      name = "menu{menu}"
+      deferred = List.filled_by(rng.below(12), _ => "dialog{rng.below(12)}")
+      nodes.push(Node { name, size: rng.below(12), deferred })
+      for _ in 0..rng.below(screen_count) { nodes[rng.below(screen_count)].immediate.push(name) }
+    }
+
+    expect plan(nodes, ["n0", "n1"]) == plain_plan(nodes, ["n0", "n1"], Options {})
+  }
+}
+
 test "run lists are the plain planner's" {
   set_time_limit(120s)
   screen_count = each(1, 2, 3, 5, 8, 12, 30, 70, 150)

@@ -36,6 +36,12 @@ proof fn shares_open_what_entries_do(shares: [Share], entries: [Entry], graph: N
   }
 }
 
+spec fn is_within(set: BitSet, bound: BitSet) -> Bool {
+  every entry: Int {
+    if set.has(entry) { bound.has(entry) }
+  }
+}
+
 spec fn is_queued(seen: BitSet, queue: [Size]) -> Bool {
   every entry: Int {
     seen.has(entry) == any queued in queue { queued == entry }
