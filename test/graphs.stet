@@ -3,10 +3,10 @@
 import chunkplan { Node, Plan, Problem }
 import random
 
-// The work that's timed takes a few seconds. This leaves room for a slow or busy machine.
-const most_time = 25s
-
-pub fn timed<T>(shape: Str, work: fn() -> T fails Problem) -> T fails Problem {
+// Most of the work that's timed takes a few seconds. The default leaves room for a slow or busy
+// machine.
+pub fn timed<T>(shape: Str, work: fn() -> T fails Problem, most_time: Duration = 25s) -> T
+    fails Problem {
   started = Clock.monotonic()
   answer = work()
   taken = Clock.monotonic() - started
@@ -75,4 +75,26 @@ pub fn link_pages(
   }
 
   [pages[0]]
+}
+
+// Pages of size 500, followed by shared nodes of drawn sizes. Each page needs `needs` of those, and
+// each of those but the first needs `links` earlier ones.
+pub fn pages_and_shared(
+  edit rng: random.Rng,
+  page_count: Size,
+  needs: Size,
+  links: Size,
+) -> List<Node> {
+  shared_count = 100_000 - page_count
+  var nodes = numbered("page", page_count, 500)
+  for edit page in nodes {
+    page.immediate = List.filled_by(needs, _ => "shared{rng.below(shared_count)}")
+  }
+
+  for n in 0..shared_count {
+    immediate = List.filled_by(if n == 0 { 0 } else { links }, _ => "shared{rng.below(n)}")
+    nodes.push(Node { name: "shared{n}", size: 1 + rng.below(4_000), immediate })
+  }
+
+  nodes
 }
