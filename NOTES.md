@@ -44,7 +44,8 @@
   list or other ahead list counts on it, so only load lists make a chunk certain.
 - A merge is judged by its charge, and not by its exact cost. So an affordable merge may be passed
   over, or a more wasteful one chosen.
-- Every partner is weighed for an undersized chunk, however large the graph is.
+- An undersized chunk's partner is the one that weighing every partner would give, however large the
+  graph is.
 - Of two partners with the same charge, the larger is chosen. Any other tie, for a turn or for a
   partner, goes to the earlier chunk. Chunks start in order of their first nodes' names, and a
   merged one takes its partner's place.

@@ -3,6 +3,7 @@
 
 part proofs/merging, proofs/twins
 
+import ./directory { Directory, Estimates, is_listable }
 import ./grouping { Group, Load, are_groups, are_in_order, extra_in, have_own_loaders }
 import ./network { Weight }
 import ./routes { Routes, routes_stay_within }
@@ -129,43 +130,27 @@ fn Merger.run_round(edit self) {
     every at in 0..@groups.size { @is_stuck(at) }
   }
 
+  turn_count = @groups.count(slot => slot is some(group) and group.size < @min_size)
+  if turn_count == 0 { return }
+
+  proof slots_are_listable(@groups, @survey)
+  var directory = Directory(@groups, @room.size, turn_count)
   turns = @smallest_first()
-  var owners = List.filled_by(@groups.size, at => sole_owner(@group(at), @room.size))
   for turn, at in turns {
     invariant if has_no_gaps(@groups) {
       every done in 0..turn { @is_stuck(turns[done]) }
     }
 
-    // A merge may give its partner more entries, so that one's owner is found again.
-    invariant are_sole_owners(owners, @groups, @room.size)
+    invariant identical(directory.slots, @groups) and directory.entry_count() == @room.size
     invariant every later in turn..turns.size { @groups[turns[later]] is not none }
 
-    if @group(at).size < @min_size and @best_partner(at, owners) is some(partner) {
+    if @group(at).size < @min_size and @best_partner(at, directory) is some(partner) {
+      directory.remove(at, @group(at))
+      directory.remove(partner, @group(partner))
       @merge(at, partner)
-      owners[partner] = sole_owner(@group(partner), @room.size)
+      proof slots_are_listable(@groups, @survey)
+      directory.add(partner, @group(partner))
     }
-  }
-}
-
-// Returns the entry that has a group, if all the others lack it, as with a page's own nodes. Only
-// the groups that this entry has can help it, which rules out most pairs without weighing them.
-fn sole_owner(group: Group, entry_count: Size) -> Size? {
-  claim is_sole_owner(result, group, entry_count)
-
-  having = group.lacking.complement(entry_count)
-  first = try having.first_from(0)
-  if having.first_from(first + 1) is none { first } else { none }
-}
-
-spec fn is_sole_owner(owner: Size?, group: Group, entry_count: Int) -> Bool {
-  if owner is some(sole) {
-    every entry in 0..entry_count { entry == sole or group.lacking.has(entry) }
-  }
-}
-
-spec fn are_sole_owners(owners: [Size?], slots: [Group?], entry_count: Int) -> Bool {
-  owners.size == slots.size and every at, slot in slots {
-    if slot is some(group) { is_sole_owner(owners[at], group, entry_count) }
   }
 }
 
@@ -189,24 +174,24 @@ fn Merger.group(self, at: Int) -> read Group {
 
 // Whether each entry that loads `host`, and might not have `guest`, has room for all of `guest`.
 // There mustn't be any such entry if `guest` is eager.
-spec fn can_carry(host: Group, guest: Group, room: [Int]) -> Bool {
+pub spec fn can_carry(host: Group, guest: Group, room: [Int]) -> Bool {
   not host.is_barred_from(guest) and every load in host.loads {
     if guest.lacking.has(load.entry) { load.entry < room.size and guest.size <= room[load.entry] }
   }
 }
 
 // Whether a merge helps, and is affordable.
-spec fn can_merge(a: Group, b: Group, room: [Int]) -> Bool {
+pub spec fn can_merge(a: Group, b: Group, room: [Int]) -> Bool {
   helps(a, b) and can_carry(a, b, room) and can_carry(b, a, room)
 }
 
 // What the entries with these loads would pay together for `guest`.
-spec fn price(loads: [Load], guest: Group) -> Int {
+pub spec fn price(loads: [Load], guest: Group) -> Int {
   loads.sum(load => if guest.lacking.has(load.entry) { guest.size } else { 0 })
 }
 
 // The waste of a merge is what the loaders of each group would pay for the other.
-spec fn waste_of(a: Group, b: Group) -> Int { price(a.loads, b) + price(b.loads, a) }
+pub spec fn waste_of(a: Group, b: Group) -> Int { price(a.loads, b) + price(b.loads, a) }
 
 // Whether `partner` wastes less than `other` does, or wastes the same and is no smaller.
 spec fn is_as_good(group: Group, partner: Group, other: Group) -> Bool {
@@ -214,18 +199,17 @@ spec fn is_as_good(group: Group, partner: Group, other: Group) -> Bool {
     or (waste_of(group, partner) == waste_of(group, other) and partner.size >= other.size)
 }
 
-// Whether `best` is the best partner among the first `count` slots, or is none if the group can
-// merge with none of them.
-spec fn is_best(groups: [Group?], room: [Int], at: Int, best: Int?, count: Int) -> Bool {
-  0 <= at < groups.size and 0 <= count <= groups.size and groups[at] is some(group) and match best {
-    none => every other_at in 0..count {
+// Whether `best` is the best partner, or is none if the group can merge with no other.
+spec fn is_best(groups: [Group?], room: [Int], at: Int, best: Int?) -> Bool {
+  0 <= at < groups.size and groups[at] is some(group) and match best {
+    none => every other_at in 0..groups.size {
       if other_at != at and groups[other_at] is some(other) { not can_merge(group, other, room) }
     }
-    some(partner_at) => 0 <= partner_at < count
+    some(partner_at) => 0 <= partner_at < groups.size
       and partner_at != at
       and groups[partner_at] is some(partner)
       and can_merge(group, partner, room)
-      and every other_at in 0..count {
+      and every other_at in 0..groups.size {
         if other_at != at and groups[other_at] is some(other) and can_merge(group, other, room) {
           is_as_good(group, partner, other)
         }
@@ -236,46 +220,103 @@ spec fn is_best(groups: [Group?], room: [Int], at: Int, best: Int?, count: Int) 
 // Of the partners that help and are affordable, returns the one that wastes the least. A tie goes
 // to the largest, which keeps two groups with the same loaders from both growing too large to be
 // merged.
-fn Merger.best_partner(self, at: Int, owners: [Size?]) -> Int? {
-  proved require are_sole_owners(owners, @groups, @room.size)
+fn Merger.best_partner(self, at: Int, directory: Directory) -> Int? {
+  proved require identical(directory.slots, @groups), directory.entry_count() == @room.size
   proved require 0 <= at < @groups.size, @groups[at] is not none
-  claim is_best(@groups, @room, at, result, @groups.size)
+  claim is_best(@groups, @room, at, result)
 
   group = @group(at)
-  owner = owners[at]
+  proof slots_are_listable(@groups, @survey)
+  candidates = directory.candidates(group, @room)
+  estimates = Estimates(directory, at, group, candidates)
+  ceiling = @likely_waste(at, estimates)
   var best: Int? = none, least_waste = i128.max_value(), best_size = -1
-  for other_at, other_owner in owners {
-    invariant is_best(@groups, @room, at, best, other_at)
+  for other_at in candidates.iter() {
     invariant if best is some(chosen) {
-      @groups[chosen] is some(partner)
-        and least_waste == waste_of(group, partner)
+      0 <= chosen < @groups.size
+        and chosen != at
+        and @groups[chosen] is some(partner)
+        and can_merge(group, partner, @room)
+        and 0 <= least_waste == waste_of(group, partner)
         and best_size == partner.size
     } else {
       least_waste == i128.max_value() and best_size == -1
     }
 
-    prove if @groups[other_at] is some(candidate) and helps(group, candidate) {
-      (if other_owner is some(entry) { not group.lacking.has(entry) })
-        and (if owner is some(entry) { not candidate.lacking.has(entry) })
-    } by {
-      if @groups[other_at] is some(candidate) { helpers_share_an_entry(group, candidate, @survey) }
+    invariant every done, slot in @groups {
+      if done != at
+          and not _rest.has(done)
+          and slot is some(other)
+          and can_merge(group, other, @room)
+          and waste_of(group, other) <= ceiling {
+        best is not none
+          and (least_waste < waste_of(group, other)
+            or (least_waste == waste_of(group, other) and best_size >= other.size))
+      }
     }
 
-    if other_owner is some(entry) and group.lacking.has(entry) { continue }
-    other = @groups[other_at] else continue
-    if other_at == at or (owner is some(entry) and other.lacking.has(entry)) { continue }
+    proof if @groups[other_at] is some(other) {
+      price_is_bounded(group.loads, other)
+      price_is_bounded(other.loads, group)
+    }
 
-    proof price_is_bounded(group.loads, other)
-    proof price_is_bounded(other.loads, group)
-    for_group = waste(group, other, @room, least_waste) else continue
-    for_other = waste(other, group, @room, least_waste - for_group) else continue
-    total = for_group + for_other
+    limit = min(least_waste, ceiling)
+    if estimates.least_waste(other_at) > limit or other_at == at { continue }
+    other = @group(other_at)
+    total = weigh(group, other, @room, limit) else continue
     if (total < least_waste or other.size > best_size) and is_helpful(group, other) {
       (best, least_waste, best_size) = (other_at, total, other.size)
     }
   }
 
   best
+}
+
+// Returns the waste of the merge that looks cheapest, or the largest i128 if it can't be made. With
+// no such limit to start from, each of a long run of partners might be better than the last, and
+// have to be weighed in full.
+fn Merger.likely_waste(self, at: Int, estimates: Estimates) -> i128 {
+  proved require identical(estimates.directory.slots, @groups), estimates.at == at
+  proved require every n: Int {
+    if estimates.candidates.has(n) { 0 <= n < @groups.size and @groups[n] is not none }
+  }
+
+  claim result >= 0
+  claim result == i128.max_value() or any other_at, slot in @groups {
+    other_at != at
+      and @groups[at] is some(group)
+      and slot is some(other)
+      and can_merge(group, other, @room)
+      and waste_of(group, other) == result
+  }
+
+  var likely = at, least = i128.max_value()
+  for other_at in estimates.candidates.iter() {
+    invariant 0 <= likely < @groups.size and @groups[likely] is not none
+
+    estimate = estimates.least_waste(other_at)
+    if estimate < least and other_at != at { (likely, least) = (other_at, estimate) }
+  }
+
+  proof slots_are_listable(@groups, @survey)
+  group = @group(at)
+  other = @group(likely)
+  if likely == at or not is_helpful(group, other) { return i128.max_value() }
+  weigh(group, other, @room, i128.max_value()) else i128.max_value()
+}
+
+// Returns the waste of a merge, or none if some entry can't afford it or it's over `limit`.
+fn weigh(a: Group, b: Group, room: [Int], limit: i128) -> i128? {
+  proved require limit >= 0, is_listable(a, room.size), is_listable(b, room.size)
+  claim (result is not none)
+    == (can_carry(a, b, room) and can_carry(b, a, room) and waste_of(a, b) <= limit)
+  claim if result is some(total) { 0 <= total == waste_of(a, b) }
+
+  proof price_is_bounded(a.loads, b)
+  proof price_is_bounded(b.loads, a)
+  for_a = try waste(a, b, room, limit)
+  for_b = try waste(b, a, room, limit - for_a)
+  for_a + for_b
 }
 
 fn is_helpful(a: Group, b: Group) -> Bool {
@@ -287,7 +328,7 @@ fn is_helpful(a: Group, b: Group) -> Bool {
 
 // Each entry that loads `host`, and might not have `guest`, would pay for all of `guest`. This
 // returns what they'd pay together, or none if one of them can't afford it or it's over `limit`.
-// Most of the planner's time is spent here, and the limit ends most calls after an entry or two.
+// The limit ends most calls after an entry or two.
 inline fn waste(host: Group, guest: Group, room: [Int], limit: i128) -> i128? {
   proved require limit >= 0, guest.size >= 0, every load in host.loads { load.entry < room.size }
   proved require every load in host.loads { not host.lacking.has(load.entry) }
@@ -310,7 +351,7 @@ inline fn waste(host: Group, guest: Group, room: [Int], limit: i128) -> i128? {
 }
 
 fn Merger.merge(edit self, from: Int, into: Int) {
-  proved require is_best(@groups, @room, from, into, @groups.size)
+  proved require is_best(@groups, @room, from, into)
   proved require @groups[from] is some(group) and group.size < @min_size
   claim @groups.size == old @groups.size and @groups[from] is none and @groups[into] is not none
   claim every at in 0..@groups.size {

@@ -96,6 +96,28 @@ test "plans with nested libraries are the plain planner's" {
   expect plan(marked, pages, options) == plain_plan(marked, pages, options)
 }
 
+// With hundreds of chunks, most partners are ruled out by their sizes, their loaders' room or an
+// estimate. Few sizes make many ties, which none of that may change.
+test "plans with many scattered nodes are the plain planner's" {
+  set_time_limit(120s)
+  (allowance, opener_count) = (each(2, 12, 1_000), each(0, 3, 25))
+  var rng = random.new(u64(allowance + opener_count))
+  var nodes = List.filled_by(200, n => Node { name: "n{n}", size: rng.below(4) })
+  var entry_points = List<Text>()
+  for page in 0..25 {
+    nodes[page].immediate = List.filled_by(25, _ => "n{25 + rng.below(1 + rng.below(175))}")
+    if page == 0 or opener_count == 0 {
+      entry_points.push("n{page}")
+    } else {
+      nodes[rng.below(min(page, opener_count))].deferred.push("n{page}")
+    }
+  }
+
+  if each(false, true) { nodes = with_some_eager(edit rng, nodes) }
+  options = Options { min_chunk_size: 10, allowance }
+  expect plan(nodes, entry_points, options) == plain_plan(nodes, entry_points, options)
+}
+
 fn add_menus(edit rng: random.Rng, edit nodes: List<Node>, screen_count: Size) {
   for menu in 0..4 {
     name = "menu{menu}"

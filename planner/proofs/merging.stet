@@ -103,10 +103,10 @@ proof fn price_is_bounded(loads: [Load], guest: Group) {
   claim 0 <= price(loads, guest) <= loads.size * Int.max_value()
 }
 
-proof fn helpers_share_an_entry(a: Group, b: Group, survey: Survey) {
-  require a.is_sound(survey), b.is_sound(survey), helps(a, b)
-  claim any entry in 0..survey.entries.size {
-    not a.lacking.has(entry) and not b.lacking.has(entry)
+proof fn slots_are_listable(slots: [Group?], survey: Survey) {
+  require are_slots(slots, survey)
+  claim every slot in slots {
+    if slot is some(group) { is_listable(group, survey.entries.size) }
   }
 }
 

@@ -21,7 +21,7 @@ spec fn large_have_own_loaders(slots: [Group?], min_size: Int) -> Bool {
 spec fn Merger.is_stuck(self, at: Int) -> Bool {
   0 <= at < @groups.size
     and @groups[at] is some(group)
-    and (group.size >= @min_size or is_best(@groups, @room, at, none, @groups.size))
+    and (group.size >= @min_size or is_best(@groups, @room, at, none))
 }
 
 proof fn stuck_groups_are_settled(merger: Merger, groups: [Group]) {
@@ -46,7 +46,7 @@ proof fn stuck_groups_are_settled(merger: Merger, groups: [Group]) {
 }
 
 proof fn merged_group_has_no_large_twin(merger: Merger, from: Int, into: Int, merged: Group) {
-  require is_best(merger.groups, merger.room, from, into, merger.groups.size)
+  require is_best(merger.groups, merger.room, from, into)
   require merger.groups[from] is some(small)
     and merger.groups[into] is some(partner)
     and small.size < merger.min_size

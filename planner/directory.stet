@@ -1,0 +1,359 @@
+// Finds the few groups that are worth weighing as partners for another. Here an entry is a position
+// in the list of entries, and a slot is a position in the merger's list of groups.
+//
+// Weighing a partner reads it from far away in memory. The sets here have a bit for each slot, so
+// they rule out thousands in that time. The numbers that choose which sets to use only affect
+// speed.
+
+part proofs/directory
+
+import bitset { BitSet }
+import ./grouping { Group, Load, are_in_order }
+import ./merging { can_carry, can_merge, helps, price, waste_of }
+import ./network { is_below, missing }
+import ./rules
+import ./sharing { add_to_each }
+
+pub type Directory {
+  pub readonly slots: ProofOnly<List<Group?>>,
+  live: BitSet,  // The slots that aren't gaps.
+  loaded: List<BitSet>,  // The groups that each entry loads.
+  had: List<BitSet>,  // Those, and the ones that it's certain to have. It may leave out `common`.
+  common: BitSet,  // The groups that more than `most_certain` entries are certain to have.
+  most_certain: Int,
+  tiers: List<Tier>,  // In order of size.
+  outlines: List<Outline>,
+}
+  claim @loaded.size == @had.size and @outlines.size == @slots.size and is_below(@live, @slots.size)
+  claim every at, slot in @slots {
+    if slot is some(group) { @describes(at, group) } else { @is_blank(at) }
+  }
+
+// The groups that are no smaller than `least`.
+data Tier { least: Int, slots: BitSet }
+
+// A group's size, how many entries load it, and at most how many load it or are certain to have it.
+data Outline { size: Int, loaders: Size, holders: Size }
+
+pub spec fn Directory.entry_count(self) -> Int { @had.size }
+
+// `turn_count` is how many groups will look for a partner.
+internal fn Directory.new(slots: [Group?], entry_count: Size, turn_count: Size) -> Directory {
+  proved require entry_count <= Size.max_items(),
+    every slot in slots {
+      if slot is some(group) { is_listable(group, entry_count) }
+    }
+
+  claim identical(result.slots, slots) and result.entry_count() == entry_count
+
+  sizes = slots.filter_map(slot => slot?.size).sorted()
+  var tiers = List<Tier>()
+  for at in 0..sizes.size by 1 + sizes.size / 64 {
+    invariant every tier in tiers {
+      every n: Int { not tier.slots.has(n) }
+    }
+
+    tiers.push(Tier { least: sizes[at], slots: BitSet.new() })
+  }
+
+  nothing = List.filled(entry_count, BitSet.new())
+  var directory = Directory {
+    slots: proof_only(slots.map(_ => no_group())),
+    live: BitSet.new(),
+    loaded: nothing,
+    had: nothing,
+    common: BitSet.new(),
+    // Listing a group under more entries would take longer than weighing it on every turn.
+    most_certain: turn_count / 4,
+    tiers,
+    outlines: List.filled(slots.size, Outline { size: 0, loaders: 0, holders: 0 }),
+  }
+
+  for at, slot in slots {
+    invariant directory.slots.size == slots.size and directory.entry_count() == entry_count
+    invariant every place, listed in directory.slots {
+      if place < at { identical(listed, slots[place]) } else { listed is none }
+    }
+
+    if slot is some(group) { directory.add(at, group) }
+  }
+
+  directory
+}
+
+internal fn Directory.add(edit self, at: Size, group: Group) {
+  proved require at < @slots.size, @slots[at] is none, is_listable(group, @entry_count())
+  claim identical(@slots, (old @slots).with_item_at(at, some(group)))
+  claim @entry_count() == (old self).entry_count()
+
+  holders = group.lacking.complement(@had.size)
+  var most_holders = @had.size
+  if holders.count() - group.loads.size > @most_certain {
+    @common.add(at)
+  } else {
+    add_to_each(edit @had, holders, at)
+    listed = holders.list()
+    proof missing_are_listed(group.lacking, listed, @had.size)
+    most_holders = listed.size
+  }
+
+  add_to_each(edit @loaded, BitSet.of(group.loads.map(load => load.entry)), at)
+  add_to_tiers(edit @tiers, at, group.size)
+  @outlines[at] = Outline { size: group.size, loaders: group.loads.size, holders: most_holders }
+  @live.add(at)
+  @slots = proof_only(@slots.with_item_at(at, some(group)))
+}
+
+// `had` and `common` keep the slot, since it's harmless for them to have too many.
+internal fn Directory.remove(edit self, at: Size, group: Group) {
+  proved require at < @slots.size, @slots[at] is some(listed) and identical(listed, group)
+  claim identical(@slots, (old @slots).with_item_at(at, no_group()))
+  claim @entry_count() == (old self).entry_count()
+
+  remove_from_loaders(edit @loaded, group.loads, at)
+  remove_from_tiers(edit @tiers, at)
+  @live.remove(at)
+  @slots = proof_only(@slots.with_item_at(at, no_group()))
+}
+
+fn add_to_tiers(edit tiers: [Tier], slot: Size, size: Int) {
+  claim every at, tier in tiers {
+    tier.least == (old tiers)[at].least and every n: Int {
+      tier.slots.has(n) == ((old tiers)[at].slots.has(n) or (n == slot and size >= tier.least))
+    }
+  }
+
+  for edit tier in tiers {
+    if size >= tier.least { tier.slots.add(slot) }
+  }
+}
+
+fn remove_from_tiers(edit tiers: [Tier], slot: Size) {
+  claim every at, tier in tiers {
+    tier.least == (old tiers)[at].least and every n: Int {
+      tier.slots.has(n) == ((old tiers)[at].slots.has(n) and n != slot)
+    }
+  }
+
+  for edit tier in tiers { tier.slots.remove(slot) }
+}
+
+fn remove_from_loaders(edit sets: [BitSet], loads: [Load], slot: Size) {
+  proved require every load in loads { load.entry < sets.size }
+  claim every entry, set in sets { is_removed(set, (old sets)[entry], entry, loads, slot) }
+
+  for at, load in loads {
+    invariant every entry, set in sets {
+      is_removed(set, (old sets)[entry], entry, loads[..at], slot)
+    }
+
+    sets[load.entry].remove(slot)
+  }
+}
+
+// Returns slots that include every partner that helps `group`, and that the entries have room for.
+internal fn Directory.candidates(self, group: Group, room: [Int]) -> BitSet {
+  proved require room.size == @entry_count(), is_listable(group, room.size)
+  claim every at: Int {
+    if result.has(at) { 0 <= at < @slots.size and @slots[at] is not none }
+  }
+
+  claim every at, slot in @slots {
+    if slot is some(other) and can_merge(group, other, room) { result.has(at) }
+  }
+
+  var found = @sharing_an_entry(group)
+  found.retain_all(@live)
+  found.remove_all(@too_large_for(group, room))
+  @remove_unable_hosts(edit found, group, room)
+  found
+}
+
+// Returns slots that include each group that some entry has along with this one.
+fn Directory.sharing_an_entry(self, group: Group) -> BitSet {
+  proved require is_listable(group, @entry_count())
+  claim every at, slot in @slots {
+    if slot is some(other) and helps(group, other) { result.has(at) }
+  }
+
+  var found = copy @common, used = 0
+  holders = group.lacking.complement(@had.size)
+  for entry in holders.iter() {
+    invariant 0 <= used < 64
+    invariant every at: Int {
+      if @common.has(at) { found.has(at) }
+    }
+
+    invariant every done, set in @had {
+      every at: Int {
+        if holders.has(done) and not _rest.has(done) and set.has(at) { found.has(at) }
+      }
+    }
+
+    found.add_all(@had[entry])
+    used = (used + 1) % 64
+    if used == 0 and found.count() > @outlines.size / 2 { return @live }
+  }
+
+  proof helpers_share_an_entry(self, group)
+  found
+}
+
+// Returns groups that one of the poorest loaders of `host` would be charged for, and can't afford.
+fn Directory.too_large_for(self, host: Group, room: [Int]) -> BitSet {
+  proved require room.size == @entry_count(), is_listable(host, room.size)
+  claim every at, slot in @slots {
+    if slot is some(guest) and result.has(at) { not can_carry(host, guest, room) }
+  }
+
+  var loads = copy host.loads, found = BitSet.new()
+  loads.sort_by_int(load => room[load.entry])
+  for load in loads.first_items(16) {
+    invariant every at, slot in @slots {
+      if slot is some(guest) and found.has(at) and not @common.has(at) {
+        not can_carry(host, guest, room)
+      }
+    }
+
+    tier = @tiers.first_where(tier => tier.least > room[load.entry]) else break
+    var lacked = copy tier.slots
+    lacked.remove_all(@had[load.entry])
+    prove any own in host.loads { own.entry == load.entry }
+    found.add_all(lacked)
+  }
+
+  found.remove_all(@common)
+  found
+}
+
+// Removes groups with a loader that would be charged for `guest`, and can't afford it. It stops
+// once that has taken about as long as it would to weigh those that are left.
+fn Directory.remove_unable_hosts(self, edit found: BitSet, guest: Group, room: [Int]) {
+  proved require room.size == @entry_count()
+  claim every at: Int {
+    if found.has(at) { (old found).has(at) }
+  }
+
+  claim every at, slot in @slots {
+    if slot is some(host) and (old found).has(at) and can_carry(host, guest, room) { found.has(at) }
+  }
+
+  var used = 0, next_look = 0
+  for entry, left in room {
+    invariant 0 <= used <= entry and 0 <= next_look <= 2 * entry + 8
+    invariant every at: Int {
+      if found.has(at) { (old found).has(at) }
+    }
+
+    invariant every at, slot in @slots {
+      if slot is some(host) and (old found).has(at) and can_carry(host, guest, room) {
+        found.has(at)
+      }
+    }
+
+    if not guest.lacking.has(entry) or (guest.size <= left and not guest.is_eager) { continue }
+    if used == next_look {
+      next_look = 2 * used + 8
+      if found.count() <= 8 * next_look { return }
+    }
+
+    found.remove_all(@loaded[entry])
+    used += 1
+  }
+}
+
+// What's known of one group's merges, without reading its partners.
+pub type Estimates {
+  pub readonly directory: read Directory,
+  pub readonly at: Size,
+  pub readonly candidates: read BitSet,
+  // For each candidate, how many of the group's loaders may have it. It's empty if they weren't
+  // counted.
+  overlaps: List<u8>,
+}
+  claim @at < @directory.slots.size
+    and @directory.slots[@at] is some(group)
+    and (@overlaps.size == 0 or are_overlaps(@overlaps, @directory, group.loads, @candidates))
+
+internal fn Estimates.new(
+  directory: Directory,
+  at: Size,
+  group: Group,
+  candidates: BitSet,
+) -> Estimates {
+  proved require at < directory.slots.size,
+    directory.slots[at] is some(listed) and identical(listed, group)
+  proved require is_below(candidates, directory.slots.size)
+  claim identical(result.directory, directory)
+    and result.at == at
+    and identical(result.candidates, candidates)
+
+  Estimates { directory, at, candidates, overlaps: directory.overlaps(group.loads, candidates) }
+}
+
+// Returns an empty list if counting would take longer than it saves.
+fn Directory.overlaps(self, loads: [Load], candidates: BitSet) -> List<u8> {
+  proved require is_below(candidates, @slots.size), every load in loads { load.entry < @had.size }
+  claim result.size == 0 or are_overlaps(result, self, loads, candidates)
+
+  count = candidates.count()
+  if loads.size > 255 or count <= 4 * loads.size { return [] }
+  if loads.size > 16 and @had[loads[0].entry].count_shared(candidates) > count * 16 / loads.size {
+    return []
+  }
+
+  var overlaps = List.filled(@outlines.size, u8(0))
+  for at, load in loads {
+    invariant are_overlaps(overlaps, self, loads[..at], candidates)
+    invariant every overlap in overlaps { overlap <= at }
+
+    var had = copy @had[load.entry]
+    had.retain_all(candidates)
+    count_each(edit overlaps, had)
+  }
+
+  overlaps
+}
+
+fn count_each(edit counts: [u8], places: BitSet) {
+  proved require is_below(places, counts.size), every count in counts { count < 255 }
+  claim every at, count in counts {
+    count == (old counts)[at] + if places.has(at) { 1 } else { 0 }
+  }
+
+  for place in places.iter() {
+    invariant every at, count in counts {
+      count == (old counts)[at] + if places.has(at) and not _rest.has(at) { 1 } else { 0 }
+    }
+
+    counts[place] += 1
+  }
+}
+
+// Returns no more than the waste of a merge with this candidate.
+internal inline fn Estimates.least_waste(self, other_at: Size) -> i128 {
+  proved require @candidates.has(other_at),
+    other_at < @directory.slots.size,
+    @directory.slots[other_at] is not none
+  claim if @directory.slots[@at] is some(group) and @directory.slots[other_at] is some(other) {
+    result <= waste_of(group, other)
+  }
+
+  own = @directory.outlines[@at]
+  its = @directory.outlines[other_at]
+
+  // At most this many of the group's loaders have the other already, and so pay nothing.
+  spared = if @overlaps.is_empty() or @directory.common.has(other_at) {
+    min(own.loaders, its.holders)
+  } else {
+    Int(@overlaps[other_at])
+  }
+
+  // Any more of the other's loaders that are spared have to be certain of the group.
+  its_spared = spared + own.holders - own.loaders
+  proof if @directory.slots[@at] is some(group) and @directory.slots[other_at] is some(other) {
+    waste_is_at_least(group, other, @directory.entry_count(), spared, its_spared)
+  }
+
+  i128(max(own.loaders - spared, 0)) * its.size + i128(max(its.loaders - its_spared, 0)) * own.size
+}
