@@ -1,9 +1,9 @@
 // Gets the ahead lists of 4,000 pages for small budgets, and fails unless that's far quicker than
 // listing all their candidates. Both are timed here, so a slow machine can pass too.
 
-import chunkplan { AheadLists, Weight, ahead_lists }
+import chunkplan { AheadLists, Node, Weight, ahead_lists }
 import random
-import ./graphs { link_pages, mixed, pages_and_shared, timed }
+import ./graphs { link_pages, mixed, names, pages_and_shared, timed }
 
 const page_count = 4_000
 
@@ -46,4 +46,36 @@ fn one_menu() {
   expect_quick(lists, 100_000)
 }
 
-fn main() { one_menu() }
+// Each page has one of a few menus, which each leave out some pages, and may have a dialog of its
+// own. So no two pages need have the same candidates.
+fn drawn_menus(edit rng: random.Rng) {
+  var nodes = pages_and_shared(edit rng, page_count, 50 + rng.below(50), 0)
+  pages = names(nodes[..page_count])
+  menu_count = 1 + rng.below(4)
+  for menu in 0..menu_count {
+    nodes.push(Node {
+      name: "menu{menu}",
+      size: 100,
+      deferred: pages.filter(_ => rng.below(4) > 0),
+    })
+  }
+
+  nodes[0].deferred.extend(pages)
+  for page in 0..page_count {
+    nodes[page].immediate.push("menu{rng.below(menu_count)}")
+    if rng.below(10) == 0 {
+      nodes[page].deferred.push("dialog{page}")
+      nodes.push(Node { name: "dialog{page}", size: rng.below(100) })
+    }
+  }
+
+  lists = timed("{menu_count} menus", () => ahead_lists(nodes, pages[..1]))
+  for most in [1, 5_000, 500_000] { expect_quick(lists, rng.below(most)) }
+}
+
+fn main() {
+  one_menu()
+
+  var rng = random.new(1)
+  for _ in 0..2 { drawn_menus(edit rng) }
+}
