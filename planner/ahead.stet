@@ -38,6 +38,13 @@ fn Loaders.of(set: BitSet, entry_count: Size) -> Loaders {
   if set.count() <= entry_count / 64 { :few(set.list()) } else { :many(set) }
 }
 
+fn Loaders.count(self) -> Size {
+  match self {
+    :few(list) => list.size
+    :many(set) => set.count()
+  }
+}
+
 fn Loaders.has_any(self, entries: BitSet) -> Bool {
   claim result == any entry: Int { @has(entry) and entries.has(entry) }
 
@@ -57,6 +64,20 @@ fn Loaders.count_shared(self, entries: BitSet) -> Size {
 // A prospect that one entry might list, and how many of the entries that it opens load it.
 data Candidate { chunk: Size, size: Weight, demand: Size }
 
+// The prospects that more than `cutoff` entries load. Only these can be in more demand than that,
+// so they're tried first, and often leave no room in the budget for the rest.
+data Shortlist { cutoff: Size, prospects: List<Prospect> }
+
+// An entry's ahead list in the making.
+data Basket {
+  entry: Size,
+  opened: BitSet,
+  budget: Weight,
+  chunks: List<Size> = [],
+  taken: BitSet = BitSet.new(),  // The same chunks, as a set.
+  left: Weight,                  // Of the budget.
+}
+
 pub type Outlook {
   nodes: ProofOnly<List<Node>>,
   entry_points: ProofOnly<List<Text>>,
@@ -64,10 +85,12 @@ pub type Outlook {
   names: ProofOnly<List<Text>>,  // Of the entries.
   positions: Map<Text, Size>,
   routes: Routes,
-  prospects: List<Prospect>,  // In order of size, and then of chunk.
+  prospects: List<Prospect>,    // In order of size, and then of chunk.
+  shortlists: List<Shortlist>,  // The shortest first.
 }
   claim @site().is_sound() and are_numbers(@positions, @names)
-  claim are_prospects(@prospects, @site())
+  claim are_prospects(@prospects, @site()) and has_each_safe_chunk(@prospects, @plan)
+  claim every shortlist in @shortlists { are_prospects(shortlist.prospects, @site()) }
 
 pub spec fn Outlook.is_of(self, nodes: [Node], entry_points: [Text], plan: Plan) -> Bool {
   identical(@nodes, nodes) and @entry_points == entry_points and identical(@plan, plan)
@@ -108,8 +131,30 @@ internal fn Outlook.new(nodes: [Node], entry_points: [Text], plan: Plan) -> Outl
     names: proof_only(names),
     positions,
     routes,
+    shortlists: make_shortlists(prospects),
     prospects,
   }
+}
+
+// Each has up to an eighth as many as the next, so together they add little time or memory.
+fn make_shortlists(prospects: [Prospect]) -> List<Shortlist> {
+  proved require are_by_size(prospects)
+  claim every shortlist in result { are_some_of(shortlist.prospects, prospects) }
+
+  counts = prospects.map(prospect => prospect.loaders.count()).sorted()
+  var shortlists = List<Shortlist>(), length = prospects.size / 8
+  while length > 0 {
+    decreases length
+    invariant 0 <= length <= counts.size / 8
+    invariant every shortlist in shortlists { are_some_of(shortlist.prospects, prospects) }
+
+    cutoff = counts[counts.size - 1 - length]
+    kept = prospects.filter(prospect => prospect.loaders.count() > cutoff)
+    shortlists.insert(0, Shortlist { cutoff, prospects: kept })
+    length /= 8
+  }
+
+  shortlists
 }
 
 // Returns the chunks that are safe to load early, in order of size. An eager one would take effect
@@ -119,6 +164,10 @@ fn safe_chunks(plan: Plan) -> List<Size> {
   claim every chunk in result { chunk < plan.chunks.size and not plan.chunks[chunk].is_eager }
   claim every at, chunk in plan.chunks {
     chunk.is_eager or any listed in result { listed == at }
+  }
+
+  claim every later, chunk in result {
+    every at in 0..later { plan.chunks[result[at]].size <= plan.chunks[chunk].size }
   }
 
   var safe = List<Size>()
@@ -165,37 +214,46 @@ pub fn Outlook.ahead_list(self, name: Str, budget: Weight) -> List<Size>? {
     rules.is_ahead_list(@nodes, @entry_points, @plan, name, budget, list)
   }
 
-  var candidates = @candidates(try @positions.get(name))
-  spec unsorted = candidates
+  entry = try @positions.get(name)
+  opened = @routes.opened_by(entry)
+  if opened.is_empty() { return [] }
 
-  // The sort is stable, so ties stay in the order of the prospects.
-  candidates.sort_by_int(candidate => -candidate.demand)
-  proof order_of_candidates_is_free(candidates, unsorted, @site(), name)
-  fit(candidates, budget)
+  var basket = Basket { entry, opened, budget, left: budget }
+  for shortlist in @shortlists {
+    invariant basket.is_sound(@site()) and basket.entry == entry and basket.budget == budget
+
+    if shortlist.cutoff < opened.count() {
+      candidates = @candidates(shortlist.prospects, basket)
+      @fill(edit basket, candidates.filter(candidate => candidate.demand > shortlist.cutoff))
+    }
+  }
+
+  rest = @candidates(@prospects, basket)
+  @fill(edit basket, rest)
+  basket.chunks
 }
 
-fn Outlook.candidates(self, entry: Size) -> List<Candidate> {
-  proved require entry < @routes.count()
-  claim are_candidates(result, @site(), @names[entry])
+// Returns the candidates among `prospects` that aren't in the basket, and that it has room for.
+fn Outlook.candidates(self, prospects: [Prospect], basket: Basket) -> List<Candidate> {
+  proved require basket.is_sound(@site()), are_prospects(prospects, @site())
+  claim are_candidates(result, @site(), basket)
+  claim every prospect in prospects { is_offered(prospect, result, @site(), basket) }
 
-  opened = @routes.opened_by(entry)
   var candidates = List<Candidate>()
-  for at, prospect in @prospects {
-    invariant candidates.all_distinct(candidate => candidate.chunk)
+  for at, prospect in prospects {
+    invariant are_candidates(candidates, @site(), basket)
     invariant every candidate in candidates {
-      candidate.is_of(@site(), @names[entry])
-        and any done in 0..at { @prospects[done].chunk == candidate.chunk }
+      any done in 0..at { prospects[done].chunk == candidate.chunk }
     }
 
-    invariant every done in 0..at {
-      if @site().is_candidate(@names[entry], @prospects[done].chunk) {
-        any candidate in candidates { candidate.chunk == @prospects[done].chunk }
-      }
-    }
+    invariant every done in 0..at { is_offered(prospects[done], candidates, @site(), basket) }
 
-    proof prospect_tells_candidate(prospect, @site(), entry, opened)
-    if prospect.loaders.has_any(opened) and prospect.lacking.has(entry) {
-      demand = prospect.loaders.count_shared(opened)
+    if prospect.size > basket.left { break }
+    proof prospect_tells_candidate(prospect, @site(), basket.entry, basket.opened)
+    if prospect.loaders.has_any(basket.opened)
+        and not basket.taken.has(prospect.chunk)
+        and prospect.lacking.has(basket.entry) {
+      demand = prospect.loaders.count_shared(basket.opened)
       candidates.push(Candidate { chunk: prospect.chunk, size: prospect.size, demand })
     }
   }
@@ -203,32 +261,25 @@ fn Outlook.candidates(self, entry: Size) -> List<Candidate> {
   candidates
 }
 
-// Lists each candidate that fits in what the earlier ones have left of the budget.
-fn fit(candidates: [Candidate], budget: Weight) -> List<Size> {
-  proved require candidates.all_distinct(candidate => candidate.chunk)
-  claim result.all_distinct(chunk => chunk)
-  claim every chunk in result {
-    any candidate in candidates { candidate.chunk == chunk }
-  }
+// Goes over the candidates in order of demand, and adds each that fits in what's left.
+fn Outlook.fill(self, edit basket: Basket, take candidates: List<Candidate>) {
+  proved require basket.is_sound(@site()), are_candidates(candidates, @site(), basket)
+  claim basket.is_sound(@site()) and basket.extends(old basket)
+  claim every candidate in old candidates { basket.is_done_with(candidate) }
 
-  claim every plan: Plan {
-    if have_sizes_of(candidates, plan) {
-      is_filled(result, candidates, budget - rules.total_size(plan, result))
-    }
-  }
-
-  var listed = List<Size>(), left = budget
+  // The sort is stable, so ties stay in the order of the prospects.
+  spec unsorted = candidates
+  candidates.sort_by_int(candidate => -candidate.demand)
+  proof order_of_candidates_is_free(candidates, unsorted, @site(), basket)
   for at, candidate in candidates {
-    invariant listed.all_distinct(chunk => chunk) and is_filled(listed, candidates[..at], left)
-    invariant every plan: Plan {
-      if have_sizes_of(candidates, plan) { left == budget - rules.total_size(plan, listed) }
-    }
+    invariant basket.is_sound(@site()) and basket.extends(old basket)
+    invariant every done in candidates[..at] { basket.is_done_with(done) }
+    invariant every later in at..candidates.size { not basket.taken.has(candidates[later].chunk) }
 
-    if candidate.size <= left {
-      listed.push(candidate.chunk)
-      left -= candidate.size
+    if candidate.size <= basket.left {
+      basket.chunks.push(candidate.chunk)
+      basket.taken.add(candidate.chunk)
+      basket.left -= candidate.size
     }
   }
-
-  listed
 }

@@ -63,38 +63,75 @@ spec fn Prospect.is_of(self, site: Site) -> Bool {
     }
 }
 
+spec fn are_by_size(prospects: [Prospect]) -> Bool {
+  prospects.all_distinct(prospect => prospect.chunk) and every later, prospect in prospects {
+    every at in 0..later { prospects[at].size <= prospect.size }
+  }
+}
+
 spec fn are_prospects(prospects: [Prospect], site: Site) -> Bool {
-  prospects.all_distinct(prospect => prospect.chunk)
-    and (every prospect in prospects { prospect.is_of(site) })
-    and every at, chunk in site.plan.chunks {
-      chunk.is_eager or any prospect in prospects { prospect.chunk == at }
-    }
+  are_by_size(prospects) and every prospect in prospects { prospect.is_of(site) }
+}
+
+spec fn are_some_of(kept: [Prospect], prospects: [Prospect]) -> Bool {
+  are_by_size(kept) and every prospect in kept {
+    any given in prospects { identical(given, prospect) }
+  }
+}
+
+spec fn has_each_safe_chunk(prospects: [Prospect], plan: Plan) -> Bool {
+  every at, chunk in plan.chunks {
+    chunk.is_eager or any prospect in prospects { prospect.chunk == at }
+  }
 }
 
 spec fn Candidate.is_of(self, site: Site, entry: Text) -> Bool {
   site.is_candidate(entry, @chunk) and @size == site.plan.chunks[@chunk].size
 }
 
-spec fn are_candidates(candidates: [Candidate], site: Site, entry: Text) -> Bool {
-  candidates.all_distinct(candidate => candidate.chunk)
-    and (every candidate in candidates { candidate.is_of(site, entry) })
-    and every chunk in 0..site.plan.chunks.size {
-      if site.is_candidate(entry, chunk) {
-        any candidate in candidates { candidate.chunk == chunk }
-      }
+spec fn are_candidates(candidates: [Candidate], site: Site, basket: Basket) -> Bool {
+  basket.entry < site.names.size
+    and candidates.all_distinct(candidate => candidate.chunk)
+    and every candidate in candidates {
+      candidate.is_of(site, site.names[basket.entry]) and not basket.taken.has(candidate.chunk)
     }
 }
 
-spec fn have_sizes_of(candidates: [Candidate], plan: Plan) -> Bool {
-  every candidate in candidates {
-    candidate.chunk < plan.chunks.size and candidate.size == plan.chunks[candidate.chunk].size
+// Whether a prospect is among the candidates, if it could still go in the basket.
+spec fn is_offered(
+  prospect: Prospect,
+  candidates: [Candidate],
+  site: Site,
+  basket: Basket,
+) -> Bool {
+  if basket.entry < site.names.size
+      and site.is_candidate(site.names[basket.entry], prospect.chunk)
+      and prospect.size <= basket.left
+      and not basket.taken.has(prospect.chunk) {
+    any candidate in candidates { candidate.chunk == prospect.chunk }
   }
 }
 
-// Whether a list is within its budget, and what's left has no room for any other candidate.
-spec fn is_filled(listed: [Size], candidates: [Candidate], left: Int) -> Bool {
-  left >= 0
-    and every candidate in candidates { listed.has(candidate.chunk) or candidate.size > left }
+spec fn Basket.is_sound(self, site: Site) -> Bool {
+  @entry < site.names.size
+    and (every to: Int { @opened.has(to) == site.routes.can_open(@entry, to) })
+    and @chunks.all_distinct(chunk => chunk)
+    and (every chunk in @chunks { site.is_candidate(site.names[@entry], chunk) })
+    and (every chunk: Size { @taken.has(chunk) == @chunks.has(chunk) })
+    and @left == @budget - rules.total_size(site.plan, @chunks)
+}
+
+spec fn Basket.extends(self, before: Basket) -> Bool {
+  @entry == before.entry
+    and @budget == before.budget
+    and @left <= before.left
+    and every chunk: Size {
+      if before.taken.has(chunk) { @taken.has(chunk) }
+    }
+}
+
+spec fn Basket.is_done_with(self, candidate: Candidate) -> Bool {
+  @taken.has(candidate.chunk) or candidate.size > @left
 }
 
 proof fn routes_carry_over(site: Site, graph: Network, names: [Text], entries: [Entry]) {
@@ -233,8 +270,8 @@ proof fn order_of_candidates_is_free(
   candidates: [Candidate],
   before: [Candidate],
   site: Site,
-  entry: Text,
+  basket: Basket,
 ) {
-  require are_candidates(before, site, entry), is_permutation(candidates, before)
-  claim are_candidates(candidates, site, entry)
+  require are_candidates(before, site, basket), is_permutation(candidates, before)
+  claim are_candidates(candidates, site, basket)
 }
