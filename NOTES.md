@@ -1,10 +1,7 @@
 # Notes
 
 ## Open questions
-- Should an ahead list ever have an eager chunk? The ticket for ahead lists doesn't mention them,
-  and read by itself would list them. But an ahead list is loaded just as any chunk is, so a page's
-  style sheet would take effect on the screen before it, against rule 10. So they're left out, and
-  a click still waits for them. Listing them would take a way to fetch a chunk without loading it.
+None.
 
 ## What must always hold
 1. Every node that an entry needs is in exactly one chunk.

@@ -63,7 +63,8 @@ all three.
 
 `plan` fails with a `Problem` if two nodes have one name, a link or an entry point names no node, an
 allowance names neither an entry point nor the target of a deferred link, or the sizes add up to
-more than an Int holds.
+more than an Int holds. Where an input has several faults, the `Problem` names one of them, and which
+one may depend on the input's order.
 
 ## What comes out
 - `plan.chunks` has each chunk's nodes and size. The nodes are in order of name, and not in an
@@ -92,8 +93,8 @@ name that's no entry.
 - Being loaded as extra weight isn't having run. So the lists suit every plan of the graph, whatever
   is merged, and an entry that loads nothing may have nodes to run.
 
-The order of a node's immediate links matters to run lists. Nothing else depends on the order of the
-input.
+The order of a node's immediate links matters to run lists. No plan, run list or ahead list depends on
+the order of the input in any other way.
 
 ## Ahead lists
 An entry's **ahead list** says what to load while it sits idle, so that the next click waits for
@@ -219,7 +220,7 @@ The rest is **only tested**:
 - That a run list is in the walk's order. What's proved is only that nodes come after their links.
 - The order of an ahead list, and so which candidates it has when there isn't room for all.
 - The order of the turns, and the other ties.
-- The order of the lists in a plan, and that the order of the input affects nothing but run lists.
+- The order of the lists in a plan, and that the order of the input affects no plan or ahead list.
 - Which `Problem` a bad input gets, and its message.
 
 Besides examples, the tests compare whole plans, run lists and ahead lists with a plain planner's

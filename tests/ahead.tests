@@ -75,6 +75,12 @@ test "one eager node keeps its whole chunk out" {
   expect ahead(lists, "home", 100) == "[b]"
 }
 
+test "a page with a style sheet leaves its share of the budget to the others" {
+  lists =
+    ahead_lists(sketch(["home 50 ~shop ~help", "shop 90 css", "help 95", "css 1 !"]), ["home"])
+  expect ahead(lists, "home", 100) == "[help]"
+}
+
 test "a chunk may be certain though different entries load it on different routes" {
   nodes = sketch(["a 1 ui ~hub", "b 1 ui ~hub", "c 1 ~tip", "hub 1 ~tip", "tip 1 ui", "ui 9"])
   lists = ahead_lists(nodes, ["a", "b", "c"])

@@ -40,6 +40,13 @@ test "a link has to lead to a node, even if nothing reaches it" {
   expect plan([node], []) fails :broken_link(BrokenLink { from: "a", to: "b" })
 }
 
+test "of several faults, a refusal names one, by the input's order" {
+  a = Node { name: "a", size: 1, immediate: ["x"] }
+  b = Node { name: "b", size: 1, immediate: ["y"] }
+  expect plan([a, b], []) fails :broken_link(BrokenLink { from: "a", to: "x" })
+  expect plan([b, a], []) fails :broken_link(BrokenLink { from: "b", to: "y" })
+}
+
 test "an entry point has to be a node" {
   expect plan([Node { name: "a", size: 1 }], ["a", "A"]) fails :unknown_entry("A")
 }
