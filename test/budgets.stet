@@ -48,10 +48,9 @@ fn one_menu() {
 
 // Each page has one of a few menus, which each leave out some pages, and may have a dialog of its
 // own. So no two pages need have the same candidates.
-fn drawn_menus(edit rng: random.Rng) {
+fn drawn_menus(edit rng: random.Rng, menu_count: Size) {
   var nodes = pages_and_shared(edit rng, page_count, 50 + rng.below(50), 0)
   pages = names(nodes[..page_count])
-  menu_count = 1 + rng.below(4)
   for menu in 0..menu_count {
     nodes.push(Node {
       name: "menu{menu}",
@@ -77,5 +76,5 @@ fn main() {
   one_menu()
 
   var rng = random.new(1)
-  for _ in 0..2 { drawn_menus(edit rng) }
+  for menu_count in [1, 4] { drawn_menus(edit rng, menu_count) }
 }
