@@ -1,7 +1,7 @@
 // Turns a layout into a Plan, with names in place of its numbers.
 
 import ../chunkplan { Chunk, EntryPlan, Plan }
-import ./layout { Layout }
+import ./layout { Layout, LoadList }
 import ./network { Network, Weight }
 import ./numbering { stands_for }
 import ./rules
@@ -18,14 +18,26 @@ pub spec fn is_named(
     and stands_for(layout.unreached, plan.unreached, names)
     and plan.entries.size == layout.load_lists.size
     and every at, row in layout.load_lists.entry_list() {
-      row.key < names.size == allowances.size
-        and plan.entries[at].name == names[row.key]
-        and plan.entries[at].is_deferred == not graph.starts.has(row.key)
-        and plan.entries[at].loads == row.value.chunks
-        and plan.entries[at].size == rules.load_weight(graph, layout, row.value.chunks)
-        and plan.entries[at].extra == row.value.extra
-        and plan.entries[at].allowance == allowances[row.key]
+      is_named_entry(plan.entries[at], row.key, row.value, layout, graph, allowances, names)
     }
+}
+
+spec fn is_named_entry(
+  entry: EntryPlan,
+  node: Size,
+  list: LoadList,
+  layout: Layout,
+  graph: Network,
+  allowances: [Weight],
+  names: [Text],
+) -> Bool {
+  node < names.size == allowances.size
+    and entry.name == names[node]
+    and entry.is_deferred == not graph.starts.has(node)
+    and entry.loads == list.chunks
+    and entry.size == rules.load_weight(graph, layout, list.chunks)
+    and entry.extra == list.extra
+    and entry.allowance == allowances[node]
 }
 
 pub spec fn are_named_chunks(
@@ -51,11 +63,21 @@ internal fn name_layout(
     names.size == allowances.size == graph.sizes.size
   claim is_named(result, layout, graph, allowances, names)
 
-  chunks = layout.chunks.map(nodes => Chunk {
-    nodes: name_each(nodes, names),
-    size: graph.weigh(nodes),
-    is_eager: graph.is_any_eager(nodes),
-  })
+  // These are loops because a program that uses the package can't prove them as closures.
+  var chunks = List<Chunk>()
+  for done, nodes in layout.chunks {
+    invariant chunks.size == done and every at, chunk in chunks {
+      stands_for(layout.chunks[at], chunk.nodes, names)
+        and chunk.size == graph.weight(layout.chunks[at])
+        and chunk.is_eager == graph.has_eager(layout.chunks[at])
+    }
+
+    chunks.push(Chunk {
+      nodes: name_each(nodes, names),
+      size: graph.weigh(nodes),
+      is_eager: graph.is_any_eager(nodes),
+    })
+  }
 
   prove are_named_chunks(chunks, layout, graph, names)
 
@@ -64,14 +86,22 @@ internal fn name_layout(
   }
 
   starts = Set.of(graph.starts)
-  entries = layout.load_lists.map((entry, list) => EntryPlan {
-    name: names[entry],
-    is_deferred: not starts.has(entry),
-    loads: list.chunks,
-    size: total_size(list.chunks, chunks),
-    extra: list.extra,
-    allowance: allowances[entry],
-  })
+  var entries = List<EntryPlan>()
+  spec rows = layout.load_lists.entry_list()
+  for node, list in layout.load_lists {
+    invariant entries.size + _rest.size() == rows.size and every at, entry in entries {
+      is_named_entry(entry, rows[at].key, rows[at].value, layout, graph, allowances, names)
+    }
+
+    entries.push(EntryPlan {
+      name: names[node],
+      is_deferred: not starts.has(node),
+      loads: list.chunks,
+      size: total_size(list.chunks, chunks),
+      extra: list.extra,
+      allowance: allowances[node],
+    })
+  }
 
   Plan { chunks, entries, unreached: name_each(layout.unreached, names) }
 }

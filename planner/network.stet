@@ -30,6 +30,12 @@ pub spec fn is_below(set: BitSet, count: Int) -> Bool {
   }
 }
 
+// This is `set.has(number)`, for a proof's numbers, which have no limit. The package's own proofs
+// can do without it, but a program that uses the package proves them again and needs the test.
+pub spec fn is_in(set: BitSet, number: Int) -> Bool {
+  Int.min_value() <= number <= Int.max_value() and set.has(number)
+}
+
 internal fn Network.new(
   take sizes: List<Weight>,
   take immediate: List<List<Size>>,

@@ -6,7 +6,9 @@ part proofs/routes
 
 import bitset { BitSet }
 import ./entries { Entry, are_entries, is_listed, is_needed }
-import ./network { Network, Steps, are_in_range, fewer_are_missing, has_link, is_below, missing }
+import ./network {
+  Network, Steps, are_in_range, fewer_are_missing, has_link, is_below, is_in, missing,
+}
 import ./rules
 import ./sharing { Share, add_to_each, are_shares }
 
@@ -26,11 +28,11 @@ pub type Routes {
 
 pub spec fn Routes.count(self) -> Int { @links.size }
 
-pub spec fn Routes.is_start(self, entry: Int) -> Bool { @starts.has(entry) }
+pub spec fn Routes.is_start(self, entry: Int) -> Bool { is_in(@starts, entry) }
 
 pub spec fn Routes.can_open(self, from: Int, to: Int) -> Bool {
   has_link(@links, from, to)
-    or any at, menu in @menus { has_link(@shown, from, at) and menu.has(to) }
+    or any at, menu in @menus { has_link(@shown, from, at) and is_in(menu, to) }
 }
 
 // Whether these are the routes among `entries`.

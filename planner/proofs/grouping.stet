@@ -44,7 +44,9 @@ pub proof fn extra_is_unneeded_weight(group: Group, survey: Survey, entry: Int) 
   claim 0 <= extra_in(group.loads, entry) <= group.size
   claim extra_in(group.loads, entry)
     == if group.is_loaded_by(entry) { survey.unneeded_weight(entry, group.nodes) } else { 0 }
-  claim if group.lacking.has(entry) { survey.unneeded_weight(entry, group.nodes) == group.size }
+  claim if network.is_in(group.lacking, entry) {
+    survey.unneeded_weight(entry, group.nodes) == group.size
+  }
 
   extra_of_ordered_loads(group.loads, entry)
 }

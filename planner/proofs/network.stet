@@ -71,7 +71,7 @@ pub spec fn missing(set: BitSet, count: Int) -> Int {
   if count <= 0 {
     0
   } else {
-    missing(set, count - 1) + if set.has(count - 1) { 0 } else { 1 }
+    missing(set, count - 1) + if is_in(set, count - 1) { 0 } else { 1 }
   }
 }
 

@@ -9,11 +9,13 @@ spec fn are_positions(positions: Map<Size, Size>, entries: [Entry]) -> Bool {
 
 // Whether an entry needs the nodes of this share, and one of them has a deferred link to `next`.
 spec fn share_opens(share: Share, graph: Network, entry: Int, next: Int) -> Bool {
-  share.users.has(entry) and any node in share.nodes { has_link(graph.deferred, node, next) }
+  is_in(share.users, entry) and any node in share.nodes { has_link(graph.deferred, node, next) }
 }
 
 proof fn shares_open_what_entries_do(shares: [Share], entries: [Entry], graph: Network) {
-  require are_entries(entries, graph), are_shares(shares, entries, graph)
+  require are_entries(entries, graph),
+    are_shares(shares, entries, graph),
+    entries.size <= Size.max_items()
   require every node: Int {
     is_needed(entries, graph, node) == rules.is_used(graph, node)
   }
