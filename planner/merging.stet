@@ -229,7 +229,10 @@ fn Merger.best_partner(self, at: Int, directory: Directory) -> Int? {
   proof slots_are_listable(@groups, @survey)
   candidates = directory.candidates(group, @room)
   estimates = Estimates(directory, at, group, candidates)
-  ceiling = @likely_waste(at, estimates)
+
+  // With one loader, estimating a merge takes about as long as weighing it.
+  is_estimated = group.loads.size > 1
+  ceiling = if is_estimated { @likely_waste(at, estimates) } else { i128.max_value() }
   var best: Int? = none, least_waste = i128.max_value(), best_size = -1
   for other_at in candidates.iter() {
     invariant if best is some(chosen) {
@@ -261,7 +264,7 @@ fn Merger.best_partner(self, at: Int, directory: Directory) -> Int? {
     }
 
     limit = min(least_waste, ceiling)
-    if estimates.least_waste(other_at) > limit or other_at == at { continue }
+    if other_at == at or (is_estimated and estimates.least_waste(other_at) > limit) { continue }
     other = @group(other_at)
     total = weigh(group, other, @room, limit) else continue
     if (total < least_waste or other.size > best_size) and is_helpful(group, other) {
@@ -306,7 +309,7 @@ fn Merger.likely_waste(self, at: Int, estimates: Estimates) -> i128 {
 }
 
 // Returns the waste of a merge, or none if some entry can't afford it or it's over `limit`.
-fn weigh(a: Group, b: Group, room: [Int], limit: i128) -> i128? {
+inline fn weigh(a: Group, b: Group, room: [Int], limit: i128) -> i128? {
   proved require limit >= 0, is_listable(a, room.size), is_listable(b, room.size)
   claim (result is not none)
     == (can_carry(a, b, room) and can_carry(b, a, room) and waste_of(a, b) <= limit)
