@@ -63,8 +63,8 @@ all three.
 
 `plan` fails with a `Problem` if two nodes have one name, a link or an entry point names no node, an
 allowance names neither an entry point nor the target of a deferred link, or the sizes add up to
-more than an Int holds. Where an input has several faults, the `Problem` names one of them, and which
-one may depend on the input's order.
+more than an Int holds. Where an input has several faults, the `Problem` names one of them, and
+which one may depend on the input's order.
 
 ## What comes out
 - `plan.chunks` has each chunk's nodes and size. The nodes are in order of name, and not in an
@@ -93,8 +93,8 @@ name that's no entry.
 - Being loaded as extra weight isn't having run. So the lists suit every plan of the graph, whatever
   is merged, and an entry that loads nothing may have nodes to run.
 
-The order of a node's immediate links matters to run lists. No plan, run list or ahead list depends on
-the order of the input in any other way.
+The order of a node's immediate links matters to run lists. No plan, run list or ahead list depends
+on the order of the input in any other way.
 
 ## Ahead lists
 An entry's **ahead list** says what to load while it sits idle, so that the next click waits for
@@ -144,24 +144,45 @@ every allowance has room for, a chunk makes the one with the least total charge,
 if there's none. This is a greedy search, so another choice of merges may be better.
 
 ## How long it takes
-Graphs of 100,000 nodes and 2,000 entries take up to about 5 seconds (test/large.stet).
+With merging off, graphs of 100,000 nodes and 2,000 entries take up to about 5 seconds, even with 30
+links to a node, or with shared nodes that each open dozens of dialogs. With merging on, they mostly
+take 1 to 10 seconds. They need about 200 MB, or 800 if hundreds of entries load each of 50,000
+chunks. A busy machine may take twice as long.
 - **Grouping** searches the routes once for each set of nodes that the same entries need. A chain of
-  20,000 levels, or 20,000 pages that share a menu, takes about 3 seconds and 230 MB. With a few
-  links from each screen, time and memory grow with the square of the number of screens.
-- **Merging** weighs every partner for every undersized chunk, and takes longer the more entries
-  load them. 20,000 tiny pages took 1 to 5 seconds if they were unrelated or shared one menu, and
-  up to 40 if they opened each other or shared many libraries. 4,000 pages that each need the
-  libraries of all the pages before them took up to 50 seconds, and there the time grows with the
-  cube of their number.
+  20,000 levels, or 20,000 pages that share a menu, takes about 1.5 seconds and 200 MB.
+- **Merging** takes longer the more partners are affordable, and the more entries load them. 2,000
+  pages that each need 150 of 98,000 small nodes take 3 to 7 seconds, or 1 if the allowance is 0.
+  20,000 tiny pages take 1 to 4 seconds, or 10 if they open each other at random.
 - **Run lists** cost `plan` nothing. `run_lists` does the grouping again, so call it once and keep
-  the result. Each `get` then walks only the nodes that it returns. For 2,000 entry points that all
-  need the same 50,000 nodes, `plan` and `run_lists` each take about 2 seconds and 45 MB, and
-  getting all 100 million names takes 3 seconds more.
+  the result. Each `get` then walks only the nodes that it returns, at about 80 million a second.
 - **Ahead lists** cost `plan` nothing. `ahead_lists` plans, and then searches the routes again for
-  each chunk, so call it once and keep the result. Each `get` looks at every chunk, and sorts the
-  candidates. With 4,000 entries and 17,000 chunks, getting every list takes 1 to 4 seconds
-  (test/ahead.stet). With 100,000 chunks it took 2 seconds for a tree of pages, and 25 if each page
-  opened all the others, which gives 400 million candidates.
+  each chunk, so call it once and keep the result. With 4,000 pages and 82,000 chunks that takes 3
+  to 9 seconds. Getting every list then takes no time with a budget of 0. With a budget that holds
+  a few hundred chunks, it takes under a second if the pages share a menu or form a tree, and 5 if
+  they open each other at random.
+
+These shapes **stay slow**:
+- **Merging libraries that need each other.** 2,000 pages that each need 10 of 98,000 small
+  libraries, which each need 5 more, take 10 to 15 seconds with a least size of 20,000 and an
+  allowance of 50,000. With an allowance that never runs out, they take minutes or more.
+- **Merging under a deep tree of pages.** Those pages that each need 150 nodes take up to 20 seconds
+  if each opens just two others, and up to 40 with an allowance that never runs out.
+- **Merging with many more links.** With 500 nodes to a page in place of 150, or twice the pages and
+  ten times the allowance, it takes 10 to 15 seconds.
+- **Merging nested libraries.** 4,000 pages that each need the libraries of all the pages before
+  them take up to 6 seconds, but the time can grow with the cube of their number.
+- **Far more entries.** Time and memory grow with the square of their number. 100,000 pages that one
+  home page opens take 30 seconds and 4 GB. `plan.entry(name)` searches the whole list, so to visit
+  every entry, loop over `plan.entries`.
+- **Long ahead lists.** If 4,000 pages all open each other and the budget has room for all 82,000
+  chunks, getting every list takes 15 to 30 seconds.
+
+## Releasing a program that uses it
+A program that only calls the package passes `stet release`, whichever calls it makes.
+- If your program has a claim of its own, Stet proves the package again, which takes a minute or
+  two the first time. Your claims can rely on the package's.
+- A program can't be released if it says `must not panic` or `must terminate` of code that calls the
+  package, since Stet doesn't carry those two proofs over. It can say `must only panic explicitly`.
 
 ## What's proved and tested
 A **route** is an order in which entries can be opened: each is an entry point, or is opened by an
@@ -227,4 +248,10 @@ Besides examples, the tests compare whole plans, run lists and ahead lists with 
 (tests/plain.tests), for up to about 300, 150 and 280 entries, and play out every visit to thousands
 of small applications (tests/model.tests). test/large.stet runs the largest graphs. test/growth.stet
 limits how long grouping may take for 12,000 entries, and merging for 12,000 pages that share a
-menu. test/ahead.stet limits how long every ahead list may take for 4,000 entries.
+menu. test/ahead.stet limits how long every ahead list may take for 4,000 entries. test/core.stet,
+test/dialogs.stet, test/merging.stet and test/budgets.stet limit the time for graphs of 100,000
+nodes, and check that the answers for a few of them stay the same.
+
+test/release.sh releases separate projects that use the package, with this page's examples among
+them. slow/release.sh does so for one that has a claim of its own. `stet test` doesn't run that, so
+run it after changing a proof.
