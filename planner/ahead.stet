@@ -177,9 +177,7 @@ fn safe_chunks(plan: Plan) -> List<Size> {
     if not chunk.is_eager { safe.push(at) }
   }
 
-  spec unsorted = safe
   safe.sort_by(chunk => plan.chunks[chunk].size)
-  proof permutation_distinct(safe, unsorted, chunk => chunk)
   safe
 }
 
@@ -220,8 +218,6 @@ pub fn Outlook.ahead_list(self, name: Str, budget: Weight) -> List<Size>? {
 
   var basket = Basket { entry, opened, budget, left: budget }
   for shortlist in @shortlists {
-    invariant basket.is_sound(@site()) and basket.entry == entry and basket.budget == budget
-
     if shortlist.cutoff < opened.count() {
       candidates = @candidates(shortlist.prospects, basket)
       @fill(edit basket, candidates.filter(candidate => candidate.demand > shortlist.cutoff))
@@ -246,8 +242,6 @@ fn Outlook.candidates(self, prospects: [Prospect], basket: Basket) -> List<Candi
       any done in 0..at { prospects[done].chunk == candidate.chunk }
     }
 
-    invariant every done in 0..at { is_offered(prospects[done], candidates, @site(), basket) }
-
     if prospect.size > basket.left { break }
     proof prospect_tells_candidate(prospect, @site(), basket.entry, basket.opened)
     if prospect.loaders.has_any(basket.opened)
@@ -268,9 +262,7 @@ fn Outlook.fill(self, edit basket: Basket, take candidates: List<Candidate>) {
   claim every candidate in old candidates { basket.is_done_with(candidate) }
 
   // The sort is stable, so ties stay in the order of the prospects.
-  spec unsorted = candidates
   candidates.sort_by_int(candidate => -candidate.demand)
-  proof order_of_candidates_is_free(candidates, unsorted, @site(), basket)
   for at, candidate in candidates {
     invariant basket.is_sound(@site()) and basket.extends(old basket)
     invariant every done in candidates[..at] { basket.is_done_with(done) }

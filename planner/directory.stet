@@ -142,13 +142,7 @@ fn remove_from_loaders(edit sets: [BitSet], loads: [Load], slot: Size) {
   proved require every load in loads { load.entry < sets.size }
   claim every entry, set in sets { is_removed(set, (old sets)[entry], entry, loads, slot) }
 
-  for at, load in loads {
-    invariant every entry, set in sets {
-      is_removed(set, (old sets)[entry], entry, loads[..at], slot)
-    }
-
-    sets[load.entry].remove(slot)
-  }
+  for load in loads { sets[load.entry].remove(slot) }
 }
 
 // Returns slots that include every partner that helps `group`, and that the entries have room for.
@@ -179,7 +173,6 @@ fn Directory.sharing_an_entry(self, group: Group) -> BitSet {
   var found = copy @common, used = 0
   holders = group.lacking.complement(@had.size)
   for entry in holders.iter() {
-    invariant 0 <= used < 64
     invariant every at: Int {
       if @common.has(at) { found.has(at) }
     }
@@ -218,7 +211,6 @@ fn Directory.too_large_for(self, host: Group, room: [Int]) -> BitSet {
     tier = @tiers.first_where(tier => tier.least > room[load.entry]) else break
     var lacked = copy tier.slots
     lacked.remove_all(@had[load.entry])
-    prove any own in host.loads { own.entry == load.entry }
     found.add_all(lacked)
   }
 
@@ -240,17 +232,6 @@ fn Directory.remove_unable_hosts(self, edit found: BitSet, guest: Group, room: [
 
   var used = 0, next_look = 0
   for entry, left in room {
-    invariant 0 <= used <= entry and 0 <= next_look <= 2 * entry + 8
-    invariant every at: Int {
-      if found.has(at) { (old found).has(at) }
-    }
-
-    invariant every at, slot in @slots {
-      if slot is some(host) and (old found).has(at) and can_carry(host, guest, room) {
-        found.has(at)
-      }
-    }
-
     if not guest.lacking.has(entry) or (guest.size <= left and not guest.is_eager) { continue }
     if used == next_look {
       next_look = 2 * used + 8
@@ -304,7 +285,6 @@ fn Directory.overlaps(self, loads: [Load], candidates: BitSet) -> List<u8> {
 
   var overlaps = List.filled(@outlines.size, u8(0))
   for at, load in loads {
-    invariant are_overlaps(overlaps, self, loads[..at], candidates)
     invariant every overlap in overlaps { overlap <= at }
 
     var had = copy @had[load.entry]

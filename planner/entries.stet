@@ -42,10 +42,7 @@ internal fn find_entries(graph: Network, needed: BitSet) -> List<Entry> {
   var nodes = graph.deferred_targets(needed)
   nodes.add_all(starts)
   listed = nodes.list()
-  prove every node: Size { listed.has(node) == rules.is_entry(graph, node) }
   entries = listed.map(node => Entry { node, is_deferred: not starts.has(node) })
-  prove every at, entry in entries { entry.node == listed[at] }
-  prove every node: Size { is_listed(entries, node) == listed.has(node) }
   proof entries_need_what_is_used(entries, graph)
   entries
 }

@@ -98,9 +98,6 @@ fn Merger.new(
 
   slots = groups.map(group => some(group))
   proof slots_are_groups(slots, groups, survey)
-  prove every entry: Int { total_extra(groups, entry) == 0 } by {
-    prove every group in groups { extra_in(group.loads, entry) == 0 }
-  }
 
   Merger {
     survey,
@@ -133,7 +130,6 @@ fn Merger.run_round(edit self) {
   turn_count = @groups.count(slot => slot is some(group) and group.size < @min_size)
   if turn_count == 0 { return }
 
-  proof slots_are_listable(@groups, @survey)
   var directory = Directory(@groups, @room.size, turn_count)
   turns = @smallest_first()
   for turn, at in turns {
@@ -141,7 +137,6 @@ fn Merger.run_round(edit self) {
       every done in 0..turn { @is_stuck(turns[done]) }
     }
 
-    invariant identical(directory.slots, @groups) and directory.entry_count() == @room.size
     invariant every later in turn..turns.size { @groups[turns[later]] is not none }
 
     if @group(at).size < @min_size and @best_partner(at, directory) is some(partner) {
@@ -258,10 +253,7 @@ fn Merger.best_partner(self, at: Int, directory: Directory) -> Int? {
       }
     }
 
-    proof if @groups[other_at] is some(other) {
-      price_is_bounded(group.loads, other)
-      price_is_bounded(other.loads, group)
-    }
+    proof if @groups[other_at] is some(other) { price_is_bounded(group.loads, other) }
 
     limit = min(least_waste, ceiling)
     if other_at == at or (is_estimated and estimates.least_waste(other_at) > limit) { continue }
@@ -301,7 +293,6 @@ fn Merger.likely_waste(self, at: Int, estimates: Estimates) -> i128 {
     if estimate < least and other_at != at { (likely, least) = (other_at, estimate) }
   }
 
-  proof slots_are_listable(@groups, @survey)
   group = @group(at)
   other = @group(likely)
   if likely == at or not is_helpful(group, other) { return i128.max_value() }
@@ -315,8 +306,6 @@ inline fn weigh(a: Group, b: Group, room: [Int], limit: i128) -> i128? {
     == (can_carry(a, b, room) and can_carry(b, a, room) and waste_of(a, b) <= limit)
   claim if result is some(total) { 0 <= total == waste_of(a, b) }
 
-  proof price_is_bounded(a.loads, b)
-  proof price_is_bounded(b.loads, a)
   for_a = try waste(a, b, room, limit)
   for_b = try waste(b, a, room, limit - for_a)
   for_a + for_b

@@ -79,8 +79,6 @@ internal fn name_layout(
     })
   }
 
-  prove are_named_chunks(chunks, layout, graph, names)
-
   prove every _, list in layout.load_lists {
     size_of_each(list.chunks, chunks) == rules.load_weight(graph, layout, list.chunks)
   }

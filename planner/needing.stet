@@ -35,7 +35,6 @@ internal fn users_of_each_node(entries: [Entry], graph: Network) -> List<BitSet>
   order = sweep_order(graph.immediate)
   loop {
     decreases unknown(users, entries.size)
-    invariant are_users(users, entries, graph) and has_own_nodes(users, entries)
 
     if not sweep(edit users, order, entries, graph) { break }
   }
@@ -57,7 +56,6 @@ fn sweep(edit users: [BitSet], order: [Size], entries: [Entry], graph: Network) 
 
   var has_grown = false
   for done, from in order {
-    invariant are_users(users, entries, graph) and has_own_nodes(users, entries)
     invariant if has_grown {
       unknown(users, entries.size) < unknown(old users, entries.size)
     } else {
@@ -129,12 +127,7 @@ fn with_cycles_gathered(order: [Size], links: [List<Size>]) -> List<Size> {
   gathering = walk(reversed(links), order, BitSet.of(order))
   places = places_in(gathering, links.size)
   var turns = List<Size>(), gathered = 0
-  for at, node in order {
-    invariant every listed in turns { listed < links.size }
-    invariant every done in order[..at] {
-      any listed in turns { listed == done }
-    }
-
+  for node in order {
     if places[node] >= gathered {
       turns.extend(gathering[gathered..places[node]])
       gathered = places[node] + 1

@@ -265,13 +265,3 @@ proof fn prospect_tells_candidate(prospect: Prospect, site: Site, entry: Int, op
   claim site.is_candidate(site.names[entry], prospect.chunk)
     == (prospect.lacking.has(entry) and any to: Int { prospect.loaders.has(to) and opened.has(to) })
 }
-
-proof fn order_of_candidates_is_free(
-  candidates: [Candidate],
-  before: [Candidate],
-  site: Site,
-  basket: Basket,
-) {
-  require are_candidates(before, site, basket), is_permutation(candidates, before)
-  claim are_candidates(candidates, site, basket)
-}

@@ -134,11 +134,9 @@ proof fn waste_is_at_least(a: Group, b: Group, entry_count: Size, a_spared: Int,
   claim max(a.loads.size - a_spared, 0) * b.size + max(b.loads.size - b_spared, 0) * a.size
     <= waste_of(a, b)
 
+  // The bound holds for each group's loaders, in the same way.
   spared_are_shared(a, a.loads, b, b.loads, entry_count)
   spared_are_shared(b, b.loads, a, a.loads, entry_count)
   price_is_by_payer(a.loads, b)
   price_is_by_payer(b.loads, a)
-  prove count_spared(a.loads, b) <= a_spared and count_spared(b.loads, a) <= b_spared
-  prove max(a.loads.size - a_spared, 0) * b.size <= price(a.loads, b)
-  prove max(b.loads.size - b_spared, 0) * a.size <= price(b.loads, a)
 }

@@ -122,12 +122,7 @@ proof fn closed_set_needs_what_is_used(survey: Survey, set: BitSet, node: Int, s
       }
     } by {
       closed_set_needs_what_is_used(survey, set, from, steps - 1)
-      if network.has_link(graph.deferred, from, node) {
-        prove rules.is_entry(graph, node)
-        if survey.entries.find_where(entry => entry.node == node) is some(at) {
-          prove survey.routes.is_next(set, at)
-        }
-      }
+      if network.has_link(graph.deferred, from, node) { prove rules.is_entry(graph, node) }
     }
   }
 }

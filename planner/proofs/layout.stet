@@ -34,9 +34,6 @@ proof fn reordering_is_sound(group: Group, before: Group, survey: Survey) {
   }
 
   permutation_has_same_items(group.nodes, before.nodes)
-  prove every entry: Int {
-    survey.unneeded_weight(entry, group.nodes) == survey.unneeded_weight(entry, before.nodes)
-  }
 }
 
 proof fn order_of_nodes_is_free(groups: [Group], before: [Group], survey: Survey) {

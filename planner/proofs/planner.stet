@@ -14,19 +14,8 @@ proof fn each_node_has_one_place(layout: Layout, groups: [Group], survey: Survey
   prove every node in 0..survey.graph.sizes.size {
     layout.chunks.sum(chunk => occurrences(chunk, node)) + occurrences(layout.unreached, node) == 1
   } by {
-    ascending_has_no_repeats(layout.unreached, node)
     prove layout.chunks.sum(chunk => occurrences(chunk, node))
       == groups.sum(group => occurrences(group.nodes, node))
-  }
-}
-
-proof fn ascending_has_no_repeats(numbers: [Size], number: Int) {
-  require rules.is_ascending(numbers)
-  claim occurrences(numbers, number)
-    == if any listed in numbers { listed == number } { 1 } else { 0 }
-
-  if numbers.size > 0 {
-    ascending_has_no_repeats(numbers[..numbers.size - 1], number)
   }
 }
 

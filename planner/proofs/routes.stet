@@ -33,8 +33,6 @@ proof fn shares_open_what_entries_do(shares: [Share], entries: [Entry], graph: N
         any member in share.nodes { member == node }
       }
     }
-  } by {
-    prove any share in shares { rules.occurrences(share.nodes, node) != 0 }
   }
 }
 

@@ -154,6 +154,4 @@ proof fn merging_is_finished(
 proof fn eager_nodes_are_needed(layout: Layout, groups: [Group], survey: Survey) {
   require is_built(layout, groups, survey)
   claim rules.loads_nothing_eager_early(survey.graph, layout)
-
-  loaders_are_listed(layout, groups, survey)
 }

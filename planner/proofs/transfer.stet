@@ -161,14 +161,6 @@ proof fn loads_agree(run: Run) {
       rules.loads(run.plan, name, chunk) == numbered.loads_chunk(run.layout, entry, chunk)
     }
   }
-
-  rows = run.layout.load_lists.entry_list()
-  prove every at, entry in run.plan.entries {
-    rows[at].key < run.names.size
-      and entry.name == run.names[rows[at].key]
-      and run.layout.load_lists.get(rows[at].key) is some(list)
-      and list.chunks == entry.loads
-  }
 }
 
 proof fn route_is_served(run: Run, route: List<Text>, at: Int, name: Text) {
@@ -319,7 +311,6 @@ proof fn eager_nodes_are_needed(run: Run) {
   require run.is_faithful(), numbered.loads_nothing_eager_early(run.graph, run.layout)
   claim rules.loads_nothing_eager_early(run.nodes, run.plan)
 
-  loads_agree(run)
   prove every chunk, listed in run.plan.chunks {
     every at, name in listed.nodes {
       every entry: Text {
