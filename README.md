@@ -179,8 +179,8 @@ These shapes **stay slow**:
 
 ## Releasing a program that uses it
 A program that only calls the package passes `stet release`, whichever calls it makes.
-- If your program has a claim of its own, Stet proves the package again, which takes a minute or
-  two the first time. Your claims can rely on the package's.
+- If your program has a claim of its own, Stet proves much of the package again, which takes about
+  a minute the first time. Your claims can rely on the package's.
 - A program can't be released if it says `must not panic` or `must terminate` of code that calls the
   package, since Stet doesn't carry those two proofs over. It can say `must only panic explicitly`.
 

@@ -1,6 +1,6 @@
 #!/bin/sh
 # Releases a separate project that has a claim of its own, which rests on the package's. That proves
-# the whole package again, so it's too slow for test/release.sh. Run it from the package's folder.
+# much of the package again, so it's too slow for test/release.sh. Run it from the package's folder.
 set -eu
 
 package=$(pwd)
