@@ -1,4 +1,4 @@
-// The rules that are about several results together: rule 11, and rule 10 for ahead lists. Each
+// The rules that are about several results together: rule 10, and rule 9 for ahead lists. Each
 // lemma requires only what `plan` and the two `get`s claim of their results.
 
 import ./chunkplan { Node, Plan }
@@ -109,7 +109,7 @@ proof fn link_is_needed(nodes: [Node], entry: Text, from: Text, to: Text) {
   }
 }
 
-// Loading an ahead list brings in no eager node, so rule 10 holds however many are loaded.
+// Loading an ahead list brings in no eager node, so rule 9 holds however many are loaded.
 pub proof fn loads_nothing_eager_ahead(
   nodes: [Node],
   entry_points: [Text],

@@ -96,7 +96,7 @@ pub spec fn is_route(nodes: [Node], entry_points: [Text], route: [Text]) -> Bool
   }
 }
 
-// Rules 1 and 4. A node that's reached is in one chunk, and any other is listed once as unreached.
+// Rule 1. A node that's reached is in one chunk, and any other is listed once as unreached.
 // No other name appears.
 pub spec fn places_each_node(nodes: [Node], entry_points: [Text], plan: Plan) -> Bool {
   are_nodes(nodes, plan.unreached)
@@ -199,7 +199,7 @@ pub spec fn may_lack(
   }
 }
 
-// Rule 5. An entry only loads a chunk that it isn't certain to have already, and needs some of.
+// Rule 4. An entry only loads a chunk that it isn't certain to have already, and needs some of.
 pub spec fn loads_nothing_in_vain(nodes: [Node], entry_points: [Text], plan: Plan) -> Bool {
   every entry in plan.entries {
     every chunk in entry.loads {
@@ -209,7 +209,7 @@ pub spec fn loads_nothing_in_vain(nodes: [Node], entry_points: [Text], plan: Pla
   }
 }
 
-// Rule 6. No two chunks are loaded by just the same entries.
+// Rule 5. No two chunks are loaded by just the same entries.
 pub spec fn has_no_twins(plan: Plan) -> Bool {
   every a in 0..plan.chunks.size {
     every b in 0..plan.chunks.size {
@@ -219,7 +219,7 @@ pub spec fn has_no_twins(plan: Plan) -> Bool {
   }
 }
 
-// Rule 7. A chunk is only left undersized if each merge that would help is blocked, by an
+// Rule 6. A chunk is only left undersized if each merge that would help is blocked, by an
 // allowance or by being barred.
 pub spec fn is_fully_merged(
   nodes: [Node],
@@ -283,7 +283,7 @@ pub spec fn tells_eager_chunks(nodes: [Node], plan: Plan) -> Bool {
   }
 }
 
-// Rule 10. Whichever entries have been opened, one of them needs each eager node that's loaded.
+// Rule 9. Whichever entries have been opened, one of them needs each eager node that's loaded.
 pub spec fn loads_nothing_eager_early(nodes: [Node], plan: Plan) -> Bool {
   every opened: List<Text>, name: Text {
     if is_eager(nodes, name) and has_loaded(plan, opened, name) {
@@ -362,7 +362,7 @@ pub spec fn total_size(plan: Plan, chunks: [Size]) -> Int {
   chunks.sum(chunk => if chunk < plan.chunks.size { plan.chunks[chunk].size } else { 0 })
 }
 
-// Rules 12 and 13. An ahead list has only candidates, once each, and is within its budget. There's
+// Rule 11. An ahead list has only candidates, once each, and is within its budget. There's
 // no room for any other candidate.
 pub spec fn is_ahead_list(
   nodes: [Node],

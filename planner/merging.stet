@@ -350,7 +350,7 @@ fn Merger.merge(edit self, from: Int, into: Int) {
     at == from or at == into or identical(@groups[at], old @groups[at])
   }
 
-  // Rule 9. No load list gets longer, and some gets shorter.
+  // Rule 7. No load list gets longer, and some gets shorter.
   claim every entry: Int { load_count(@groups, entry) <= load_count(old @groups, entry) }
   claim any entry: Int { load_count(@groups, entry) < load_count(old @groups, entry) }
 
