@@ -1,6 +1,6 @@
 // Which chunks each entry could load ahead, and in what order.
 
-import chunkplan { AheadLists, BrokenLink, Options, Weight, ahead_lists, plan }
+import chunkplan { AheadLists, BrokenLink, Options, Weight, ahead_lists, plan, run_lists }
 import ./sketch { load_lists, sketch }
 
 // Writes an entry's ahead list, as in "[ui] [help shop]".
@@ -86,6 +86,38 @@ test "a chunk may be certain though different entries load it on different route
   lists = ahead_lists(nodes, ["a", "b", "c"])
   expect ahead(lists, "hub", 100) == "[tip]"
   expect ahead(lists, "c", 100) == "[tip] [ui]"
+}
+
+// Merges chunks smaller than 10, but gives home no extra weight.
+fn sparing_home() -> Options {
+  Options { min_chunk_size: 10, allowance: 5, allowances: Map.of_pairs([("home", 0)]) }
+}
+
+test "a budget pays for all of a merged chunk" {
+  nodes = sketch(["home 50 ~shop ~help", "shop 40 ~tip", "help 42", "tip 3"])
+  lists = ahead_lists(nodes, ["home"], sparing_home())
+  expect load_lists(lists.plan).has("shop: [shop tip] +3")
+  expect ahead(lists, "home", 41) == ""
+  expect ahead(lists, "home", 84) == "[help]"
+  expect ahead(lists, "home", 85) == "[help] [shop tip]"
+  expect ahead(lists, "shop", each(41, 84, 85)) == ""
+}
+
+test "a merge with an eager chunk takes a node out of the ahead lists" {
+  nodes = sketch(["home 50 ~a ~b ~c", "a 20 ui dot", "b 20 ui dot", "c 20 ui", "ui 30 !", "dot 2"])
+  expect ahead(ahead_lists(nodes, ["home"]), "home", 100) == "[dot] [a] [b] [c]"
+
+  lists = ahead_lists(nodes, ["home"], sparing_home())
+  expect load_lists(lists.plan).has("c: [c] [dot ui]! +2")
+  expect ahead(lists, "home", 100) == "[a] [b] [c]"
+}
+
+test "an entry point can be loaded ahead, and still loads and runs all that it needs" {
+  nodes = sketch(["home 50 ui ~admin", "admin 20 ui", "ui 30"])
+  lists = ahead_lists(nodes, ["home", "admin"])
+  expect ahead(lists, "home", 100) == "[admin]"
+  expect load_lists(lists.plan).has("admin: [admin] [ui]")
+  expect run_lists(nodes, ["home", "admin"]).get("admin") == ["ui", "admin"]
 }
 
 test "sizes and budgets may be as large as an Int holds" {

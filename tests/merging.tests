@@ -78,6 +78,17 @@ test "of two partners that waste the same, the larger is chosen" {
     == ["a: [a right] [left]", "b: [b] [left]", "c: [a right] [c] +2"]
 }
 
+test "a tie for a turn goes to the earlier chunk" {
+  expect merged(["main 50 ~b ~a", "b 3", "a 3"], ["main"], 10, 3)
+    == ["a:", "b: [b]", "main: [a main] +3"]
+}
+
+test "a tie between partners of the same charge and size goes to the earlier chunk" {
+  lines: List<Text> = ["a 2 left right", "b 50 left", "c 50 right", "left 20", "right 20"]
+  expect merged(lines, abc, 10, 2)
+    == ["a: [a left] [right]", "b: [a left] [b] +2", "c: [c] [right]"]
+}
+
 test "small chunks go on merging until they're large enough" {
   expect merged(["a 4 ~b", "b 4 ~c", "c 4 ~d", "d 50"], ["a"], 10, 1000)
     == ["a: [a b c] +8", "b:", "c:", "d: [d]"]

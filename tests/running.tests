@@ -29,6 +29,13 @@ test "a cycle is run in an order that depends on where it's entered" {
     == ["a: y z x a", "b: z x y b"]
 }
 
+test "one cycle may lead into another" {
+  lines: List<Text> = ["a 10 x", "b 10 y", "c 10 q", "x 10 y", "y 10 x p", "p 10 q", "q 10 p"]
+  expect load_lists(plan(sketch(lines), ["a", "b", "c"]))
+    == ["a: [a] [p q] [x y]", "b: [b] [p q] [x y]", "c: [c] [p q]"]
+  expect runs(lines, ["a", "b", "c"]) == ["a: q p y x a", "b: x q p y b", "c: p q c"]
+}
+
 test "a node that was loaded as extra weight still has to run" {
   lines: List<Text> = ["home 30 ui ~help", "ui 80", "help 3 ui md", "md 1"]
   expect load_lists(plan(sketch(lines), ["home"], Options { min_chunk_size: 10, allowance: 5 }))
