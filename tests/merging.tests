@@ -1,22 +1,12 @@
 // Which undersized chunks are merged, and who pays for it.
 
 import chunkplan { Node, Options, plan }
-import ./sketch { load_lists, sketch }
+import ./sketch { abc, load_lists, merged, sketch }
 
 // Only icon is small, and c is the one entry that has no use for it.
 const shared_icon: List<Text> = ["a 50 ui icon", "b 50 ui icon", "c 50 ui", "ui 50", "icon 3"]
-const abc: List<Text> = ["a", "b", "c"]
 const icon_apart: List<Text> = ["a: [a] [icon] [ui]", "b: [b] [icon] [ui]", "c: [c] [ui]"]
 const icon_merged: List<Text> = ["a: [a] [icon ui]", "b: [b] [icon ui]", "c: [c] [icon ui] +3"]
-
-fn merged(
-  lines: [Text],
-  entry_points: [Text],
-  min_chunk_size: Size,
-  allowance: Size,
-) -> List<Text> {
-  load_lists(plan(sketch(lines), entry_points, Options { min_chunk_size, allowance }))
-}
 
 test "a merge may use all of an allowance, and no more" {
   expect merged(shared_icon, abc, 10, 3) == icon_merged

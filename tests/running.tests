@@ -1,7 +1,7 @@
 // Which nodes each entry runs, and in what order.
 
 import chunkplan { BrokenLink, Node, Options, plan, run_lists }
-import ./sketch { load_lists, sketch }
+import ./sketch { abc, load_lists, sketch }
 
 // Writes the run list of each node that has one, as in "page: chart page".
 fn runs(lines: [Text], entry_points: [Text]) -> List<Text> {
@@ -31,9 +31,9 @@ test "a cycle is run in an order that depends on where it's entered" {
 
 test "one cycle may lead into another" {
   lines: List<Text> = ["a 10 x", "b 10 y", "c 10 q", "x 10 y", "y 10 x p", "p 10 q", "q 10 p"]
-  expect load_lists(plan(sketch(lines), ["a", "b", "c"]))
+  expect load_lists(plan(sketch(lines), abc))
     == ["a: [a] [p q] [x y]", "b: [b] [p q] [x y]", "c: [c] [p q]"]
-  expect runs(lines, ["a", "b", "c"]) == ["a: q p y x a", "b: x q p y b", "c: p q c"]
+  expect runs(lines, abc) == ["a: q p y x a", "b: x q p y b", "c: p q c"]
 }
 
 test "a node that was loaded as extra weight still has to run" {

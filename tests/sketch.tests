@@ -1,7 +1,9 @@
 // Short ways to write graphs and plans in tests.
 
-import chunkplan { Node, Plan }
+import chunkplan { Node, Options, Plan }
 import random
+
+pub const abc: List<Text> = ["a", "b", "c"]
 
 // Reads a node from each line. "main 10 util ~page" has the size 10, an immediate link to util and
 // a deferred link to page. "css 4 !" is eager.
@@ -38,4 +40,14 @@ pub fn load_lists(plan: Plan) -> List<Text> {
     if entry.extra > 0 { line.add(" +{entry.extra}") }
     line
   })
+}
+
+// Plans a sketch with merging on, and writes its load lists.
+pub fn merged(
+  lines: [Text],
+  entry_points: [Text],
+  min_chunk_size: Size,
+  allowance: Size,
+) -> List<Text> {
+  load_lists(chunkplan.plan(sketch(lines), entry_points, Options { min_chunk_size, allowance }))
 }

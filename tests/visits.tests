@@ -27,6 +27,16 @@ fn random_app(edit rng: random.Rng) -> App {
   App { nodes, entry_points: List.filled_by(1 + rng.below(3), _ => "n{rng.below(entry_count)}") }
 }
 
+// Shuffles the nodes, the entry points and each node's links.
+fn App.shuffle(edit self, edit rng: random.Rng, keeps_immediate_order: Bool = false) {
+  rng.shuffle(edit @nodes)
+  rng.shuffle(edit @entry_points)
+  for edit node in @nodes {
+    if not keeps_immediate_order { rng.shuffle(edit node.immediate) }
+    rng.shuffle(edit node.deferred)
+  }
+}
+
 fn random_options(edit rng: random.Rng, app: App) -> Options {
   var options = Options { min_chunk_size: rng.below(25), allowance: rng.below(20) }
   for entry in app.entry_points + app.nodes.flat_map(node => node.deferred) {
@@ -122,13 +132,7 @@ test "the order of the nodes, links and entry points doesn't change the plan" (s
   options = random_options(edit rng, app)
   planned = plan(app.nodes, app.entry_points, options)
 
-  rng.shuffle(edit app.nodes)
-  rng.shuffle(edit app.entry_points)
-  for edit node in app.nodes {
-    rng.shuffle(edit node.immediate)
-    rng.shuffle(edit node.deferred)
-  }
-
+  app.shuffle(edit rng)
   expect plan(app.nodes, app.entry_points, options) == planned
 }
 
@@ -148,10 +152,7 @@ test "only the order of the immediate links changes a run list" (seed: u64) {
   var app = random_app(edit rng)
   lists = run_lists(app.nodes, app.entry_points)
 
-  rng.shuffle(edit app.nodes)
-  rng.shuffle(edit app.entry_points)
-  for edit node in app.nodes { rng.shuffle(edit node.deferred) }
-
+  app.shuffle(edit rng, keeps_immediate_order: true)
   shuffled = run_lists(app.nodes, app.entry_points)
   for node in app.nodes { expect shuffled.get(node.name) == lists.get(node.name) }
 }
@@ -172,13 +173,7 @@ test "the order of the nodes, links and entry points doesn't change an ahead lis
   var app = random_app(edit rng)
   lists = ahead_lists(app.nodes, app.entry_points)
 
-  rng.shuffle(edit app.nodes)
-  rng.shuffle(edit app.entry_points)
-  for edit node in app.nodes {
-    rng.shuffle(edit node.immediate)
-    rng.shuffle(edit node.deferred)
-  }
-
+  app.shuffle(edit rng)
   shuffled = ahead_lists(app.nodes, app.entry_points)
   budget = rng.below(40)
   for node in app.nodes {
