@@ -2,7 +2,9 @@
 
 import chunkplan { Node, ahead_lists, plan, run_lists }
 import random
-import ./graphs { Opening, expect_plan, link_pages, names, numbered, timed }
+import ./graphs {
+  Opening, draw_shared, expect_plan, link_as_tree, link_pages, names, numbered, timed,
+}
 
 const shared_count = 98_000
 
@@ -21,7 +23,7 @@ fn application(
   var shared = numbered("shared", shared_count, 100), dialog_names = names(dialogs)
   for n, edit node in shared {
     if n > 0 {
-      node.immediate = List.filled_by(4, _ => "shared{rng.below(1 + rng.below(n))}")
+      node.immediate = List.filled_by(4, _ => draw_shared(edit rng, n))
     }
 
     if n % 5 == 0 {
@@ -35,7 +37,7 @@ fn application(
 
 fn eight_dialogs_each() {
   var rng = random.new(6), pages = numbered("page", 1_800, 100)
-  for n in 1..pages.size { pages[(n - 1) / 8].deferred.push("page{n}") }
+  link_as_tree(edit pages, 8)
   nodes = application(edit rng, pages, numbered("dialog", 200, 100), 8)
 
   expect_plan(

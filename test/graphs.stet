@@ -58,14 +58,8 @@ pub fn link_pages(
   match opening {
     :separate => return pages
     :from_home => nodes[0].deferred.extend(pages)
-    :by_menu => {
-      for edit page in nodes[..page_count] { page.immediate.push("menu") }
-      nodes.push(Node { name: "menu", size: 100, deferred: pages })
-    }
-    :as_tree => {
-      width = 2 + rng.below(15)
-      for n in 1..page_count { nodes[(n - 1) / width].deferred.push(pages[n]) }
-    }
+    :by_menu => link_by_menu(edit nodes, page_count)
+    :as_tree => link_as_tree(edit nodes[..page_count], 2 + rng.below(15))
     :as_web => {
       for n in 1..page_count {
         nodes[rng.below(n)].deferred.push(pages[n])
@@ -75,6 +69,18 @@ pub fn link_pages(
   }
 
   [pages[0]]
+}
+
+// Adds a menu that opens all the pages, which are the first nodes, and that each of them needs.
+pub fn link_by_menu(edit nodes: List<Node>, page_count: Size, menu_size: Size = 100) {
+  for edit page in nodes[..page_count] { page.immediate.push("menu") }
+  nodes.push(Node { name: "menu", size: menu_size, deferred: names(nodes[..page_count]) })
+}
+
+// Has each page open up to `width` later ones. A width of 1 makes a chain.
+pub fn link_as_tree(edit pages: [Node], width: Size) {
+  page_names = names(pages)
+  for n in 1..pages.size { pages[(n - 1) / width].deferred.push(page_names[n]) }
 }
 
 // Pages of size 500, followed by shared nodes of drawn sizes. Each page needs `needs` of those, and
@@ -97,4 +103,17 @@ pub fn pages_and_shared(
   }
 
   nodes
+}
+
+// Names one of the first `count` shared nodes. The earlier ones are more popular.
+pub fn draw_shared(edit rng: random.Rng, count: Size) -> Text {
+  "shared{rng.below(1 + rng.below(count))}"
+}
+
+// Shared nodes of drawn sizes. Each but the first needs two earlier ones, often popular ones.
+pub fn popular_shared(edit rng: random.Rng, count: Size) -> List<Node> {
+  List.filled_by(count, n => {
+    immediate = List.filled_by(if n == 0 { 0 } else { 2 }, _ => draw_shared(edit rng, n))
+    Node { name: "shared{n}", size: 1 + rng.below(4_000), immediate }
+  })
 }

@@ -4,28 +4,25 @@
 
 import chunkplan { Node, Options, plan }
 import random
+import ./graphs { link_as_tree, link_by_menu, names, numbered }
 
 const screen_count = 12_000
 
 // How many times as long as those searches planning may take.
 const most_slowdown = 4
 
-fn screens() -> List<Node> {
-  List.filled_by(screen_count, n => Node { name: "screen{n}", size: 1 })
-}
-
-fn names(nodes: [Node]) -> List<Text> { nodes.map(node => node.name) }
+fn screens() -> List<Node> { numbered("screen", screen_count, 1) }
 
 fn chain() -> List<Node> {
   var nodes = screens()
-  for n in 1..screen_count { nodes[n - 1].deferred.push("screen{n}") }
+  link_as_tree(edit nodes, 1)
   nodes
 }
 
 fn shared_menu() -> List<Node> {
   var nodes = screens()
-  for edit node in nodes { node.immediate.push("menu") }
-  nodes + [Node { name: "menu", size: 1, deferred: names(nodes) }]
+  link_by_menu(edit nodes, screen_count, menu_size: 1)
+  nodes
 }
 
 // Draws an application in which screen0 leads to every other. Its routes may be deep or shallow,
