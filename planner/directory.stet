@@ -9,7 +9,7 @@ part proofs/directory
 
 import bitset { BitSet }
 import ./grouping { Group, Load, are_in_order }
-import ./merging { can_carry, can_merge, helps, price, waste_of }
+import ./merging { can_carry, can_merge, helps, charge_for, total_charge }
 import ./network { is_below, missing }
 import ./rules
 import ./sharing { add_to_each }
@@ -310,13 +310,13 @@ fn count_each(edit counts: [u8], places: BitSet) {
   }
 }
 
-// Returns no more than the waste of a merge with this candidate.
-internal inline fn Estimates.least_waste(self, other_at: Size) -> i128 {
+// Returns no more than the total charge of a merge with this candidate.
+internal inline fn Estimates.least_charge(self, other_at: Size) -> i128 {
   proved require @candidates.has(other_at),
     other_at < @directory.slots.size,
     @directory.slots[other_at] is not none
   claim if @directory.slots[@at] is some(group) and @directory.slots[other_at] is some(other) {
-    result <= waste_of(group, other)
+    result <= total_charge(group, other)
   }
 
   own = @directory.outlines[@at]
@@ -332,7 +332,7 @@ internal inline fn Estimates.least_waste(self, other_at: Size) -> i128 {
   // Any more of the other's loaders that are spared have to be certain of the group.
   its_spared = spared + own.holders - own.loaders
   proof if @directory.slots[@at] is some(group) and @directory.slots[other_at] is some(other) {
-    waste_is_at_least(group, other, @directory.entry_count(), spared, its_spared)
+    charge_is_at_least(group, other, @directory.entry_count(), spared, its_spared)
   }
 
   i128(max(own.loaders - spared, 0)) * its.size + i128(max(its.loaders - its_spared, 0)) * own.size

@@ -3,7 +3,7 @@
 part proofs/layout
 
 import ./grouping { Group, Load, are_groups, are_in_order, extra_in, have_own_loaders }
-import ./merging { are_merged, are_settled, is_overdrawn, total_extra }
+import ./merging { are_merged, are_settled, is_blocked, total_extra }
 import ./network { Weight }
 import ./rules { occurrences }
 import ./survey { Survey }

@@ -1,5 +1,4 @@
-// Merges undersized groups into others, where that shortens a load list and the allowances let it.
-// No entry can afford to pay for an eager group, which is how such a merge is barred.
+// Merges undersized groups into others, where that shortens a load list and nothing blocks it.
 
 part proofs/merging, proofs/twins
 
@@ -25,9 +24,9 @@ pub spec fn total_extra(groups: [Group], entry: Int) -> Int {
   groups.sum(group => extra_in(group.loads, entry))
 }
 
-// Whether some entry that loads `host` would have to pay for `guest`, and can't, since that's eager
-// or would take it over its allowance.
-pub spec fn is_overdrawn(groups: [Group], allowances: [Weight], host: Group, guest: Group) -> Bool {
+// Whether some entry that loads `host` would be charged for `guest`, and either that's eager, which
+// bars the merge, or it would take the entry over its allowance.
+pub spec fn is_blocked(groups: [Group], allowances: [Weight], host: Group, guest: Group) -> Bool {
   any entry, allowance in allowances {
     host.would_pay(entry, guest)
       and (guest.is_eager or total_extra(groups, entry) + guest.size > allowance)
@@ -37,13 +36,12 @@ pub spec fn is_overdrawn(groups: [Group], allowances: [Weight], host: Group, gue
 // Whether some entry loads one group and has the other, so that a merge shortens its load list.
 pub spec fn helps(a: Group, b: Group) -> Bool { a.has_loader_with(b) or b.has_loader_with(a) }
 
-// Whether no undersized group has an affordable merge that helps.
+// Whether each merge that would help an undersized group is blocked.
 pub spec fn are_settled(groups: [Group], min_size: Int, allowances: [Weight]) -> Bool {
   every a, small in groups {
     every b, other in groups {
       if a != b and small.size < min_size and helps(small, other) {
-        is_overdrawn(groups, allowances, small, other)
-          or is_overdrawn(groups, allowances, other, small)
+        is_blocked(groups, allowances, small, other) or is_blocked(groups, allowances, other, small)
       }
     }
   }
@@ -55,8 +53,8 @@ pub spec fn are_merged(groups: [Group], min_size: Int, allowances: [Weight]) -> 
     and every entry, allowance in allowances { total_extra(groups, entry) <= allowance }
 }
 
-// The groups that come in have no extra weight. Those that come out may still be undersized, if no
-// merge that helps is affordable.
+// The groups that come in have no extra weight. Those that come out may still be undersized, if
+// each merge that helps is blocked.
 internal fn merge_undersized(
   take groups: List<Group>,
   survey: Survey,
@@ -69,7 +67,7 @@ internal fn merge_undersized(
 
   var merger = Merger(groups, survey, min_size, allowances)
 
-  // A merge can make one that was refused affordable, so this goes on until a round makes none.
+  // A merge can make way for one that was refused, so this goes on until a round makes none.
   loop {
     count = merger.groups.size
     merger.run_round()
@@ -175,23 +173,25 @@ pub spec fn can_carry(host: Group, guest: Group, room: [Int]) -> Bool {
   }
 }
 
-// Whether a merge helps, and is affordable.
+// Whether a merge helps, isn't barred, and has a charge that every entry has room for.
 pub spec fn can_merge(a: Group, b: Group, room: [Int]) -> Bool {
   helps(a, b) and can_carry(a, b, room) and can_carry(b, a, room)
 }
 
-// What the entries with these loads would pay together for `guest`.
-pub spec fn price(loads: [Load], guest: Group) -> Int {
+// What the entries with these loads would be charged together for `guest`.
+pub spec fn charge_for(loads: [Load], guest: Group) -> Int {
   loads.sum(load => if guest.lacking.has(load.entry) { guest.size } else { 0 })
 }
 
-// The waste of a merge is what the loaders of each group would pay for the other.
-pub spec fn waste_of(a: Group, b: Group) -> Int { price(a.loads, b) + price(b.loads, a) }
+// What the loaders of each group would be charged for the other.
+pub spec fn total_charge(a: Group, b: Group) -> Int {
+  charge_for(a.loads, b) + charge_for(b.loads, a)
+}
 
-// Whether `partner` wastes less than `other` does, or wastes the same and is no smaller.
+// Whether `partner` has a lower charge than `other`, or has the same and is no smaller.
 spec fn is_as_good(group: Group, partner: Group, other: Group) -> Bool {
-  waste_of(group, partner) < waste_of(group, other)
-    or (waste_of(group, partner) == waste_of(group, other) and partner.size >= other.size)
+  total_charge(group, partner) < total_charge(group, other)
+    or (total_charge(group, partner) == total_charge(group, other) and partner.size >= other.size)
 }
 
 // Whether `best` is the best partner, or is none if the group can merge with no other.
@@ -212,9 +212,9 @@ spec fn is_best(groups: [Group?], room: [Int], at: Int, best: Int?) -> Bool {
   }
 }
 
-// Of the partners that help and are affordable, returns the one that wastes the least. A tie goes
-// to the largest, which keeps two groups with the same loaders from both growing too large to be
-// merged.
+// Of the partners that the group can merge with, returns the one with the least total charge. A tie
+// goes to the largest, which keeps two groups with the same loaders from both growing too large to
+// be merged.
 fn Merger.best_partner(self, at: Int, directory: Directory) -> Int? {
   proved require identical(directory.slots, @groups), directory.entry_count() == @room.size
   proved require 0 <= at < @groups.size, @groups[at] is not none
@@ -227,18 +227,18 @@ fn Merger.best_partner(self, at: Int, directory: Directory) -> Int? {
 
   // With one loader, estimating a merge takes about as long as weighing it.
   is_estimated = group.loads.size > 1
-  ceiling = if is_estimated { @likely_waste(at, estimates) } else { i128.max_value() }
-  var best: Int? = none, least_waste = i128.max_value(), best_size = -1
+  ceiling = if is_estimated { @likely_charge(at, estimates) } else { i128.max_value() }
+  var best: Int? = none, least_charge = i128.max_value(), best_size = -1
   for other_at in candidates.iter() {
     invariant if best is some(chosen) {
       0 <= chosen < @groups.size
         and chosen != at
         and @groups[chosen] is some(partner)
         and can_merge(group, partner, @room)
-        and 0 <= least_waste == waste_of(group, partner)
+        and 0 <= least_charge == total_charge(group, partner)
         and best_size == partner.size
     } else {
-      least_waste == i128.max_value() and best_size == -1
+      least_charge == i128.max_value() and best_size == -1
     }
 
     invariant every done, slot in @groups {
@@ -246,31 +246,31 @@ fn Merger.best_partner(self, at: Int, directory: Directory) -> Int? {
           and not _rest.has(done)
           and slot is some(other)
           and can_merge(group, other, @room)
-          and waste_of(group, other) <= ceiling {
+          and total_charge(group, other) <= ceiling {
         best is not none
-          and (least_waste < waste_of(group, other)
-            or (least_waste == waste_of(group, other) and best_size >= other.size))
+          and (least_charge < total_charge(group, other)
+            or (least_charge == total_charge(group, other) and best_size >= other.size))
       }
     }
 
-    proof if @groups[other_at] is some(other) { price_is_bounded(group.loads, other) }
+    proof if @groups[other_at] is some(other) { charge_is_bounded(group.loads, other) }
 
-    limit = min(least_waste, ceiling)
-    if other_at == at or (is_estimated and estimates.least_waste(other_at) > limit) { continue }
+    limit = min(least_charge, ceiling)
+    if other_at == at or (is_estimated and estimates.least_charge(other_at) > limit) { continue }
     other = @group(other_at)
-    total = weigh(group, other, @room, limit) else continue
-    if (total < least_waste or other.size > best_size) and is_helpful(group, other) {
-      (best, least_waste, best_size) = (other_at, total, other.size)
+    total = total_charge_within(group, other, @room, limit) else continue
+    if (total < least_charge or other.size > best_size) and is_helpful(group, other) {
+      (best, least_charge, best_size) = (other_at, total, other.size)
     }
   }
 
   best
 }
 
-// Returns the waste of the merge that looks cheapest, or the largest i128 if it can't be made. With
+// Returns the charge of the merge that looks cheapest, or the largest i128 if it's refused. With
 // no such limit to start from, each of a long run of partners might be better than the last, and
 // have to be weighed in full.
-fn Merger.likely_waste(self, at: Int, estimates: Estimates) -> i128 {
+fn Merger.likely_charge(self, at: Int, estimates: Estimates) -> i128 {
   proved require identical(estimates.directory.slots, @groups), estimates.at == at
   proved require every n: Int {
     if estimates.candidates.has(n) { 0 <= n < @groups.size and @groups[n] is not none }
@@ -282,32 +282,33 @@ fn Merger.likely_waste(self, at: Int, estimates: Estimates) -> i128 {
       and @groups[at] is some(group)
       and slot is some(other)
       and can_merge(group, other, @room)
-      and waste_of(group, other) == result
+      and total_charge(group, other) == result
   }
 
   var likely = at, least = i128.max_value()
   for other_at in estimates.candidates.iter() {
     invariant 0 <= likely < @groups.size and @groups[likely] is not none
 
-    estimate = estimates.least_waste(other_at)
+    estimate = estimates.least_charge(other_at)
     if estimate < least and other_at != at { (likely, least) = (other_at, estimate) }
   }
 
   group = @group(at)
   other = @group(likely)
   if likely == at or not is_helpful(group, other) { return i128.max_value() }
-  weigh(group, other, @room, i128.max_value()) else i128.max_value()
+  total_charge_within(group, other, @room, i128.max_value()) else i128.max_value()
 }
 
-// Returns the waste of a merge, or none if some entry can't afford it or it's over `limit`.
-inline fn weigh(a: Group, b: Group, room: [Int], limit: i128) -> i128? {
+// Returns a merge's total charge. That's none if the merge is barred, some entry has no room for
+// its charge, or the total is over `limit`.
+inline fn total_charge_within(a: Group, b: Group, room: [Int], limit: i128) -> i128? {
   proved require limit >= 0, is_listable(a, room.size), is_listable(b, room.size)
   claim (result is not none)
-    == (can_carry(a, b, room) and can_carry(b, a, room) and waste_of(a, b) <= limit)
-  claim if result is some(total) { 0 <= total == waste_of(a, b) }
+    == (can_carry(a, b, room) and can_carry(b, a, room) and total_charge(a, b) <= limit)
+  claim if result is some(total) { 0 <= total == total_charge(a, b) }
 
-  for_a = try waste(a, b, room, limit)
-  for_b = try waste(b, a, room, limit - for_a)
+  for_a = try charge_within(a, b, room, limit)
+  for_b = try charge_within(b, a, room, limit - for_a)
   for_a + for_b
 }
 
@@ -318,14 +319,14 @@ fn is_helpful(a: Group, b: Group) -> Bool {
     or b.loads.any(load => not a.lacking.has(load.entry))
 }
 
-// Each entry that loads `host`, and might not have `guest`, would pay for all of `guest`. This
-// returns what they'd pay together, or none if one of them can't afford it or it's over `limit`.
-// The limit ends most calls after an entry or two.
-inline fn waste(host: Group, guest: Group, room: [Int], limit: i128) -> i128? {
+// The same, for just what the loaders of `host` are charged. The limit ends most calls after an
+// entry or two.
+inline fn charge_within(host: Group, guest: Group, room: [Int], limit: i128) -> i128? {
   proved require limit >= 0, guest.size >= 0, every load in host.loads { load.entry < room.size }
   proved require every load in host.loads { not host.lacking.has(load.entry) }
-  claim (result is not none) == (can_carry(host, guest, room) and price(host.loads, guest) <= limit)
-  claim if result is some(total) { total == price(host.loads, guest) }
+  claim (result is not none)
+    == (can_carry(host, guest, room) and charge_for(host.loads, guest) <= limit)
+  claim if result is some(total) { total == charge_for(host.loads, guest) }
 
   // Nobody pays for a guest that's wherever the host is. With many loads, the sets show that
   // sooner.
@@ -390,7 +391,7 @@ fn Merger.merge(edit self, from: Int, into: Int) {
       == load_count(rest, entry) + times_loaded(small, entry) + times_loaded(host, entry)
   }
 
-  charge(edit @room, merged.loads)
+  use_up(edit @room, merged.loads)
   @groups[into] = merged
 }
 
@@ -402,7 +403,7 @@ fn give_back(edit room: [Int], loads: [Load]) {
   for load in loads { room[load.entry] += load.extra }
 }
 
-fn charge(edit room: [Int], loads: [Load]) {
+fn use_up(edit room: [Int], loads: [Load]) {
   proved require every load in loads { load.entry < room.size and load.extra >= 0 }
   proved require every entry, left in room { extra_in(loads, entry) <= left }
   claim every entry, left in room { left == (old room)[entry] - extra_in(loads, entry) }

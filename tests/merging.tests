@@ -36,7 +36,7 @@ test "merges add up against an allowance, and the smallest chunk goes first" {
   expect merged(lines, ["main"], 10, 7) == ["a:", "b:", "main: [a b main] +7"]
 }
 
-test "the partner that wastes the least over all entries is chosen" {
+test "the partner with the least charge over all entries is chosen" {
   // With wide, c and d would pay 2 each. With narrow, only c does.
   lines: List<Text> = [
     "a 50 dot narrow wide",
@@ -56,13 +56,13 @@ test "the partner that wastes the least over all entries is chosen" {
   ]
 }
 
-test "the waste of a merge is what the loaders of both chunks pay, added up" {
+test "the charge of a merge is what the loaders of both chunks pay, added up" {
   // With bar, a would pay 6 and b 4, which is 10. With c's own chunk, only a pays, and that's 8.
   lines: List<Text> = ["a 50 dot", "b 50 bar", "c 8 dot bar", "dot 4", "bar 6"]
   expect merged(lines, abc, 5, 10) == ["a: [a] [c dot] +8", "b: [b] [bar]", "c: [bar] [c dot]"]
 }
 
-test "of two partners that waste the same, the larger is chosen" {
+test "of two partners with the same charge, the larger is chosen" {
   lines: List<Text> = ["a 2 left right", "b 50 left", "c 50 right", "left 20", "right 30"]
   expect merged(lines, abc, 10, 2)
     == ["a: [a right] [left]", "b: [b] [left]", "c: [a right] [c] +2"]

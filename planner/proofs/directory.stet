@@ -90,10 +90,10 @@ spec fn are_overlaps(
   }
 }
 
-proof fn price_is_by_payer(loads: [Load], guest: Group) {
-  claim price(loads, guest) == (loads.size - count_spared(loads, guest)) * guest.size
+proof fn charge_is_by_payer(loads: [Load], guest: Group) {
+  claim charge_for(loads, guest) == (loads.size - count_spared(loads, guest)) * guest.size
 
-  if loads.size > 0 { price_is_by_payer(loads[..loads.size - 1], guest) }
+  if loads.size > 0 { charge_is_by_payer(loads[..loads.size - 1], guest) }
 }
 
 // A loader of `b` that has `a` is either a loader of `a` that has `b`, or is certain to have `a`.
@@ -127,16 +127,16 @@ proof fn spared_are_shared(
   }
 }
 
-proof fn waste_is_at_least(a: Group, b: Group, entry_count: Size, a_spared: Int, b_spared: Int) {
+proof fn charge_is_at_least(a: Group, b: Group, entry_count: Size, a_spared: Int, b_spared: Int) {
   require is_listable(a, entry_count), is_listable(b, entry_count)
   require a_spared >= min(count_spared(a.loads, b), missing(b.lacking, entry_count))
   require b_spared >= a_spared + missing(a.lacking, entry_count) - a.loads.size
   claim max(a.loads.size - a_spared, 0) * b.size + max(b.loads.size - b_spared, 0) * a.size
-    <= waste_of(a, b)
+    <= total_charge(a, b)
 
   // The bound holds for each group's loaders, in the same way.
   spared_are_shared(a, a.loads, b, b.loads, entry_count)
   spared_are_shared(b, b.loads, a, a.loads, entry_count)
-  price_is_by_payer(a.loads, b)
-  price_is_by_payer(b.loads, a)
+  charge_is_by_payer(a.loads, b)
+  charge_is_by_payer(b.loads, a)
 }

@@ -2,7 +2,7 @@
 //
 // An undersized twin is merged in the end, since that helps its loaders and costs nothing. Two
 // large twins never arise: if a merge would make the twin of a large group, that group helps too,
-// and wastes no more than the partner does. So a partner that's chosen over it is large, and was
+// at no higher a charge than the partner. So a partner that's chosen over it is large, and was
 // its twin already.
 
 part of merging
@@ -17,7 +17,7 @@ spec fn large_have_own_loaders(slots: [Group?], min_size: Int) -> Bool {
   }
 }
 
-// Whether the group here is large enough, or has no affordable merge that helps.
+// Whether the group here is large enough, or can merge with no other.
 spec fn Merger.is_stuck(self, at: Int) -> Bool {
   0 <= at < @groups.size
     and @groups[at] is some(group)
@@ -40,7 +40,7 @@ proof fn stuck_groups_are_settled(merger: Merger, groups: [Group]) {
 
   prove every host in groups {
     every guest in groups {
-      can_carry(host, guest, merger.room) or is_overdrawn(groups, merger.allowances, host, guest)
+      can_carry(host, guest, merger.room) or is_blocked(groups, merger.allowances, host, guest)
     }
   }
 }
@@ -64,11 +64,11 @@ proof fn merged_group_has_no_large_twin(merger: Merger, from: Int, into: Int, me
       slots_have_loaders(merger.groups, merger.survey)
       twin_of_join_is_cheap(small, partner, merged, twin, routes, merger.room)
 
-      // The twin was affordable, and yet the partner was chosen.
+      // It could have merged with the twin, and yet the partner was chosen.
       prove is_as_good(small, partner, twin)
 
       // So the partner is large, and costs the small group's loaders nothing.
-      prove price(small.loads, partner) == 0 and partner.size >= merger.min_size
+      prove charge_for(small.loads, partner) == 0 and partner.size >= merger.min_size
       free_partner_keeps_its_loaders(small, partner, merged, routes)
 
       // That makes two large twins before the merge, which can't be.
@@ -92,7 +92,8 @@ proof fn twin_of_join_is_cheap(
     small.loads.size > 0
   require merged.is_join_of(partner, small, routes), merged.has_loaders_of(twin)
   require can_carry(partner, small, room)
-  claim can_merge(small, twin, room) and waste_of(small, twin) <= price(partner.loads, small)
+  claim can_merge(small, twin, room)
+    and total_charge(small, twin) <= charge_for(partner.loads, small)
 
   grouping.same_loaders_mean_same_lacking(merged, twin, routes)
   prove every load in small.loads { not twin.lacking.has(load.entry) } by {
@@ -112,7 +113,7 @@ proof fn fewer_payers_pay_less(fewer: [Load], more: [Load], guest: Group) {
   }
 
   decreases fewer.size + more.size
-  claim price(fewer, guest) <= price(more, guest)
+  claim charge_for(fewer, guest) <= charge_for(more, guest)
 
   if fewer.size > 0 {
     last = fewer[fewer.size - 1]
@@ -133,7 +134,7 @@ proof fn free_partner_keeps_its_loaders(
   routes: Routes,
 ) {
   require partner.is_routed(routes), merged.is_join_of(partner, small, routes)
-  require price(small.loads, partner) == 0, partner.size > 0
+  require charge_for(small.loads, partner) == 0, partner.size > 0
   claim merged.has_loaders_of(partner)
 
   routes_stay_within(routes, partner.lacking, merged.lacking)
