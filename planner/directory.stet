@@ -8,8 +8,10 @@
 part proofs/directory
 
 import bitset { BitSet }
+import ./charging {
+  are_holders, can_carry, can_merge, charge_for, helps, is_chargeable, total_charge,
+}
 import ./grouping { Group, Load, are_in_order }
-import ./merging { can_carry, can_merge, helps, charge_for, total_charge }
 import ./network { is_below, missing }
 import ./rules
 import ./sharing { add_to_each }
@@ -41,7 +43,7 @@ pub spec fn Directory.entry_count(self) -> Int { @had.size }
 internal fn Directory.new(slots: [Group?], entry_count: Size, turn_count: Size) -> Directory {
   proved require entry_count <= Size.max_items(),
     every slot in slots {
-      if slot is some(group) { is_listable(group, entry_count) }
+      if slot is some(group) { is_chargeable(group, entry_count) }
     }
 
   claim identical(result.slots, slots) and result.entry_count() == entry_count
@@ -82,7 +84,7 @@ internal fn Directory.new(slots: [Group?], entry_count: Size, turn_count: Size) 
 }
 
 internal fn Directory.add(edit self, at: Size, group: Group) {
-  proved require at < @slots.size, @slots[at] is none, is_listable(group, @entry_count())
+  proved require at < @slots.size, @slots[at] is none, is_chargeable(group, @entry_count())
   claim identical(@slots, (old @slots).with_item_at(at, some(group)))
   claim @entry_count() == (old self).entry_count()
 
@@ -147,7 +149,7 @@ fn remove_from_loaders(edit sets: [BitSet], loads: [Load], slot: Size) {
 
 // Returns slots that include every partner that helps `group`, and that the entries have room for.
 internal fn Directory.candidates(self, group: Group, room: [Int]) -> BitSet {
-  proved require room.size == @entry_count(), is_listable(group, room.size)
+  proved require room.size == @entry_count(), is_chargeable(group, room.size)
   claim every at: Int {
     if result.has(at) { 0 <= at < @slots.size and @slots[at] is not none }
   }
@@ -165,7 +167,7 @@ internal fn Directory.candidates(self, group: Group, room: [Int]) -> BitSet {
 
 // Returns slots that include each group that some entry has along with this one.
 fn Directory.sharing_an_entry(self, group: Group) -> BitSet {
-  proved require is_listable(group, @entry_count())
+  proved require is_chargeable(group, @entry_count())
   claim every at, slot in @slots {
     if slot is some(other) and helps(group, other) { result.has(at) }
   }
@@ -194,7 +196,7 @@ fn Directory.sharing_an_entry(self, group: Group) -> BitSet {
 
 // Returns groups that one of the poorest loaders of `host` would be charged for, and can't afford.
 fn Directory.too_large_for(self, host: Group, room: [Int]) -> BitSet {
-  proved require room.size == @entry_count(), is_listable(host, room.size)
+  proved require room.size == @entry_count(), is_chargeable(host, room.size)
   claim every at, slot in @slots {
     if slot is some(guest) and result.has(at) { not can_carry(host, guest, room) }
   }

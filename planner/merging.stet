@@ -2,9 +2,14 @@
 
 part proofs/merging, proofs/twins
 
-import ./directory { Directory, Estimates, is_listable }
+import ./charging {
+  can_carry, can_merge, charge_for, helps, is_chargeable, is_helpful, total_charge,
+  total_charge_within,
+}
+import ./directory { Directory, Estimates }
 import ./grouping { Group, Load, are_groups, are_in_order, extra_in, have_own_loaders }
 import ./network { Weight }
+import ./room { give_back, use_up }
 import ./routes { Routes, routes_stay_within }
 import ./rules { occurrences }
 import ./survey { Survey }
@@ -32,9 +37,6 @@ pub spec fn is_blocked(groups: [Group], allowances: [Weight], host: Group, guest
       and (guest.is_eager or total_extra(groups, entry) + guest.size > allowance)
   }
 }
-
-// Whether some entry loads one group and has the other, so that a merge shortens its load list.
-pub spec fn helps(a: Group, b: Group) -> Bool { a.has_loader_with(b) or b.has_loader_with(a) }
 
 // Whether each merge that would help an undersized group is blocked.
 pub spec fn are_settled(groups: [Group], min_size: Int, allowances: [Weight]) -> Bool {
@@ -141,7 +143,7 @@ fn Merger.run_round(edit self) {
       directory.remove(at, @group(at))
       directory.remove(partner, @group(partner))
       @merge(at, partner)
-      proof slots_are_listable(@groups, @survey)
+      proof slots_are_chargeable(@groups, @survey)
       directory.add(partner, @group(partner))
     }
   }
@@ -163,29 +165,6 @@ fn Merger.group(self, at: Int) -> read Group {
   proved require 0 <= at < @groups.size, @groups[at] is not none
 
   @groups[at] else panic("a group only leaves a gap on its own turn")
-}
-
-// Whether each entry that loads `host`, and might not have `guest`, has room for all of `guest`.
-// There mustn't be any such entry if `guest` is eager.
-pub spec fn can_carry(host: Group, guest: Group, room: [Int]) -> Bool {
-  not host.is_barred_from(guest) and every load in host.loads {
-    if guest.lacking.has(load.entry) { load.entry < room.size and guest.size <= room[load.entry] }
-  }
-}
-
-// Whether a merge helps, isn't barred, and has a charge that every entry has room for.
-pub spec fn can_merge(a: Group, b: Group, room: [Int]) -> Bool {
-  helps(a, b) and can_carry(a, b, room) and can_carry(b, a, room)
-}
-
-// What the entries with these loads would be charged together for `guest`.
-pub spec fn charge_for(loads: [Load], guest: Group) -> Int {
-  loads.sum(load => if guest.lacking.has(load.entry) { guest.size } else { 0 })
-}
-
-// What the loaders of each group would be charged for the other.
-pub spec fn total_charge(a: Group, b: Group) -> Int {
-  charge_for(a.loads, b) + charge_for(b.loads, a)
 }
 
 // Whether `partner` has a lower charge than `other`, or has the same and is no smaller.
@@ -221,7 +200,7 @@ fn Merger.best_partner(self, at: Int, directory: Directory) -> Int? {
   claim is_best(@groups, @room, at, result)
 
   group = @group(at)
-  proof slots_are_listable(@groups, @survey)
+  proof slots_are_chargeable(@groups, @survey)
   candidates = directory.candidates(group, @room)
   estimates = Estimates(directory, at, group, candidates)
 
@@ -299,50 +278,6 @@ fn Merger.likely_charge(self, at: Int, estimates: Estimates) -> i128 {
   total_charge_within(group, other, @room, i128.max_value()) else i128.max_value()
 }
 
-// Returns a merge's total charge. That's none if the merge is barred, some entry has no room for
-// its charge, or the total is over `limit`.
-inline fn total_charge_within(a: Group, b: Group, room: [Int], limit: i128) -> i128? {
-  proved require limit >= 0, is_listable(a, room.size), is_listable(b, room.size)
-  claim (result is not none)
-    == (can_carry(a, b, room) and can_carry(b, a, room) and total_charge(a, b) <= limit)
-  claim if result is some(total) { 0 <= total == total_charge(a, b) }
-
-  for_a = try charge_within(a, b, room, limit)
-  for_b = try charge_within(b, a, room, limit - for_a)
-  for_a + for_b
-}
-
-fn is_helpful(a: Group, b: Group) -> Bool {
-  claim result == helps(a, b)
-
-  a.loads.any(load => not b.lacking.has(load.entry))
-    or b.loads.any(load => not a.lacking.has(load.entry))
-}
-
-// The same, for just what the loaders of `host` are charged. The limit ends most calls after an
-// entry or two.
-inline fn charge_within(host: Group, guest: Group, room: [Int], limit: i128) -> i128? {
-  proved require limit >= 0, guest.size >= 0, every load in host.loads { load.entry < room.size }
-  proved require every load in host.loads { not host.lacking.has(load.entry) }
-  claim (result is not none)
-    == (can_carry(host, guest, room) and charge_for(host.loads, guest) <= limit)
-  claim if result is some(total) { total == charge_for(host.loads, guest) }
-
-  // Nobody pays for a guest that's wherever the host is. With many loads, the sets show that
-  // sooner.
-  if host.loads.size > 64 and host.lacking.has_all(guest.lacking) { return 0 }
-
-  var total = i128(0)
-  for load in host.loads {
-    if not guest.lacking.has(load.entry) { continue }
-    if guest.is_eager { return none }
-    total += guest.size
-    if total > limit or room[load.entry] < guest.size { return none }
-  }
-
-  total
-}
-
 fn Merger.merge(edit self, from: Int, into: Int) {
   proved require is_best(@groups, @room, from, into)
   proved require @groups[from] is some(group) and group.size < @min_size
@@ -393,20 +328,4 @@ fn Merger.merge(edit self, from: Int, into: Int) {
 
   use_up(edit @room, merged.loads)
   @groups[into] = merged
-}
-
-fn give_back(edit room: [Int], loads: [Load]) {
-  proved require every load in loads { load.entry < room.size and load.extra >= 0 }
-  proved require every entry, left in room { left + extra_in(loads, entry) <= Int.max_value() }
-  claim every entry, left in room { left == (old room)[entry] + extra_in(loads, entry) }
-
-  for load in loads { room[load.entry] += load.extra }
-}
-
-fn use_up(edit room: [Int], loads: [Load]) {
-  proved require every load in loads { load.entry < room.size and load.extra >= 0 }
-  proved require every entry, left in room { extra_in(loads, entry) <= left }
-  claim every entry, left in room { left == (old room)[entry] - extra_in(loads, entry) }
-
-  for load in loads { room[load.entry] -= load.extra }
 }

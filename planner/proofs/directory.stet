@@ -2,18 +2,9 @@
 
 part of directory
 
+import ../charging
+
 spec fn no_group() -> Group? { none }
-
-pub spec fn is_listable(group: Group, entry_count: Int) -> Bool {
-  group.size >= 0 and are_holders(group.loads, group, entry_count)
-}
-
-// Whether these loads are in order, and are of entries that have the group.
-spec fn are_holders(loads: [Load], group: Group, entry_count: Int) -> Bool {
-  are_in_order(loads) and every load in loads {
-    load.entry < entry_count and not group.lacking.has(load.entry)
-  }
-}
 
 spec fn Outline.is_of(self, group: Group, entry_count: Int) -> Bool {
   @size == group.size
@@ -24,7 +15,7 @@ spec fn Outline.is_of(self, group: Group, entry_count: Int) -> Bool {
 spec fn Directory.describes(self, at: Int, group: Group) -> Bool {
   0 <= at < @outlines.size
     and @live.has(at)
-    and is_listable(group, @had.size)
+    and is_chargeable(group, @had.size)
     and @outlines[at].is_of(group, @had.size)
     and (every entry, set in @had { @common.has(at) or group.lacking.has(entry) or set.has(at) })
     and (every entry, set in @loaded {
@@ -63,7 +54,7 @@ proof fn missing_are_listed(set: BitSet, listed: [Size], count: Size) {
 }
 
 proof fn helpers_share_an_entry(directory: Directory, group: Group) {
-  require is_listable(group, directory.entry_count())
+  require is_chargeable(group, directory.entry_count())
   claim every at, slot in directory.slots {
     if slot is some(other) and helps(group, other) {
       directory.common.has(at)
@@ -128,7 +119,7 @@ proof fn spared_are_shared(
 }
 
 proof fn charge_is_at_least(a: Group, b: Group, entry_count: Size, a_spared: Int, b_spared: Int) {
-  require is_listable(a, entry_count), is_listable(b, entry_count)
+  require is_chargeable(a, entry_count), is_chargeable(b, entry_count)
   require a_spared >= min(count_spared(a.loads, b), missing(b.lacking, entry_count))
   require b_spared >= a_spared + missing(a.lacking, entry_count) - a.loads.size
   claim max(a.loads.size - a_spared, 0) * b.size + max(b.loads.size - b_spared, 0) * a.size

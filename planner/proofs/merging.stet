@@ -2,6 +2,8 @@
 
 part of merging
 
+import ../charging
+
 spec fn has_no_gaps(slots: [Group?]) -> Bool {
   every slot in slots { slot is not none }
 }
@@ -103,10 +105,10 @@ proof fn charge_is_bounded(loads: [Load], guest: Group) {
   claim 0 <= charge_for(loads, guest) <= loads.size * Int.max_value()
 }
 
-proof fn slots_are_listable(slots: [Group?], survey: Survey) {
+proof fn slots_are_chargeable(slots: [Group?], survey: Survey) {
   require are_slots(slots, survey)
   claim every slot in slots {
-    if slot is some(group) { is_listable(group, survey.entries.size) }
+    if slot is some(group) { is_chargeable(group, survey.entries.size) }
   }
 }
 

@@ -7,6 +7,8 @@
 
 part of merging
 
+import ../charging
+
 spec fn large_have_own_loaders(slots: [Group?], min_size: Int) -> Bool {
   every a, slot in slots {
     every b, other_slot in slots {
