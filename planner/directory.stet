@@ -339,3 +339,25 @@ internal inline fn Estimates.least_charge(self, other_at: Size) -> i128 {
 
   i128(max(own.loaders - spared, 0)) * its.size + i128(max(its.loaders - its_spared, 0)) * own.size
 }
+
+// Returns the other candidate with the least estimate, or none if there's no other.
+internal fn Estimates.likeliest(self) -> Size? {
+  proved require every at: Int {
+    if @candidates.has(at) {
+      0 <= at < @directory.slots.size and @directory.slots[at] is not none
+    }
+  }
+
+  claim if result is some(at) { @candidates.has(at) }
+
+  var likeliest: (Size, i128)? = none
+  for other_at in @candidates.iter() {
+    invariant if likeliest is some((at, _)) { @candidates.has(at) }
+
+    estimate = @least_charge(other_at)
+    if likeliest is some((_, least)) and least <= estimate { continue }
+    if other_at != @at { likeliest = (other_at, estimate) }
+  }
+
+  likeliest.map(((at, _)) => at)
+}

@@ -2,13 +2,11 @@
 
 part proofs/merging, proofs/twins
 
-import ./charging {
-  can_carry, can_merge, charge_for, helps, is_chargeable, is_helpful, total_charge,
-  total_charge_within,
-}
-import ./directory { Directory, Estimates }
+import ./charging { can_carry, can_merge, charge_for, helps, is_chargeable, total_charge }
+import ./directory { Directory }
 import ./grouping { Group, Load, are_groups, are_in_order, extra_in, have_own_loaders }
 import ./network { Weight }
+import ./partners { best_partner, group_in, is_as_good, is_best }
 import ./room { give_back, use_up }
 import ./routes { Routes, routes_stay_within }
 import ./rules { occurrences }
@@ -139,12 +137,13 @@ fn Merger.run_round(edit self) {
 
     invariant every later in turn..turns.size { @groups[turns[later]] is not none }
 
-    if @group(at).size < @min_size and @best_partner(at, directory) is some(partner) {
-      directory.remove(at, @group(at))
-      directory.remove(partner, @group(partner))
+    if group_in(@groups, at).size < @min_size
+        and best_partner(@groups, @room, at, directory) is some(partner) {
+      directory.remove(at, group_in(@groups, at))
+      directory.remove(partner, group_in(@groups, partner))
       @merge(at, partner)
       proof slots_are_chargeable(@groups, @survey)
-      directory.add(partner, @group(partner))
+      directory.add(partner, group_in(@groups, partner))
     }
   }
 }
@@ -155,127 +154,10 @@ fn Merger.smallest_first(self) -> List<Int> {
   claim every at in result { 0 <= at < @groups.size }
   claim every at in 0..@groups.size { result.has(at) }
 
-  sizes = List.filled_by(@groups.size, at => @group(at).size)
+  sizes = List.filled_by(@groups.size, at => group_in(@groups, at).size)
   var turns = List.filled_by(@groups.size, at => at)
   turns.sort_by(at => sizes[at])
   turns
-}
-
-fn Merger.group(self, at: Int) -> read Group {
-  proved require 0 <= at < @groups.size, @groups[at] is not none
-
-  @groups[at] else panic("a group only leaves a gap on its own turn")
-}
-
-// Whether `partner` has a lower charge than `other`, or has the same and is no smaller.
-spec fn is_as_good(group: Group, partner: Group, other: Group) -> Bool {
-  total_charge(group, partner) < total_charge(group, other)
-    or (total_charge(group, partner) == total_charge(group, other) and partner.size >= other.size)
-}
-
-// Whether `best` is the best partner, or is none if the group can merge with no other.
-spec fn is_best(groups: [Group?], room: [Int], at: Int, best: Int?) -> Bool {
-  0 <= at < groups.size and groups[at] is some(group) and match best {
-    none => every other_at in 0..groups.size {
-      if other_at != at and groups[other_at] is some(other) { not can_merge(group, other, room) }
-    }
-    some(partner_at) => 0 <= partner_at < groups.size
-      and partner_at != at
-      and groups[partner_at] is some(partner)
-      and can_merge(group, partner, room)
-      and every other_at in 0..groups.size {
-        if other_at != at and groups[other_at] is some(other) and can_merge(group, other, room) {
-          is_as_good(group, partner, other)
-        }
-      }
-  }
-}
-
-// Of the partners that the group can merge with, returns the one with the least total charge. A tie
-// goes to the largest, which keeps two groups with the same loaders from both growing too large to
-// be merged.
-fn Merger.best_partner(self, at: Int, directory: Directory) -> Int? {
-  proved require identical(directory.slots, @groups), directory.entry_count() == @room.size
-  proved require 0 <= at < @groups.size, @groups[at] is not none
-  claim is_best(@groups, @room, at, result)
-
-  group = @group(at)
-  proof slots_are_chargeable(@groups, @survey)
-  candidates = directory.candidates(group, @room)
-  estimates = Estimates(directory, at, group, candidates)
-
-  // With one loader, estimating a merge takes about as long as weighing it.
-  is_estimated = group.loads.size > 1
-  ceiling = if is_estimated { @likely_charge(at, estimates) } else { i128.max_value() }
-  var best: Int? = none, least_charge = i128.max_value(), best_size = -1
-  for other_at in candidates.iter() {
-    invariant if best is some(chosen) {
-      0 <= chosen < @groups.size
-        and chosen != at
-        and @groups[chosen] is some(partner)
-        and can_merge(group, partner, @room)
-        and 0 <= least_charge == total_charge(group, partner)
-        and best_size == partner.size
-    } else {
-      least_charge == i128.max_value() and best_size == -1
-    }
-
-    invariant every done, slot in @groups {
-      if done != at
-          and not _rest.has(done)
-          and slot is some(other)
-          and can_merge(group, other, @room)
-          and total_charge(group, other) <= ceiling {
-        best is not none
-          and (least_charge < total_charge(group, other)
-            or (least_charge == total_charge(group, other) and best_size >= other.size))
-      }
-    }
-
-    proof if @groups[other_at] is some(other) { charge_is_bounded(group.loads, other) }
-
-    limit = min(least_charge, ceiling)
-    if other_at == at or (is_estimated and estimates.least_charge(other_at) > limit) { continue }
-    other = @group(other_at)
-    total = total_charge_within(group, other, @room, limit) else continue
-    if (total < least_charge or other.size > best_size) and is_helpful(group, other) {
-      (best, least_charge, best_size) = (other_at, total, other.size)
-    }
-  }
-
-  best
-}
-
-// Returns the charge of the merge that looks cheapest, or the largest i128 if it's refused. With
-// no such limit to start from, each of a long run of partners might be better than the last, and
-// have to be weighed in full.
-fn Merger.likely_charge(self, at: Int, estimates: Estimates) -> i128 {
-  proved require identical(estimates.directory.slots, @groups), estimates.at == at
-  proved require every n: Int {
-    if estimates.candidates.has(n) { 0 <= n < @groups.size and @groups[n] is not none }
-  }
-
-  claim result >= 0
-  claim result == i128.max_value() or any other_at, slot in @groups {
-    other_at != at
-      and @groups[at] is some(group)
-      and slot is some(other)
-      and can_merge(group, other, @room)
-      and total_charge(group, other) == result
-  }
-
-  var likely = at, least = i128.max_value()
-  for other_at in estimates.candidates.iter() {
-    invariant 0 <= likely < @groups.size and @groups[likely] is not none
-
-    estimate = estimates.least_charge(other_at)
-    if estimate < least and other_at != at { (likely, least) = (other_at, estimate) }
-  }
-
-  group = @group(at)
-  other = @group(likely)
-  if likely == at or not is_helpful(group, other) { return i128.max_value() }
-  total_charge_within(group, other, @room, i128.max_value()) else i128.max_value()
 }
 
 fn Merger.merge(edit self, from: Int, into: Int) {

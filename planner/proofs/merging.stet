@@ -100,11 +100,6 @@ proof fn slots_are_not_negative(slots: [Group?], survey: Survey) {
   claim every entry: Int { slot_extra(slots, entry) >= 0 }
 }
 
-proof fn charge_is_bounded(loads: [Load], guest: Group) {
-  require guest.size >= 0
-  claim 0 <= charge_for(loads, guest) <= loads.size * Int.max_value()
-}
-
 proof fn slots_are_chargeable(slots: [Group?], survey: Survey) {
   require are_slots(slots, survey)
   claim every slot in slots {
