@@ -1,9 +1,9 @@
-// Finds the few groups that are worth weighing as partners for another. Here an entry is a position
-// in the list of entries, and a slot is a position in the merger's list of groups.
+// Finds the few groups that are worth judging as partners for another, and estimates their charges.
+// Here an entry is a position in the list of entries, and a slot is a position in the merger's list
+// of groups.
 //
-// Weighing a partner reads it from far away in memory. The sets here have a bit for each slot, so
-// they rule out thousands in that time. The numbers that choose which sets to use only affect
-// speed.
+// Judging a partner reads it from far away in memory. The sets here have a bit for each slot, so
+// they rule out thousands in that time.
 
 part proofs/directory
 
@@ -15,6 +15,37 @@ import ./grouping { Group, Load, are_in_order }
 import ./network { is_below, missing }
 import ./rules
 import ./sharing { add_to_each }
+
+// An overlap is counted in a u8, and may be as large as the number of loaders. So this can't be
+// raised without widening that type.
+const most_counted_loaders = Int(u8.max_value())
+
+// The other thresholds only affect speed.
+
+// The groups are sorted by size into at most this many tiers.
+const most_tiers = 64
+
+// Listing a group under an entry takes about as long as judging it on this many turns.
+const turns_per_listing = 4
+
+// `sharing_an_entry` counts what it has found each time that it has added this many entries' sets.
+// Once that's more than one slot in `dense_one_in`, too few would be ruled out to go on.
+const entries_between_counts = 64
+const dense_one_in = 2
+
+// `too_large_for` looks at this many of a group's loaders, taking those with the least room.
+const poorest_loader_count = 16
+
+// `remove_unable_hosts` removes entries' sets in batches that double from this size. Removing a set
+// takes about as long as judging `partners_per_removal` partners.
+const first_batch_size = 8
+const partners_per_removal = 8
+
+// Overlaps are only worth counting with more than this many candidates for each loader.
+const least_candidates_per_loader = 4
+
+// They aren't worth counting if more loaders than this seem to have the average candidate.
+const most_mean_overlap = 16
 
 pub type Directory {
   pub readonly slots: ProofOnly<List<Group?>>,
@@ -50,7 +81,7 @@ internal fn Directory.new(slots: [Group?], entry_count: Size, turn_count: Size) 
 
   sizes = slots.filter_map(slot => slot?.size).sorted()
   var tiers = List<Tier>()
-  for at in 0..sizes.size by 1 + sizes.size / 64 {
+  for at in 0..sizes.size by 1 + sizes.size / most_tiers {
     invariant every tier in tiers {
       every n: Int { not tier.slots.has(n) }
     }
@@ -65,8 +96,8 @@ internal fn Directory.new(slots: [Group?], entry_count: Size, turn_count: Size) 
     loaded: nothing,
     had: nothing,
     common: BitSet.new(),
-    // Listing a group under more entries would take longer than weighing it on every turn.
-    most_certain: turn_count / 4,
+    // Listing a group under more entries would take longer than judging it on every turn.
+    most_certain: turn_count / turns_per_listing,
     tiers,
     outlines: List.filled(slots.size, Outline { size: 0, loaders: 0, holders: 0 }),
   }
@@ -172,7 +203,7 @@ fn Directory.sharing_an_entry(self, group: Group) -> BitSet {
     if slot is some(other) and helps(group, other) { result.has(at) }
   }
 
-  var found = copy @common, used = 0
+  var found = copy @common, since_count = 0
   holders = group.lacking.complement(@had.size)
   for entry in holders.iter() {
     invariant every at: Int {
@@ -186,15 +217,15 @@ fn Directory.sharing_an_entry(self, group: Group) -> BitSet {
     }
 
     found.add_all(@had[entry])
-    used = (used + 1) % 64
-    if used == 0 and found.count() > @outlines.size / 2 { return @live }
+    since_count = (since_count + 1) % entries_between_counts
+    if since_count == 0 and found.count() > @outlines.size / dense_one_in { return @live }
   }
 
   proof helpers_share_an_entry(self, group)
   found
 }
 
-// Returns groups that one of the poorest loaders of `host` would be charged for, and can't afford.
+// Returns groups that a loader of `host` would be charged for, and has no room for.
 fn Directory.too_large_for(self, host: Group, room: [Int]) -> BitSet {
   proved require room.size == @entry_count(), is_chargeable(host, room.size)
   claim every at, slot in @slots {
@@ -203,7 +234,7 @@ fn Directory.too_large_for(self, host: Group, room: [Int]) -> BitSet {
 
   var loads = copy host.loads, found = BitSet.new()
   loads.sort_by_int(load => room[load.entry])
-  for load in loads.first_items(16) {
+  for load in loads.first_items(poorest_loader_count) {
     invariant every at, slot in @slots {
       if slot is some(guest) and found.has(at) and not @common.has(at) {
         not can_carry(host, guest, room)
@@ -220,8 +251,8 @@ fn Directory.too_large_for(self, host: Group, room: [Int]) -> BitSet {
   found
 }
 
-// Removes groups with a loader that would be charged for `guest`, and can't afford it. It stops
-// once that has taken about as long as it would to weigh those that are left.
+// Removes groups with a loader that would be charged for `guest`, if that's barred or the loader
+// has no room. It stops once that has taken about as long as judging those that are left would.
 fn Directory.remove_unable_hosts(self, edit found: BitSet, guest: Group, room: [Int]) {
   proved require room.size == @entry_count()
   claim every at: Int {
@@ -232,16 +263,16 @@ fn Directory.remove_unable_hosts(self, edit found: BitSet, guest: Group, room: [
     if slot is some(host) and (old found).has(at) and can_carry(host, guest, room) { found.has(at) }
   }
 
-  var used = 0, next_look = 0
+  var removed = 0, batch_end = 0
   for entry, left in room {
     if not guest.lacking.has(entry) or (guest.size <= left and not guest.is_eager) { continue }
-    if used == next_look {
-      next_look = 2 * used + 8
-      if found.count() <= 8 * next_look { return }
+    if removed == batch_end {
+      batch_end = 2 * removed + first_batch_size
+      if found.count() <= partners_per_removal * batch_end { return }
     }
 
     found.remove_all(@loaded[entry])
-    used += 1
+    removed += 1
   }
 }
 
@@ -274,16 +305,25 @@ internal fn Estimates.new(
   Estimates { directory, at, candidates, overlaps: directory.overlaps(group.loads, candidates) }
 }
 
-// Returns an empty list if counting would take longer than it saves.
+// Whether counting the overlaps is likely to save more time than it takes.
+fn Directory.are_overlaps_worthwhile(self, loads: [Load], candidates: BitSet) -> Bool {
+  proved require every load in loads { load.entry < @had.size }
+
+  count = candidates.count()
+  if count <= least_candidates_per_loader * loads.size { return false }
+  if loads.size <= most_mean_overlap { return true }
+
+  // The first loader is taken to have as many of the candidates as each of the others does.
+  @had[loads[0].entry].count_shared(candidates) <= count * most_mean_overlap / loads.size
+}
+
+// Returns an empty list if the overlaps can't be counted, or aren't worth it.
 fn Directory.overlaps(self, loads: [Load], candidates: BitSet) -> List<u8> {
   proved require is_below(candidates, @slots.size), every load in loads { load.entry < @had.size }
   claim result.size == 0 or are_overlaps(result, self, loads, candidates)
 
-  count = candidates.count()
-  if loads.size > 255 or count <= 4 * loads.size { return [] }
-  if loads.size > 16 and @had[loads[0].entry].count_shared(candidates) > count * 16 / loads.size {
-    return []
-  }
+  if loads.size > most_counted_loaders { return [] }
+  if not @are_overlaps_worthwhile(loads, candidates) { return [] }
 
   var overlaps = List.filled(@outlines.size, u8(0))
   for at, load in loads {
@@ -298,7 +338,8 @@ fn Directory.overlaps(self, loads: [Load], candidates: BitSet) -> List<u8> {
 }
 
 fn count_each(edit counts: [u8], places: BitSet) {
-  proved require is_below(places, counts.size), every count in counts { count < 255 }
+  proved require is_below(places, counts.size),
+    every count in counts { count < most_counted_loaders }
   claim every at, count in counts {
     count == (old counts)[at] + if places.has(at) { 1 } else { 0 }
   }

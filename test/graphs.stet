@@ -22,7 +22,7 @@ pub fn numbered(prefix: Str, count: Size, size: Size) -> List<Node> {
 pub fn names(nodes: [Node]) -> List<Text> { nodes.map(node => node.name) }
 
 // The plain planner is too slow for these graphs. So `wanted` is the fingerprint of the plan that
-// was made when the planner still took no shortcuts, and weighed every partner.
+// was made when the planner still took no shortcuts, and judged every partner.
 pub fn expect_plan(plan: Plan, chunk_count: Size, wanted: u64) {
   var print = u64(0)
   for chunk in plan.chunks {

@@ -79,7 +79,7 @@ test "plans with many entries are the plain planner's" {
   expect expect_same_plans(edit rng, screen_count) > screen_count * 3 / 4
 }
 
-// A chunk with many loaders is weighed in another way.
+// A chunk with many loaders has its charge worked out in another way.
 test "plans with nested libraries are the plain planner's" {
   set_time_limit(120s)
   var rng = random.new(1), nodes = List<Node>()
