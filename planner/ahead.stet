@@ -11,7 +11,8 @@ import ./network { Network, Steps, Weight }
 import ./numbering { are_numbers, is_equivalent, number_graph, number_names }
 import ./routes { Routes }
 import ./rules as numbered
-import ./sharing { add_to_each, find_shares }
+import ./sets { add_to_each }
+import ./sharing { find_shares }
 
 // A chunk that's safe to load early.
 data Prospect {

@@ -12,9 +12,9 @@ import ./charging {
   are_holders, can_carry, can_merge, charge_for, helps, is_chargeable, total_charge,
 }
 import ./grouping { Group, Load, are_in_order }
-import ./network { is_below, missing }
+import ./network { missing }
 import ./rules
-import ./sharing { add_to_each }
+import ./sets { add_to_each, is_below }
 
 // An overlap is counted in a u8, and may be as large as the number of loaders. So this can't be
 // raised without widening that type.

@@ -3,6 +3,7 @@
 part proofs/network
 
 import bitset { BitSet }
+import ./sets { add_each, is_below }
 
 pub type Weight = Int where it >= 0
 
@@ -21,12 +22,6 @@ pub type Network {
 pub spec fn are_in_range(lists: [List<Size>], count: Int) -> Bool {
   every list in lists {
     every number in list { number < count }
-  }
-}
-
-pub spec fn is_below(set: BitSet, count: Int) -> Bool {
-  every number: Int {
-    if set.has(number) { 0 <= number < count }
   }
 }
 
@@ -154,14 +149,6 @@ internal fn Network.deferred_targets(self, sources: BitSet) -> BitSet {
   }
 
   targets
-}
-
-pub fn add_each(edit set: BitSet, nodes: [Size]) {
-  claim every node: Int {
-    set.has(node) == ((old set).has(node) or any added in nodes { added == node })
-  }
-
-  for node in nodes { set.add(node) }
 }
 
 // Returns `starts` and all that they lead to.

@@ -6,11 +6,10 @@ part proofs/routes
 
 import bitset { BitSet }
 import ./entries { Entry, are_entries, is_listed, is_needed }
-import ./network {
-  Network, Steps, are_in_range, fewer_are_missing, has_link, is_below, is_in, missing,
-}
+import ./network { Network, Steps, are_in_range, fewer_are_missing, has_link, is_in, missing }
 import ./rules
-import ./sharing { Share, add_to_each, are_shares }
+import ./sets { add_few_to_each, add_many_to_each, is_below }
+import ./sharing { Share, are_shares }
 
 // A search runs for every chunk, so it mustn't spend long on each entry. A few links are kept as a
 // list. Many are kept as a menu, which entries may share. A menu is followed only once, and none is
@@ -120,7 +119,7 @@ internal fn Routes.new(graph: Network, entries: [Entry], shares: [Share]) -> Rou
     if targets.count() > few {
       routes.offer(share.users, targets, few, edit own)
     } else {
-      add_all_to_each(edit own, share.users, targets)
+      add_few_to_each(edit own, share.users, targets)
     }
   }
 
@@ -193,19 +192,7 @@ fn Routes.offer(edit self, users: BitSet, targets: BitSet, few: Int, edit own: [
     others.remove_all(BitSet.of(sharers))
   }
 
-  spec given = own
-  listed = others.list()
-  for done, user in listed {
-    invariant every from, set in own {
-      every to: Int {
-        set.has(to)
-          == (given[from].has(to)
-            or (targets.has(to) and any added in listed[..done] { added == from }))
-      }
-    }
-
-    own[user].add_all(targets)
-  }
+  add_many_to_each(edit own, others, targets)
 }
 
 // Lets each of `users` open each of `targets`.
@@ -221,28 +208,6 @@ fn Routes.add_menu(edit self, users: [Size], targets: BitSet) {
   @on_menus.add_all(targets)
   @menus.push(targets)
   for user in users { @shown[user].push(menu) }
-}
-
-fn add_all_to_each(edit sets: [BitSet], places: BitSet, numbers: BitSet) {
-  proved require is_below(places, sets.size)
-  claim every at, set in sets {
-    every n: Int {
-      set.has(n) == ((old sets)[at].has(n) or (numbers.has(n) and places.has(at)))
-    }
-  }
-
-  listed = numbers.list()
-  for done, number in listed {
-    invariant every at, set in sets {
-      every n: Int {
-        set.has(n)
-          == ((old sets)[at].has(n)
-            or (places.has(at) and any added in listed[..done] { added == n }))
-      }
-    }
-
-    add_to_each(edit sets, places, number)
-  }
 }
 
 fn look_up(nodes: [Size], positions: Map<Size, Size>, entries: [Entry]) -> BitSet {

@@ -5,8 +5,9 @@ part proofs/running
 
 import bitset { BitSet }
 import ./layout { Layout }
-import ./network { Network, Steps, add_each, has_link, is_reached_in }
+import ./network { Network, Steps, has_link, is_reached_in }
 import ./rules { Route }
+import ./sets { add_each }
 import ./walking { are_in_link_order, walk }
 
 pub spec fn is_run_list(graph: Network, entry: Size, nodes: [Size]) -> Bool {

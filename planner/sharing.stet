@@ -4,7 +4,7 @@
 import bitset { BitSet }
 import ./entries { Entry, are_entries, is_needed }
 import ./needing { needs, users_of_each_node }
-import ./network { Network, is_below }
+import ./network { Network }
 import ./rules { occurrences }
 
 // Some nodes, and the entries that need each of them.
@@ -63,23 +63,3 @@ internal fn find_shares(entries: [Entry], graph: Network) -> List<Share> {
 }
 
 fn are_equal(a: BitSet, b: BitSet) -> Bool { a.has_all(b) and b.has_all(a) }
-
-internal fn add_to_each(edit sets: [BitSet], places: BitSet, number: Size) {
-  proved require is_below(places, sets.size)
-  claim every at, set in sets {
-    every n: Int {
-      set.has(n) == ((old sets)[at].has(n) or (n == number and places.has(at)))
-    }
-  }
-
-  for place in places.iter() {
-    invariant every at, set in sets {
-      every n: Int {
-        set.has(n)
-          == ((old sets)[at].has(n) or (n == number and places.has(at) and not _rest.has(at)))
-      }
-    }
-
-    sets[place].add(number)
-  }
-}
