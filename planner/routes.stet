@@ -11,6 +11,15 @@ import ./rules
 import ./sets { add_few_to_each, add_many_to_each, is_below }
 import ./sharing { Share, are_shares }
 
+// These numbers, like those in `Thresholds`, only affect speed.
+
+// An entry is popular if more entries than this open it, not counting by shared menus.
+const few_openers = 8
+
+// A search queues what its menus have offered on this early turn, and then at this interval.
+const first_queueing_turn = 16
+const turns_between_queueings = 256
+
 // A search runs for every chunk, so it mustn't spend long on each entry. A few links are kept as a
 // list. Many are kept as a menu, which entries may share. A menu is followed only once, and none is
 // once all that's on them has been seen.
@@ -76,6 +85,26 @@ pub data Coverage {
   lacking: BitSet,  // The entries that can be open without it.
 }
 
+// What decides between lists and menus.
+data Thresholds {
+  few_links: Size,            // Up to this many links aren't worth a menu.
+  few_unpopular_links: Size,  // Up to this many links to unpopular entries are kept off a menu.
+  few_sharers: Size,          // A menu is only shared by more entries than this.
+  most_shared_menus: Size,    // No entry shares more menus than this.
+}
+
+fn Thresholds.new(entry_count: Size) -> Thresholds {
+  // A search takes about as long over this many links as over one menu, which has a bit for each
+  // entry.
+  links_per_menu = 4 + entry_count / 512
+  Thresholds {
+    few_links: links_per_menu,
+    few_unpopular_links: 4 * links_per_menu,
+    few_sharers: links_per_menu,
+    most_shared_menus: links_per_menu,
+  }
+}
+
 internal fn Routes.new(graph: Network, entries: [Entry], shares: [Share]) -> Routes {
   proved require are_entries(entries, graph), are_shares(shares, entries, graph)
   proved require every node: Int {
@@ -84,63 +113,101 @@ internal fn Routes.new(graph: Network, entries: [Entry], shares: [Share]) -> Rou
 
   claim result.are_among(entries, graph)
 
-  var positions = Map<Size, Size>(), starts = BitSet.new()
+  starts = find_starts(entries)
+  nothing = List.filled(entries.size, List<Size>())
+  var routes = Routes { starts, links: nothing, shown: nothing, menus: [], on_menus: BitSet.new() }
+  thresholds = Thresholds(entries.size)
+  own = routes.add_shared_menus(graph, entries, shares, thresholds)
+  routes.add_own_links(own, thresholds)
+  proof shares_open_what_entries_do(shares, entries, graph)
+  routes
+}
+
+fn find_starts(entries: [Entry]) -> BitSet {
+  claim every at: Int {
+    result.has(at) == (0 <= at < entries.size and not entries[at].is_deferred)
+  }
+
+  var starts = BitSet.new()
   for position, entry in entries {
-    invariant are_positions(positions, entries[..position])
     invariant every at: Int {
       starts.has(at) == (0 <= at < position and not entries[at].is_deferred)
     }
 
-    positions[entry.node] = position
     if not entry.is_deferred { starts.add(position) }
   }
 
-  nothing = List.filled(entries.size, List<Size>())
-  var routes = Routes { starts, links: nothing, shown: nothing, menus: [], on_menus: BitSet.new() }
-  spec blank = routes
+  starts
+}
 
-  // A search takes about as long over this many links as over one menu. It only affects speed.
-  few = 4 + entries.size / 512
+// Makes a menu of each share's deferred links, where that's worth it. Returns each entry's own
+// links, which are to the rest of what it opens.
+fn Routes.add_shared_menus(
+  edit self,
+  graph: Network,
+  entries: [Entry],
+  shares: [Share],
+  thresholds: Thresholds,
+) -> List<BitSet> {
+  proved require are_entries(entries, graph), are_shares(shares, entries, graph)
+  proved require @count() == entries.size, every from: Int, to: Int { not @can_open(from, to) }
+  claim identical(@starts, old @starts) and identical(@links, old @links)
+  claim result.size == entries.size and every set in result { is_below(set, entries.size) }
+  claim every from, set in result {
+    every to, entry in entries {
+      (set.has(to) or @can_open(from, to))
+        == any share in shares { share_opens(share, graph, from, entry.node) }
+    }
+  }
 
-  // What each entry opens, apart from the menus that it shares.
+  positions = positions_by_node(entries)
   var own = List.filled(entries.size, BitSet.new())
   for at, share in shares {
-    invariant own.size == routes.count() == entries.size and identical(routes.starts, blank.starts)
-    invariant every list in routes.links { list.size == 0 }
-    invariant every set in own { is_below(set, entries.size) }
+    invariant identical(@starts, old @starts) and identical(@links, old @links)
+    invariant own.size == entries.size and every set in own { is_below(set, entries.size) }
     invariant every from, set in own {
       every to, entry in entries {
-        (set.has(to) or routes.can_open(from, to))
+        (set.has(to) or @can_open(from, to))
           == any done in shares[..at] { share_opens(done, graph, from, entry.node) }
       }
     }
 
     targets = look_up(graph.deferred_targets(BitSet.of(share.nodes)).list(), positions, entries)
-    if targets.count() > few {
-      routes.offer(share.users, targets, few, edit own)
+    if targets.count() > thresholds.few_links {
+      @offer(share.users, targets, thresholds, edit own)
     } else {
       add_few_to_each(edit own, share.users, targets)
     }
   }
 
-  proof shares_open_what_entries_do(shares, entries, graph)
-  spec shared = routes
-  popular = in_many(own, 8)
+  own
+}
+
+// Puts each entry's own links in its list, or on a menu that's only for it.
+fn Routes.add_own_links(edit self, own: [BitSet], thresholds: Thresholds) {
+  proved require own.size == @count(), every set in own { is_below(set, own.size) }
+  proved require every list in @links { list.size == 0 }
+  claim @count() == own.size and identical(@starts, old @starts)
+  claim every from, set in own {
+    every to: Int {
+      @can_open(from, to) == ((old self).can_open(from, to) or set.has(to))
+    }
+  }
+
+  popular = in_many(own, few_openers)
   for entry, targets in own {
-    invariant routes.count() == entries.size and identical(routes.starts, blank.starts)
-    invariant every later in entry..own.size { routes.links[later].size == 0 }
+    invariant @count() == own.size and identical(@starts, old @starts)
+    invariant every later in entry..own.size { @links[later].size == 0 }
     invariant every from, set in own {
       every to: Int {
-        routes.can_open(from, to) == (shared.can_open(from, to) or (from < entry and set.has(to)))
+        @can_open(from, to) == ((old self).can_open(from, to) or (from < entry and set.has(to)))
       }
     }
 
-    (listed, menu) = split_links(targets, popular, few)
-    routes.links[entry] = listed.list()
-    if not menu.is_empty() { routes.add_menu([entry], menu) }
+    (listed, menu) = split_links(targets, popular, thresholds)
+    @links[entry] = listed.list()
+    if not menu.is_empty() { @add_menu([entry], menu) }
   }
-
-  routes
 }
 
 // Returns the entries that are in more than `limit` of these sets. There's a set for each entry.
@@ -159,21 +226,27 @@ fn in_many(sets: [BitSet], limit: Int) -> BitSet {
 
 // Splits an entry's own links into those to list and those to put on a menu. A search soon sees the
 // `popular` entries, so it can stop following menus sooner if the others are kept off them.
-fn split_links(targets: BitSet, popular: BitSet, few: Size) -> (BitSet, BitSet) {
+fn split_links(targets: BitSet, popular: BitSet, thresholds: Thresholds) -> (BitSet, BitSet) {
   claim every to: Int { targets.has(to) == (result.0.has(to) or result.1.has(to)) }
 
-  if targets.count() <= few { return (targets, BitSet.new()) }
+  if targets.count() <= thresholds.few_links { return (targets, BitSet.new()) }
 
   var listed = copy targets, menu = copy targets
   listed.remove_all(popular)
-  if listed.count() > 4 * few { listed.clear() }
+  if listed.count() > thresholds.few_unpopular_links { listed.clear() }
   menu.remove_all(listed)
   (listed, menu)
 }
 
 // Gives `targets` to each of `users`, as a shared menu if enough of them have room for one more. A
 // search goes over all of an entry's menus, so once it has a few, the rest go in its `own` set.
-fn Routes.offer(edit self, users: BitSet, targets: BitSet, few: Int, edit own: [BitSet]) {
+fn Routes.offer(
+  edit self,
+  users: BitSet,
+  targets: BitSet,
+  thresholds: Thresholds,
+  edit own: [BitSet],
+) {
   proved require is_below(users, @count()), is_below(targets, @count()), own.size == @count()
   claim identical(@starts, old @starts) and identical(@links, old @links)
   claim every from, set in own {
@@ -186,8 +259,8 @@ fn Routes.offer(edit self, users: BitSet, targets: BitSet, few: Int, edit own: [
   }
 
   var others = copy users
-  sharers = users.list().filter(user => @shown[user].size < few)
-  if sharers.size > few {
+  sharers = users.list().filter(user => @shown[user].size < thresholds.most_shared_menus)
+  if sharers.size > thresholds.few_sharers {
     @add_menu(sharers, targets)
     others.remove_all(BitSet.of(sharers))
   }
@@ -208,6 +281,20 @@ fn Routes.add_menu(edit self, users: [Size], targets: BitSet) {
   @on_menus.add_all(targets)
   @menus.push(targets)
   for user in users { @shown[user].push(menu) }
+}
+
+fn positions_by_node(entries: [Entry]) -> Map<Size, Size> {
+  proved require entries.all_distinct(entry => entry.node)
+  claim are_positions(result, entries)
+
+  var positions = Map<Size, Size>()
+  for position, entry in entries {
+    invariant are_positions(positions, entries[..position])
+
+    positions[entry.node] = position
+  }
+
+  positions
 }
 
 fn look_up(nodes: [Size], positions: Map<Size, Size>, entries: [Entry]) -> BitSet {
@@ -275,7 +362,7 @@ pub fn Routes.cover(self, users: BitSet) -> Coverage {
 
     // Queueing what's offered lets the search end as soon as it has seen every entry. That goes
     // over whole sets, so it isn't done on every turn.
-    if done == queue.size or done % 256 == 16 {
+    if done == queue.size or done % turns_between_queueings == first_queueing_turn {
       offered.remove_all(seen)
       enqueue(edit queue, edit seen, offered.list())
       if done == queue.size or seen.complement(@links.size).is_empty() { break }
