@@ -6,13 +6,13 @@ part proofs/ahead
 import bitset { BitSet }
 import ../chunkplan { EntryPlan, Node, Plan, Problem }
 import ../rules
-import ./entries { Entry, are_entries, find_entries, is_listed, is_needed }
+import ./entries { Entry, are_entries, is_listed, is_needed }
 import ./network { Network, Steps, Weight }
 import ./numbering { are_numbers, is_equivalent, number_graph, number_names }
 import ./routes { Routes }
 import ./rules as numbered
 import ./sets { add_to_each }
-import ./sharing { find_shares }
+import ./survey { Survey }
 
 // A chunk that's safe to load early.
 data Prospect {
@@ -103,8 +103,7 @@ internal fn Outlook.new(nodes: [Node], entry_points: [Text], plan: Plan) -> Outl
   claim if succeeds { result.is_of(nodes, entry_points, plan) }
 
   (graph, node_names) = number_graph(nodes, entry_points)
-  found = find_entries(graph, graph.needed())
-  routes = Routes(graph, found, find_shares(found, graph))
+  (found, routes) = Survey(graph).into_entries_and_routes()
   names = found.map(entry => node_names[entry.node])
   spec site = Site { nodes, entry_points, plan, names, routes }
   proof routes_carry_over(site, graph, node_names, found)

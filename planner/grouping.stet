@@ -8,7 +8,7 @@ import ./entries
 import ./network
 import ./routes { Routes, routes_stay_within }
 import ./rules { occurrences }
-import ./sharing { Share, are_shares }
+import ./sharing { Share }
 import ./survey { Survey }
 
 // A chunk in the making.
@@ -114,24 +114,23 @@ pub spec fn Group.is_all_needed(self, survey: Survey) -> Bool {
 }
 
 // Returns groups that hold each needed node once, and give no entry any extra weight.
-internal fn group_nodes(shares: [Share], survey: Survey) -> List<Group> {
-  proved require are_shares(shares, survey.entries, survey.graph)
+internal fn group_nodes(survey: Survey) -> List<Group> {
   claim are_groups(result, survey) and have_own_loaders(result)
   claim every group in result { group.wastes_nothing() and group.is_all_needed(survey) }
 
   // Nodes that different entries need can still have the same loaders.
   var groups = Map<List<Size>, Group>()
-  for at, share in shares {
+  for at, share in survey.shares {
     invariant every loaders, group in groups {
       group.is_sound(survey) and group.wastes_nothing() and identical(loaders, group.loaders())
     }
 
     invariant every _, group in groups { group.is_all_needed(survey) }
     invariant groups.values().sum(group => group.size)
-      == shares[..at].sum(done => survey.graph.weight(done.nodes))
+      == survey.shares[..at].sum(done => survey.graph.weight(done.nodes))
     invariant every node in 0..survey.graph.sizes.size {
       groups.values().sum(group => occurrences(group.nodes, node))
-        == shares[..at].sum(done => occurrences(done.nodes, node))
+        == survey.shares[..at].sum(done => occurrences(done.nodes, node))
     }
 
     added = new_group(share, survey)

@@ -56,15 +56,15 @@ pub spec fn Layout.is_made_of(self, groups: [Group], survey: Survey) -> Bool {
 }
 
 // Makes a chunk of each group.
-internal fn lay_out(groups: [Group], survey: Survey, take unreached: List<Size>) -> Layout {
+internal fn lay_out(groups: [Group], survey: Survey) -> Layout {
   proved require are_groups(groups, survey)
-  claim result.is_made_of(groups, survey) and result.unreached == old unreached
+  claim result.is_made_of(groups, survey) and result.unreached == survey.unreached
 
   lists = list_loads(groups, survey)
   var load_lists = Map<Size, LoadList>()
   for position, list in lists { load_lists[survey.entries[position].node] = list }
 
-  Layout { chunks: groups.map(group => group.nodes), load_lists, unreached }
+  Layout { chunks: groups.map(group => group.nodes), load_lists, unreached: survey.unreached }
 }
 
 fn list_loads(groups: [Group], survey: Survey) -> List<LoadList> {

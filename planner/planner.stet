@@ -2,14 +2,13 @@
 
 part proofs/planner, proofs/thrift, proofs/unmerged
 
-import ./entries { find_entries, is_listed, is_needed }
+import ./entries { is_listed, is_needed }
 import ./grouping { Group, are_groups, extra_in, group_nodes }
 import ./layout { Layout, lay_out, put_in_order }
 import ./merging { are_merged, merge_undersized, total_extra }
 import ./network { Network, Steps, Weight }
 import ./routes
 import ./rules { Route, occurrences }
-import ./sharing { find_shares }
 import ./survey { Survey }
 
 // `allowances` has an item for each node, and those of the entries are used.
@@ -25,15 +24,12 @@ internal fn plan_layout(graph: Network, min_chunk_size: Weight, allowances: [Wei
   claim rules.is_fully_merged(graph, min_chunk_size, allowances, result)
   claim rules.loads_nothing_eager_early(graph, result)
 
-  needed = graph.needed()
-  found = find_entries(graph, needed)
-  shares = find_shares(found, graph)
-  survey = Survey(graph, found, shares)
+  survey = Survey(graph)
   room = survey.entries.map(entry => allowances[entry.node])
-  var groups = merge_undersized(group_nodes(shares, survey), survey, min_chunk_size, room)
+  var groups = merge_undersized(group_nodes(survey), survey, min_chunk_size, room)
   put_in_order(edit groups, survey)
   prove are_merged(groups, min_chunk_size, room)
-  layout = lay_out(groups, survey, needed.complement(graph.sizes.size).list())
+  layout = lay_out(groups, survey)
 
   proof layout_is_well_formed(layout, groups, survey)
   proof each_node_has_one_place(layout, groups, survey)
@@ -50,12 +46,9 @@ internal fn plan_layout(graph: Network, min_chunk_size: Weight, allowances: [Wei
 pub fn unmerged_layout(graph: Network) -> Layout {
   claim rules.is_well_formed(graph, result) and rules.loads_just_what_is_due(graph, result)
 
-  needed = graph.needed()
-  found = find_entries(graph, needed)
-  shares = find_shares(found, graph)
-  survey = Survey(graph, found, shares)
-  groups = group_nodes(shares, survey)
-  layout = lay_out(groups, survey, needed.complement(graph.sizes.size).list())
+  survey = Survey(graph)
+  groups = group_nodes(survey)
+  layout = lay_out(groups, survey)
 
   proof layout_is_well_formed(layout, groups, survey)
   proof loads_are_what_is_due(layout, groups, survey)

@@ -1,30 +1,51 @@
-// All that the later stages know about a graph.
+// The planner's first stages, which plans, run lists and ahead lists all begin with.
 
-import ./entries { Entry, are_entries, is_needed }
+import ./entries { Entry, are_entries, find_entries, is_needed }
 import ./network { Network }
 import ./routes { Routes }
 import ./rules
-import ./sharing { Share, are_shares }
+import ./sharing { Share, are_shares, find_shares }
 
+// All that the later stages know about a graph.
 pub type Survey {
   pub readonly graph: read Network,
+  pub readonly unreached: List<Size>,
   pub readonly entries: List<Entry>,
+  pub readonly shares: List<Share>,
   pub readonly routes: Routes,
 }
   claim are_entries(@entries, @graph) and @routes.are_among(@entries, @graph)
+  claim are_shares(@shares, @entries, @graph) and are_unreached(@unreached, @graph)
   claim every node: Int {
     is_needed(@entries, @graph, node) == rules.is_used(@graph, node)
   }
 
-internal fn Survey.new(graph: Network, take entries: List<Entry>, shares: [Share]) -> Survey {
-  proved require are_entries(entries, graph), are_shares(shares, entries, graph)
-  proved require every node: Int {
-    is_needed(entries, graph, node) == rules.is_used(graph, node)
-  }
+// Whether these are just the nodes that no entry reaches, in order.
+spec fn are_unreached(nodes: [Size], graph: Network) -> Bool {
+  rules.is_ascending(nodes)
+    and (every node in nodes { node < graph.sizes.size })
+    and every node in 0..graph.sizes.size {
+      (any listed in nodes { listed == node }) == not rules.is_used(graph, node)
+    }
+}
 
-  claim identical(result.graph, graph) and identical(result.entries, old entries)
+internal fn Survey.new(graph: Network) -> Survey {
+  claim identical(result.graph, graph)
 
-  Survey { graph, routes: Routes(graph, entries, shares), entries }
+  needed = graph.needed()
+  unreached = needed.complement(graph.sizes.size).list()
+  entries = find_entries(graph, needed)
+  shares = find_shares(entries, graph)
+  routes = Routes(graph, entries, shares)
+  Survey { graph, unreached, entries, shares, routes }
+}
+
+// Frees the rest of a survey, since its shares may take far more memory than these do.
+internal fn Survey.into_entries_and_routes(take self) -> (List<Entry>, Routes) {
+  claim identical(result.0, old @entries) and identical(result.1, old @routes)
+
+  Survey { entries, routes, .. } = take self
+  (entries, routes)
 }
 
 // Whether the entry at this position needs a node.
