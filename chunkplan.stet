@@ -7,8 +7,9 @@ must terminate
 must be proved
 
 import ./planner/ahead { Outlook }
-import ./planner/answers { Runner, make_plan, plan_ahead }
+import ./planner/answers { make_plan, plan_ahead }
 import ./planner/network
+import ./planner/running { Runner }
 import ./rules
 
 // A size in any unit that you like, such as bytes.

@@ -3,6 +3,7 @@
 
 import ./layout { Layout }
 import ./network { Network, Weight, has_link, is_reached }
+import ./walking { are_in_link_order }
 
 // Each node is in one chunk or is listed as unreached, and appears nowhere else.
 pub spec fn is_partition(graph: Network, layout: Layout) -> Bool {
@@ -258,4 +259,11 @@ pub spec fn loads_just_what_is_due(graph: Network, layout: Layout) -> Bool {
   every entry: Size, node: Int {
     loads_node(layout, entry, node) == is_due(graph, entry, node)
   }
+}
+
+pub spec fn is_run_list(graph: Network, entry: Size, nodes: [Size]) -> Bool {
+  nodes.all_distinct(node => node)
+    and are_in_link_order(graph.immediate, nodes)
+    and (every node in nodes { node < graph.sizes.size })
+    and every node: Size { nodes.has(node) == is_due(graph, entry, node) }
 }

@@ -1,4 +1,5 @@
-// Puts nodes in the order to run them in.
+// A depth-first walk, which lists each node after those that it links to, as far as cycles allow.
+// It orders the run lists in running.stet, and the sweeps in needing.stet.
 
 part proofs/walking
 

@@ -5,7 +5,6 @@ import ../../rules
 import ../network { Network }
 import ../numbering { are_links, is_equivalent, stands_for }
 import ../rules as numbered
-import ../running
 
 // The caller's graph, by name and by number.
 pub spec data Source {
@@ -90,7 +89,8 @@ proof fn certainty_agrees(source: Source, entry: Size, node: Size) {
 
 pub proof fn run_list_carries_over(source: Source, entry: Size, numbers: [Size], list: [Text]) {
   require source.is_faithful(), entry < source.names.size
-  require running.is_run_list(source.graph, entry, numbers), stands_for(numbers, list, source.names)
+  require numbered.is_run_list(source.graph, entry, numbers),
+    stands_for(numbers, list, source.names)
   claim rules.is_run_list(source.nodes, source.entry_points, source.names[entry], list)
 
   Source { nodes, entry_points, names, graph } = source
