@@ -12,7 +12,7 @@ import ./numbering { are_numbers, is_equivalent, number_graph, number_names }
 import ./routes { Routes }
 import ./rules as numbered
 import ./sets { add_to_each }
-import ./survey { Survey }
+import ./survey { entries_and_routes }
 
 // A chunk that's safe to load early.
 data Prospect {
@@ -103,7 +103,7 @@ internal fn Outlook.new(nodes: [Node], entry_points: [Text], plan: Plan) -> Outl
   claim if succeeds { result.is_of(nodes, entry_points, plan) }
 
   (graph, node_names) = number_graph(nodes, entry_points)
-  (found, routes) = Survey(graph).into_entries_and_routes()
+  (found, routes) = entries_and_routes(graph)
   names = found.map(entry => node_names[entry.node])
   spec site = Site { nodes, entry_points, plan, names, routes }
   proof routes_carry_over(site, graph, node_names, found)

@@ -40,11 +40,14 @@ internal fn Survey.new(graph: Network) -> Survey {
   Survey { graph, unreached, entries, shares, routes }
 }
 
-// Frees the rest of a survey, since its shares may take far more memory than these do.
-internal fn Survey.into_entries_and_routes(take self) -> (List<Entry>, Routes) {
-  claim identical(result.0, old @entries) and identical(result.1, old @routes)
+// Surveys a graph, and keeps just what ahead lists need. The shares may take far more memory.
+internal fn entries_and_routes(graph: Network) -> (List<Entry>, Routes) {
+  claim are_entries(result.0, graph) and result.1.are_among(result.0, graph)
+  claim every node: Int {
+    is_needed(result.0, graph, node) == rules.is_used(graph, node)
+  }
 
-  Survey { entries, routes, .. } = take self
+  Survey { entries, routes, .. } = Survey(graph)
   (entries, routes)
 }
 
