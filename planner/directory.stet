@@ -393,8 +393,6 @@ internal fn Estimates.likeliest(self) -> Size? {
 
   var likeliest: (Size, i128)? = none
   for other_at in @candidates.iter() {
-    invariant if likeliest is some((at, _)) { @candidates.has(at) }
-
     estimate = @least_charge(other_at)
     if likeliest is some((_, least)) and least <= estimate { continue }
     if other_at != @at { likeliest = (other_at, estimate) }

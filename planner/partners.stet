@@ -78,7 +78,6 @@ fn Search.best_of(self, candidates: BitSet) -> Choice? {
 
   var best: Choice? = none
   for other_at in candidates.iter() {
-    invariant @is_possible(best)
     invariant every done: Int {
       if candidates.has(done) and not _rest.has(done) { @is_unbeaten(best, done) }
     }
@@ -104,7 +103,6 @@ fn Search.best_by_estimates(self, estimates: Estimates) -> Choice? {
   if estimates.likeliest() is some(likely) { best = @better_of(none, likely) }
 
   for other_at in estimates.candidates.iter() {
-    invariant @is_possible(best)
     invariant every done: Int {
       if estimates.candidates.has(done) and not _rest.has(done) { @is_unbeaten(best, done) }
     }
@@ -129,7 +127,7 @@ inline fn Search.better_of(self, best: Choice?, other_at: Size) -> Choice? {
   if other_at == @at { return best }
   other = group_in(@slots, other_at)
   proof charge_is_bounded(@group.loads, other)
-  proof charge_is_bounded(other.loads, @group)
+  proof charge_is_bounded(other.loads, @group)  // So `any_charge` is above the two together.
   charge = total_charge_within(@group, other, @room, best?.charge else any_charge) else return best
   choice = Choice { at: other_at, size: other.size, charge }
   if best is some(rival) and not choice.beats(rival) { return best }

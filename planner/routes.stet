@@ -130,10 +130,6 @@ fn find_starts(entries: [Entry]) -> BitSet {
 
   var starts = BitSet.new()
   for position, entry in entries {
-    invariant every at: Int {
-      starts.has(at) == (0 <= at < position and not entries[at].is_deferred)
-    }
-
     if not entry.is_deferred { starts.add(position) }
   }
 
@@ -163,7 +159,6 @@ fn Routes.add_shared_menus(
   positions = positions_by_node(entries)
   var own = List.filled(entries.size, BitSet.new())
   for at, share in shares {
-    invariant identical(@starts, old @starts) and identical(@links, old @links)
     invariant own.size == entries.size and every set in own { is_below(set, entries.size) }
     invariant every from, set in own {
       every to, entry in entries {
@@ -197,7 +192,6 @@ fn Routes.add_own_links(edit self, own: [BitSet], thresholds: Thresholds) {
   popular = in_many(own, few_openers)
   for entry, targets in own {
     invariant @count() == own.size and identical(@starts, old @starts)
-    invariant every later in entry..own.size { @links[later].size == 0 }
     invariant every from, set in own {
       every to: Int {
         @can_open(from, to) == ((old self).can_open(from, to) or (from < entry and set.has(to)))
@@ -288,11 +282,7 @@ fn positions_by_node(entries: [Entry]) -> Map<Size, Size> {
   claim are_positions(result, entries)
 
   var positions = Map<Size, Size>()
-  for position, entry in entries {
-    invariant are_positions(positions, entries[..position])
-
-    positions[entry.node] = position
-  }
+  for position, entry in entries { positions[entry.node] = position }
 
   positions
 }

@@ -129,5 +129,5 @@ proof fn charge_is_at_least(a: Group, b: Group, entry_count: Size, a_spared: Int
   spared_are_shared(a, a.loads, b, b.loads, entry_count)
   spared_are_shared(b, b.loads, a, a.loads, entry_count)
   charge_is_by_payer(a.loads, b)
-  charge_is_by_payer(b.loads, a)
+  charge_is_by_payer(b.loads, a)  // A total charge has both halves.
 }

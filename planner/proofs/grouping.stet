@@ -73,12 +73,6 @@ pub proof fn used_group_has_a_loader(group: Group, survey: Survey) {
   claim group.loads.size > 0
 
   if group.loads.size == 0 {
-    prove every entry in 0..survey.entries.size {
-      if survey.routes.is_next(group.lacking, entry) { group.lacking.has(entry) }
-    } by {
-      prove not group.is_loaded_by(entry)
-    }
-
     prove every steps: network.Steps {
       not network.is_reached_in(
         survey.graph.links(),
@@ -129,7 +123,6 @@ proof fn closed_set_needs_what_is_used(survey: Survey, set: BitSet, node: Int, s
     } by {
       closed_set_needs_what_is_used(survey, set, from, steps - 1)
       if network.has_link(graph.deferred, from, node) {
-        prove rules.is_entry(graph, node)
         prove entries.is_listed(survey.entries, node)
         prove every at, entry in survey.entries {
           if entry.node == node { survey.routes.is_next(set, at) and survey.needs(at, node) }
