@@ -1,12 +1,16 @@
 # chunkplan
 
-A Stet package that splits a dependency graph into chunks, so that each screen, level or report of
-an application loads only what it uses. It groups the nodes that the same entries need, leaves out
-what's certain to be loaded already when a deferred entry opens, and merges undersized chunks where
-that saves a request and little is wasted. It also says which nodes each entry runs, and in what
-order, and what it could load ahead while it sits idle.
+An application with many screens, levels or reports should load only what each one uses. This Stet
+package plans how to split it up. You describe its parts, their sizes and the links between them.
+You get back **chunks**, which are groups of parts to load together, and a list of the chunks that
+each screen loads. Tiny chunks can be merged to save requests, within a limit on waste that you set.
 
-Add it to your project with `stet add PATH/TO/THIS/FOLDER local/chunkplan`, and then:
+The package can also say which parts each screen runs, and what it could load ahead while it sits
+idle. It only makes the plans, so the loading and running are up to your program.
+
+## An example
+Add the package to your project with `stet add PATH/TO/THIS/FOLDER local/chunkplan`. This program
+plans a home page that can open an editor and a help page.
 
 ```stet
 import local/chunkplan { Node, Options }
@@ -32,6 +36,7 @@ fn main() {
   Console.print("left out: {plan.unreached.join(", ")}")
 }
 ```
+It prints:
 ```text
 editor loads [editor+editor.css], with 0 extra
   and runs editor.css, editor
@@ -41,16 +46,30 @@ home loads [help+home+widgets], with 3 extra
   and runs widgets, home
 left out: old_banner
 ```
+Only home loads widgets, since that's certain to be there when either of the others opens. help is
+too small for a chunk of its own, so it comes with home, which loads 3 more than it needs.
+
 demo/main.stet is a longer example. Build it with `stet build demo/main.stet -o tmp/demo`.
 
-## What goes in
-- A **node** has a name, a size in any unit, and links to other nodes. Links may form cycles.
-- An **entry point** is a node that can be opened with nothing loaded. List every one that can.
-- An entry **needs** its own node, and all that **immediate** links lead to from there.
+## Making a plan
+Call `chunkplan.plan(nodes, entry_points, options)`. You can leave the options out.
+- A **node** is one part of the application. It has a name, a size in any unit, and links to other
+  nodes. Links may form cycles.
+- An **entry** is a node that can be opened, such as a screen. It **needs** its own node, and all
+  that **immediate** links lead to from there.
+- An **entry point** is an entry that can be opened with nothing loaded. List every one that can,
+  including any page that a bookmark may open.
 - A **deferred** link from a needed node makes its target a **deferred entry**, which may be opened
-  later. What has been loaded is taken to stay loaded.
+  later.
+- A **route** is an order in which entries can be opened: each is an entry point, or is opened by an
+  earlier one. What has been loaded is taken to stay loaded, so an entry is **certain** to have what
+  every route to it has loaded. An entry point is certain of nothing.
 - A node is **eager** if you set `is_eager`. That's for one that takes effect just by being loaded,
-  such as a style sheet or a polyfill. The mark doesn't spread along links.
+  such as a style sheet or a polyfill. The mark doesn't spread along links, and it only affects
+  merging and ahead lists.
+
+Nodes that the same entries load go in one chunk. Merging chunks may give an entry **extra weight**,
+which is the size of the nodes that it loads and doesn't need. The options control that.
 
 | Option | What it sets | Default |
 |-|-|-|
@@ -66,12 +85,12 @@ allowance names neither an entry point nor the target of a deferred link, or the
 more than an Int holds. Where an input has several faults, the `Problem` names one of them, and
 which one may depend on the input's order.
 
-## What comes out
+## Using a plan
 - `plan.chunks` has each chunk's nodes and size. The nodes are in order of name, and not in an
   order to run them in. A chunk `is_eager` if any of its nodes is, and only the other chunks are
   safe to load early.
-- `plan.entries`, or `plan.entry(name)`, has the chunks that each entry `loads`, their `size`, and
-  the `extra` weight in them, which is the nodes that this entry doesn't need.
+- `plan.entries`, or `plan.entry(name)`, has each entry's **load list** as `loads`, which are
+  positions in `plan.chunks`. It also gives their total `size`, and the `extra` weight in them.
 - `plan.unreached` lists the nodes that no entry reaches.
 
 When an entry opens, load whichever of its chunks you don't have yet. Then run the nodes in its run
@@ -127,13 +146,15 @@ may click before it has loaded, so no other list counts on it. Skip any chunk th
 ## Which chunks are merged
 Merging is there to save requests. A merge **helps** if some entry loads one of the two chunks, and
 either loads the other too or is certain to have it already. That entry's load list gets shorter.
+No other merge is made, even if it would cost nothing.
 
 Each entry that loads one of the two chunks, and might not have the other, is **charged** for all of
-the other. That's never less than the extra weight that it gains, and is sometimes more.
+the other. That's never less than the extra weight that it gains, and is sometimes more. A merge is
+judged by its charge, so one that would have fitted may be passed over, or a more wasteful one made.
 
-For both, an entry is only certain of a chunk that's on every route to it. If one part is on some of
-its routes and the other on the rest, it would be certain to have the joined chunk. But that doesn't
-make the merge help, and it doesn't spare the entry its charge.
+An entry may have one of the two chunks on some of its routes, and the other on the rest. It would
+then be certain to have the joined chunk, but that doesn't make the merge help, and it doesn't spare
+the entry its charge.
 
 A merge is **barred** if some entry would be charged for an eager chunk, whatever its allowance, and
 even if that chunk's size is 0. Any other merge with an eager chunk is judged as usual, and the
@@ -141,54 +162,14 @@ joined chunk is eager.
 
 Undersized chunks take turns, smallest first. Of the merges that help, that aren't barred and that
 every allowance has room for, a chunk makes the one with the least total charge, or stays as it is
-if there's none. This is a greedy search, so another choice of merges may be better.
+if there's none. A tie goes to the larger partner. This is a greedy search, so another choice of
+merges may be better.
 
-## How long it takes
-With merging off, graphs of 100,000 nodes and 2,000 entries take up to about 5 seconds, even with 30
-links to a node, or with shared nodes that each open dozens of dialogs. With merging on, they mostly
-take 1 to 10 seconds. They need about 200 MB, or 800 if hundreds of entries load each of 50,000
-chunks. A busy machine may take twice as long.
-- **Grouping** searches the routes once for each set of nodes that the same entries need. A chain of
-  20,000 levels, or 20,000 pages that share a menu, takes about 1.5 seconds and 200 MB.
-- **Merging** takes longer the more partners are affordable, and the more entries load them. 2,000
-  pages that each need 150 of 98,000 small nodes take 3 to 7 seconds, or 1 if the allowance is 0.
-  20,000 tiny pages take 1 to 4 seconds, or 10 if they open each other at random.
-- **Run lists** cost `plan` nothing. `run_lists` does the grouping again, so call it once and keep
-  the result. Each `get` then walks only the nodes that it returns, at about 80 million a second.
-- **Ahead lists** cost `plan` nothing. `ahead_lists` plans, and then searches the routes again for
-  each chunk, so call it once and keep the result. With 4,000 pages and 82,000 chunks that takes 3
-  to 9 seconds. Getting every list then takes no time with a budget of 0. With a budget that holds
-  a few hundred chunks, it takes under a second if the pages share a menu or form a tree, and 5 if
-  they open each other at random.
+## What's proved
+The guarantees cover every route. They don't cover opening a deferred entry directly, as by a
+bookmark, unless you also list it as an entry point.
 
-These shapes **stay slow**:
-- **Merging libraries that need each other.** 2,000 pages that each need 10 of 98,000 small
-  libraries, which each need 5 more, take 10 to 15 seconds with a least size of 20,000 and an
-  allowance of 50,000. With an allowance that never runs out, they take minutes or more.
-- **Merging under a deep tree of pages.** Those pages that each need 150 nodes take up to 20 seconds
-  if each opens just two others, and up to 40 with an allowance that never runs out.
-- **Merging with many more links.** With 500 nodes to a page in place of 150, or twice the pages and
-  ten times the allowance, it takes 10 to 15 seconds.
-- **Merging nested libraries.** 4,000 pages that each need the libraries of all the pages before
-  them take up to 6 seconds, but the time can grow with the cube of their number.
-- **Far more entries.** Time and memory grow with the square of their number. 100,000 pages that one
-  home page opens take 30 seconds and 4 GB. `plan.entry(name)` searches the whole list, so to visit
-  every entry, loop over `plan.entries`.
-- **Long ahead lists.** If 4,000 pages all open each other and the budget has room for all 82,000
-  chunks, getting every list takes 15 to 30 seconds.
-
-## Releasing a program that uses it
-A program that only calls the package passes `stet release`, whichever calls it makes.
-- If your program has a claim of its own, Stet proves much of the package again, which takes about
-  a minute the first time. Your claims can rely on the package's.
-- A program can't be released if it says `must not panic` or `must terminate` of code that calls the
-  package, since Stet doesn't carry those two proofs over. It can say `must only panic explicitly`.
-
-## What's proved and tested
-A **route** is an order in which entries can be opened: each is an entry point, or is opened by an
-earlier one. So the rules don't cover opening a deferred entry directly, as by a bookmark.
-
-These are **proved** of the `Plan` that `plan` returns, for every input. rules.stet states them
+These are proved of the `Plan` that `plan` returns, for every input. rules.stet states them
 exactly. None relies on a check of the answer at run time.
 - `plan` always ends, and never panics. It fails for just the inputs that are listed under "What
   goes in", and returns a plan for all others.
@@ -223,35 +204,54 @@ These are proved of the ahead lists.
 - No chunk in an ahead list has an eager node (proved.stet).
 - No candidate that's left out would fit in the rest of the budget. An eager chunk is no candidate.
 
-These are proved of each single merge, in planner/merging.stet, and not of the finished plan:
+These are proved of each single merge, and not of the finished plan.
 - A merge makes some entry's load list shorter, and none longer.
-- Of an undersized chunk's merges that help, are affordable and aren't barred, the one that's made
-  has the least total charge. A tie goes to the larger partner.
+- Of an undersized chunk's merges that help, that aren't barred and that every allowance has room
+  for, the one that's made has the least total charge. A tie goes to the larger partner.
 
 The proofs don't cover running out of memory, or how long planning takes. They take each size,
 allowance and budget to be 0 or more: passing a negative one panics in your own code, and isn't a
 `Problem`. They rely on what Stet's own libraries claim, some of which is assumed.
 
-The rest is **only tested**:
-- That nodes which the same entries need stay together, and that nodes which different entries load
-  are only joined for the sake of an undersized chunk.
-- That the finished plan saves a request for each merge, and has no load list that's longer than
-  with merging off.
-- That the eager mark doesn't change the grouping before merging.
-- That a run list is in the walk's order. What's proved is only that nodes come after their links.
-- The order of an ahead list, and so which candidates it has when there isn't room for all.
-- The order of the turns, and the other ties.
-- The order of the lists in a plan, and that the order of the input affects no plan or ahead list.
-- Which `Problem` a bad input gets, and its message.
+## What's only tested
+The tests compare the package's answers with a slow, plain planner's, for up to a few hundred
+entries, and play out every route through thousands of small applications. These rest on tests
+alone.
+- Nodes that the same entries need stay together, and nodes that different entries load are only
+  joined for the sake of an undersized chunk.
+- The finished plan saves a request for each merge, and has no load list that's longer than with
+  merging off.
+- The eager mark doesn't change the grouping before merging.
+- A run list is in the walk's order. What's proved is only that nodes come after their links.
+- An ahead list is in the order given above, which decides what it has when not everything fits.
+- Undersized chunks take their turns smallest first, and the remaining ties go to the earlier chunk.
+- The lists in a plan are in order, and the order of the input affects no plan or ahead list.
+- A bad input gets the right `Problem`, with the right message.
+- A program that uses the package can be released, and most large graphs take seconds, as the next
+  two sections describe.
 
-Besides examples, the tests compare whole plans, run lists and ahead lists with a plain planner's
-(tests/plain.tests), for up to about 300, 150 and 280 entries, and play out every visit to thousands
-of small applications (tests/model.tests). test/large.stet runs the largest graphs. test/growth.stet
-limits how long grouping may take for 12,000 entries, and merging for 12,000 pages that share a
-menu. test/ahead.stet limits how long every ahead list may take for 4,000 entries. test/core.stet,
-test/dialogs.stet, test/merging.stet and test/budgets.stet limit the time for graphs of 100,000
-nodes, and check that the answers for a few of them stay the same.
+## Releasing a program that uses it
+A program that only calls the package passes `stet release`, whichever calls it makes.
+- If your program has a claim of its own, Stet proves much of the package again, which takes about
+  a minute the first time. Your claims can rely on the package's.
+- A program can't be released if it says `must not panic` or `must terminate` of code that calls the
+  package, since Stet doesn't carry those two proofs over. It can say `must only panic explicitly`.
 
-test/release.sh releases separate projects that use the package, with this page's examples among
-them. slow/release.sh does so for one that has a claim of its own. `stet test` doesn't run that, so
-run it after changing a proof.
+## How long it takes
+A graph of 100,000 nodes and 2,000 entries usually takes 1 to 10 seconds, and 200 to 800 MB.
+`run_lists` and `ahead_lists` do most of their work when you call them, so keep what they return.
+`plan.entry(name)` searches the whole list, so to visit every entry, loop over `plan.entries`.
+
+These shapes stay slow, and a busy machine may take twice as long.
+
+| Shape | For example | Time |
+|-|-|-|
+| Merging libraries that need each other | 2,000 pages share 98,000 small libraries, which each need 5 more | 10 to 15 s, or minutes or more with an unlimited allowance |
+| Merging under a deep tree of pages | 2,000 pages each need 150 nodes, and open two others | Up to 20 s, or 40 s with an unlimited allowance |
+| Merging with many links | 2,000 pages each need 500 nodes | 10 to 15 s |
+| Merging nested libraries | 4,000 pages each need the libraries of all those before them | Up to 6 s, and it can grow with the cube of their number |
+| Merging a long chain | 20,000 levels of size 1, with a least size and allowance of 10 | Up to 9 s |
+| Merging many entry points that share one library | 20,000 of them, with those sizes and options | Up to 10 s |
+| Merging tiny pages that open each other at random | 20,000 of them, with those sizes and options | About 10 s |
+| Far more entries | One home page opens 100,000 pages | 30 s and 4 GB, which grow with the square of their number |
+| Long ahead lists | 4,000 pages all open each other, and the budget holds all 82,000 chunks | 15 to 30 s to get every list |
